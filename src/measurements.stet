@@ -1,0 +1,75 @@
+// What a run or a trial measured, by name and step, and how a resumed run takes over from its
+// parent.
+
+// The value is kept as a float's bits, so that a NaN from a diverged run equals itself.
+pub data Point { step: Int, bits: u64 }
+
+pub fn Point.new(step: Int, value: F64) -> Point { Point { step, bits: value.bits() } }
+
+pub fn Point.value(self) -> F64 { F64.from_bits(@bits) }
+
+// The values of one measurement.
+pub type Series { pub readonly points: List<Point> = [] }
+  // The steps only rise, so no step has two values.
+  claim every later in 0..@points.size {
+    every earlier in 0..later { @points[earlier].step < @points[later].step }
+  }
+
+// Takes points in the order that they were logged. Of several at one step, the last is kept.
+pub fn Series.of(logged: [Point]) -> Series {
+  var series = Series {}
+  for point in logged.sorted_by(point => point.step) { series.end_with(point) }
+  series
+}
+
+fn Series.end_with(edit self, point: Point) {
+  while @points.last() is some(last) and last.step >= point.step { _ = @points.pop() }
+  @points.push(point)
+}
+
+// How many of the points are at or before the step.
+fn Series.count_through(self, step: Int) -> Size {
+  claim result <= @points.size
+  claim every at, point in @points { (at < result) == (point.step <= step) }
+
+  @points.partition_point(point => point.step <= step)
+}
+
+fn Series.resume(edit self, checkpoint: Int, child: Series) {
+  claim every point: Point {
+    @points.has(point)
+      == if point.step <= checkpoint { (old @points).has(point) } else { child.points.has(point) }
+  }
+
+  @points.truncate(@count_through(checkpoint))
+  @points.extend(child.points[child.count_through(checkpoint)..])
+}
+
+pub data Measurements { by_name: Map<Text, Series> = Map() }
+
+pub spec fn Measurements.has(self, name: Text, point: Point) -> Bool {
+  @by_name.get(name) is some(series) and series.points.has(point)
+}
+
+// Replaces everything after the checkpoint with the child's values, even where the child has none.
+pub fn Measurements.resume(edit self, checkpoint: Int, child: Measurements) {
+  claim every name: Text, point: Point {
+    @has(name, point)
+      == if point.step <= checkpoint { (old self).has(name, point) } else { child.has(name, point) }
+  }
+
+  empty = Series {}
+  names = @by_name.keys() + child.by_name.keys()
+  for at, next in names {
+    invariant every name: Text, point: Point {
+      @has(name, point)
+        == if point.step > checkpoint and names[..at].has(name) {
+          child.has(name, point)
+        } else {
+          (old self).has(name, point)
+        }
+    }
+
+    @by_name.get_or_insert(next, empty).resume(checkpoint, child.by_name.get(next) else empty)
+  }
+}
