@@ -1,0 +1,67 @@
+// A run's settings, with nested objects flattened to dotted names such as optimizer.rate.
+import json
+
+// A value as normalized JSON, so that 0.001 and 1e-3 are equal, and 1 and "1" aren't.
+pub data Value { json: Text }
+
+pub data Settings { values: Map<Text, Value> = Map() }
+
+pub fn Settings.read(node: json.Node) -> Settings {
+  var settings = Settings {}
+  settings.add_members("", node)
+  settings
+}
+
+fn Settings.add_members(edit self, prefix: Str, node: json.Node) {
+  for member in node.entries() {
+    name = "{prefix}{member.name}"
+    value = Value { json: json.normalize(member.value.json()) }
+    if member.value.value() is :object(_) and not value.is_empty_group() {
+      @add_members("{name}.", member.value)
+    } else if @values.has(name) {
+      fail member.value.error("is given twice, once nested and once by a dotted name")
+    } else {
+      @values[name] = value
+    }
+  }
+}
+
+fn Value.is_empty_group(self) -> Bool { @json == `{}` }
+
+// Whether the name is the group itself, or is nested in it.
+pub fn is_within(name: Str, group: Str) -> Bool {
+  rest = name.strip_prefix(group) else return false
+  rest.is_empty() or rest.starts_with(".")
+}
+
+// The groups around a.b.c are a and a.b.
+fn groups_around(name: Str) -> List<Text> {
+  var groups = List<Text>()
+  for at, byte in name.bytes {
+    if byte == '.' { groups.push(name[..at]) }
+  }
+
+  groups
+}
+
+// Fills the gaps from `fallback`. A plain value and a group of the same name replace each other, so
+// `"schedule": null` doesn't pick up a fallback's schedule.decay. An empty group does.
+pub fn Settings.filled_from(self, fallback: Settings) -> Settings {
+  claim every name, value in @values { result.values.get(name) == value }
+  claim every name, value in result.values {
+    @values.has(name) or fallback.values.get(name) == value
+  }
+
+  own_groups = Set.of(@values.keys().flat_map(name => groups_around(name)))
+  var filled = copy @values
+  for name, value in fallback.values {
+    if @values.has(name) or own_groups.has(name) or @has_value_around(name) { continue }
+    filled[name] = value
+  }
+
+  Settings { values: filled }
+}
+
+fn Settings.has_value_around(self, name: Str) -> Bool {
+  groups_around(name).any(group => @values.get(group) is some(value) and not value.is_empty_group())
+}
