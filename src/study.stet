@@ -1,0 +1,62 @@
+// What the records don't say: the defaults over time, and which settings mean nothing.
+import json
+import ./dates
+import ./settings { Settings, is_within }
+
+// A change to the defaults. Those that it doesn't name stay as they were.
+pub data Defaults { since: Moment, settings: Settings }
+
+pub data Study {
+  seed: Text = "seed",  // The name of the setting that holds the random seed.
+  ignored: List<Text> = [],
+  defaults: List<Defaults> = [],
+}
+
+pub fn parse(source: [u8]) -> Study {
+  document = json.parse(json.make_strict(source, :text))
+  document.deny_unknown_names(["seed", "ignore", "defaults"])
+  Study {
+    seed: document.at("seed").opt_text(min: 1) else Study {}.seed,
+    ignored: read_names(document.at("ignore")),
+    defaults: read_defaults(document.at("defaults")),
+  }
+}
+
+fn read_names(node: json.Node) -> List<Text> { node.opt_list(f: name => name.text(min: 1)) else [] }
+
+fn read_defaults(node: json.Node) -> List<Defaults> {
+  if not node.has_value() { return [] }
+  var changes = List<Defaults>()
+  for item in node.items() {
+    item.deny_unknown_names(["since", "settings"])
+    since = dates.read(item.at("since"))
+    if changes.any(change => change.since == since) {
+      fail item.at("since").error("is given twice")
+    }
+
+    changes.push(Defaults { since, settings: Settings.read(item.at("settings")) })
+  }
+
+  changes
+}
+
+// Whether a difference in this setting makes a different condition.
+pub fn Study.is_meaningful(self, name: Str) -> Bool {
+  name != @seed and not @ignored.any(group => is_within(name, group))
+}
+
+pub fn Study.defaults_at(self, started: Moment) -> Settings {
+  // No default applies before its date.
+  claim every name, value in result.values {
+    any change in @defaults {
+      change.since <= started and change.settings.values.get(name) == value
+    }
+  }
+
+  var current = Settings {}
+  for change in @defaults.sorted_by(change => change.since) {
+    if change.since <= started { current = change.settings.filled_from(current) }
+  }
+
+  current
+}
