@@ -1,5 +1,5 @@
 // Follows resumed runs back to the runs that they continue, and stitches their measurements.
-import ./measurements { Measurements, Point }
+import ./measurements { Measurements, Point, Window }
 import ./runs { Run }
 
 pub data Resume { checkpoint: Int, run: Frozen<Run> }
@@ -55,4 +55,19 @@ pub fn Chain.stitch(self) -> Measurements {
   }
 
   stitched
+}
+
+// A run, and the steps that its chain takes from it.
+pub data Leg { run: Frozen<Run>, window: Window }
+
+// A leg's window is empty if a later run went back past its start.
+pub fn Chain.legs(self) -> List<Leg> {
+  var legs = List<Leg>(), through: Int? = none
+  for resume in reverse @resumes {
+    legs.push(Leg { run: resume.run, window: Window { after: resume.checkpoint, through } })
+    through = min(resume.checkpoint, through else resume.checkpoint)
+  }
+
+  legs.push(Leg { run: @root, window: Window { through } })
+  legs.reversed()
 }

@@ -73,3 +73,33 @@ pub fn Measurements.resume(edit self, checkpoint: Int, child: Measurements) {
     @by_name.get_or_insert(next, empty).resume(checkpoint, child.by_name.get(next) else empty)
   }
 }
+
+// A range of steps. An end that's none is open.
+pub data Window { after: Int? = none, through: Int? = none }
+
+pub fn Window.is_empty(self) -> Bool {
+  @after is some(after) and @through is some(through) and through <= after
+}
+
+pub data Extent { first_step: Int, last_step: Int, value_count: Int }
+
+// Returns none if nothing was measured in the window.
+pub fn Measurements.extent(self, window: Window) -> Extent? {
+  extents = @by_name.filter_map((_, series) => series.extent(window))
+  Extent {
+    first_step: try extents.map(extent => extent.first_step).min(),
+    last_step: try extents.map(extent => extent.last_step).max(),
+    value_count: extents.sum(extent => extent.value_count),
+  }
+}
+
+fn Series.extent(self, window: Window) -> Extent? {
+  start = window.after.map(step => @count_through(step)) else 0
+  end = window.through.map(step => @count_through(step)) else @points.size
+  if start >= end { return none }
+  Extent {
+    first_step: @points[start].step,
+    last_step: @points[end - 1].step,
+    value_count: end - start,
+  }
+}
