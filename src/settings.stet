@@ -52,7 +52,7 @@ pub fn Settings.filled_from(self, fallback: Settings) -> Settings {
     @values.has(name) or fallback.values.get(name) == value
   }
 
-  own_groups = Set.of(@values.keys().flat_map(name => groups_around(name)))
+  own_groups = @groups()
   var filled = copy @values
   for name, value in fallback.values {
     if @values.has(name) or own_groups.has(name) or @has_value_around(name) { continue }
@@ -64,4 +64,16 @@ pub fn Settings.filled_from(self, fallback: Settings) -> Settings {
 
 fn Settings.has_value_around(self, name: Str) -> Bool {
   groups_around(name).any(group => @values.get(group) is some(value) and not value.is_empty_group())
+}
+
+// Drops each `{}` whose group has since been filled, as it no longer says anything.
+pub fn Settings.without_filled_groups(self) -> Settings {
+  groups = @groups()
+  var values = copy @values
+  values.retain((name, value) => not (value.is_empty_group() and groups.has(name)))
+  Settings { values }
+}
+
+fn Settings.groups(self) -> Set<Text> {
+  Set.of(@values.keys().flat_map(name => groups_around(name)))
 }

@@ -1,0 +1,58 @@
+// The meaningful settings of a trial over its whole length. A resume may change one partway.
+import ./settings { Settings, Value }
+
+// Here and in a Schedule, none means that the setting isn't set.
+pub data Change { after: Int, value: Value? }
+
+pub data Schedule { initial: Value? = none, changes: List<Change> = [] }
+
+pub data Setting { name: Text, schedule: Schedule }
+
+// The settings are sorted by name, so the order that a record gave them in doesn't affect `==`.
+pub type Setup { pub readonly settings: List<Setting> }
+
+// The settings that were in force after a checkpoint.
+pub data Phase { after: Int, settings: Settings }
+
+pub fn Setup.of(initial: Settings, phases: [Phase], is_meaningful: fn(Str) -> Bool) -> Setup {
+  var names = Set.of(initial.values.keys())
+  for phase in phases { names.extend(phase.settings.values.keys()) }
+  meaningful = names.keys().filter(name => is_meaningful(name)).sorted()
+  Setup {
+    settings: meaningful.map(name => Setting { name, schedule: follow(name, initial, phases) }),
+  }
+}
+
+fn follow(name: Str, initial: Settings, phases: [Phase]) -> Schedule {
+  var schedule = Schedule { initial: initial.values.get(name) }
+  for phase in phases {
+    change = Change { after: phase.after, value: phase.settings.values.get(name) }
+    if change.value != schedule.latest() { schedule.changes.push(change) }
+  }
+
+  schedule
+}
+
+fn Schedule.latest(self) -> Value? {
+  if @changes.last() is some(change) { change.value } else { @initial }
+}
+
+pub fn Setup.schedule(self, name: Str) -> Schedule {
+  at = @settings.partition_point(setting => setting.name < name)
+  if @settings.get(at) is some(setting) and setting.name == name {
+    setting.schedule
+  } else {
+    Schedule {}
+  }
+}
+
+pub fn Schedule.label(self) -> Text {
+  changes = @changes.map(change => " then {value_label(change.value)} after step {change.after}")
+  value_label(@initial) + changes.join("")
+}
+
+fn value_label(value: Value?) -> Text { value?.json else "(unset)" }
+
+pub fn label(chosen: [Setting]) -> Text {
+  chosen.map(setting => "{setting.name}={setting.schedule.label()}").join(", ")
+}

@@ -1,0 +1,78 @@
+// A trial is a chain of runs with its settings filled in.
+import json
+import ./chains { Chain }
+import ./settings { Settings, Value }
+import ./setups { Phase, Setup }
+import ./stretches { Stretch }
+import ./study { Study }
+
+pub data Trial {
+  id: Text,  // The id of its last run.
+  last_started: Moment,
+  setup: Setup,
+  seeds: List<Value>,        // Every seed that it used, or none if its first isn't known.
+  stretches: List<Stretch>,  // Where its values come from, in the order of their steps.
+  kept_defaults: List<KeptDefault>,
+  chain: Chain,
+}
+
+// A resumed run that inherited an old default, although a fresh run would have had a new one.
+pub data KeptDefault { run: Text, name: Text, kept: Value, newer: Value }
+
+pub fn Trial.of(chain: Chain, study: Study) -> Trial {
+  legs = chain.legs()
+  var filled = Settings {}, recorded = Settings {}, initial = Settings {}
+  var phases = List<Phase>(), kept_defaults = List<KeptDefault>()
+  for leg in legs {
+    defaults = study.defaults_at(leg.run.started)
+    filled = leg.run.settings.filled_from(filled.filled_from(defaults)).without_filled_groups()
+    recorded = leg.run.settings.filled_from(recorded)
+    if leg.window.is_empty() { continue }
+    if leg.window.after is some(after) {
+      phases.push(Phase { after, settings: filled })
+    } else {
+      initial = filled
+    }
+
+    for name, newer in defaults.values {
+      if recorded.values.has(name) or not study.is_meaningful(name) { continue }
+      if filled.values.get(name) is some(kept) and kept != newer {
+        kept_defaults.push(KeptDefault { run: leg.run.id, name, kept, newer })
+      }
+    }
+  }
+
+  last = legs[legs.size - 1].run
+  Trial {
+    id: last.id,
+    last_started: last.started,
+    setup: Setup.of(initial, phases, name => study.is_meaningful(name)),
+    seeds: seeds_used(study.seed, initial, phases),
+    stretches: legs.filter_map(leg => Stretch.of(leg.run.value, leg.window)),
+    kept_defaults,
+    chain,
+  }
+}
+
+// Returns none if the trial measured nothing.
+pub fn Trial.last_step(self) -> Int? { @stretches.last()?.extent.last_step }
+
+fn seeds_used(name: Str, initial: Settings, phases: [Phase]) -> List<Value> {
+  first = seed_in(initial, name) else return []
+  var seeds: List<Value> = [first]
+  for phase in phases {
+    if seed_in(phase.settings, name) is some(seed) { _ = seeds.push_unique(seed) }
+  }
+
+  seeds
+}
+
+// A seed that came from a command line is often exported in quotes, and "7" is the same seed as 7.
+fn seed_in(filled: Settings, name: Str) -> Value? {
+  seed = try filled.values.get(name)
+  if seed.json == "null" { return none }
+  quoted = json.unquote(seed.json) else return seed
+  if quoted.is_empty() or not quoted.bytes.all(byte => byte.is_digit()) { return seed }
+  first_digit = quoted.bytes.find_where(byte => byte != '0') else (quoted.size - 1)
+  Value { json: json.normalize(quoted[first_digit..]) catch _ { panic("digits are JSON") } }
+}

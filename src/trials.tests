@@ -1,0 +1,55 @@
+import ./runs { Run }
+import ./samples { run }
+
+// The default of dt changes on day 10.
+const study_json = `{"ignore": ["host"], "defaults": [`
+  + `{"since": "1970-01-01", "settings": {"dt": 1}}, {"since": "1970-01-11", "settings": {"dt": 2}}]}`
+
+fn trial(heap: [Frozen<Run>]) -> Trial {
+  Trial.of(chains.find_all(heap)[0], study.parse(study_json))
+}
+
+fn setup(heap: [Frozen<Run>]) -> Text { setups.label(trial(heap).setup.settings) }
+
+test "a fresh run takes the defaults of its day" {
+  expect setup([run("a", `{"seed": 1, "host": "x"}`, day: 9)]) == "dt=1"
+  expect setup([run("a", day: 10)]) == "dt=2"
+  expect setup([run("a", `{"dt": 1}`, day: 10)]) == "dt=1"
+}
+
+test "a resume inherits from its parent, and a default that has changed since is noted" {
+  heap = [run("a", `{"n": 4}`), run("b", from: ("a", 1), day: 10)]
+  expect setup(heap) == "dt=1, n=4"
+  expect trial(heap).kept_defaults
+    == [KeptDefault { run: "b", name: "dt", kept: Value { json: "1" }, newer: Value { json: "2" } }]
+  expect trial([run("a", `{"dt": 1}`), run("b", from: ("a", 1), day: 10)]).kept_defaults == []
+}
+
+test "a setting that a resume changes has both values" {
+  expect setup([run("a"), run("b", `{"dt": 3, "n": 4}`, from: ("a", 5))])
+    == "dt=1 then 3 after step 5, n=(unset) then 4 after step 5"
+}
+
+test "a run that was wholly superseded changes nothing" {
+  expect setup([
+    run("a"),
+    run("b", `{"dt": 3}`, from: ("a", 5)),
+    run("c", `{"dt": 1}`, from: ("b", 5)),
+  ]) == "dt=1"
+}
+
+test "an empty group is the same as leaving it out, once it's filled" {
+  expect setup([run("a", `{"grid": {"n": 4}}`), run("b", `{"grid": {}}`, from: ("a", 1))])
+    == "dt=1, grid.n=4"
+}
+
+test "a trial has every seed that it used, however they're written" {
+  first = each(`{"seed": 7}`, `{"seed": 7.0}`, `{"seed": "7"}`, `{"seed": "007"}`)
+  seeds = trial([run("a", first), run("b", `{"seed": "00"}`, from: ("a", 1))]).seeds
+  expect seeds.map(seed => seed.json) == ["7", "0"]
+}
+
+test "a later seed doesn't make up for an unknown first one" {
+  first = each(`{}`, `{"seed": null}`)
+  expect trial([run("a", first), run("b", `{"seed": 8}`, from: ("a", 1))]).seeds == []
+}
