@@ -9,6 +9,7 @@ import ./study { Study }
 pub data Trial {
   id: Text,  // The id of its last run.
   last_started: Moment,
+  last_step: Int,
   setup: Setup,
   seeds: List<Value>,        // Every seed that it used, or none if its first isn't known.
   stretches: List<Stretch>,  // Where its values come from, in the order of their steps.
@@ -19,8 +20,12 @@ pub data Trial {
 // A resumed run that inherited an old default, although a fresh run would have had a new one.
 pub data KeptDefault { run: Text, name: Text, kept: Value, newer: Value }
 
-pub fn Trial.of(chain: Chain, study: Study) -> Trial {
+// Returns none if the chain measured nothing, since a run that died at launch is no repeat.
+pub fn Trial.of(chain: Chain, study: Study) -> Trial? {
   legs = chain.legs()
+  used = legs.filter_map(leg => Stretch.of(leg.run.value, leg.window))
+  last_step = try used.last()?.extent.last_step
+
   var filled = Settings {}, recorded = Settings {}, initial = Settings {}
   var phases = List<Phase>(), kept_defaults = List<KeptDefault>()
   for leg in legs {
@@ -46,16 +51,14 @@ pub fn Trial.of(chain: Chain, study: Study) -> Trial {
   Trial {
     id: last.id,
     last_started: last.started,
+    last_step,
     setup: Setup.of(initial, phases, name => study.is_meaningful(name)),
     seeds: seeds_used(study.seed, initial, phases),
-    stretches: legs.filter_map(leg => Stretch.of(leg.run.value, leg.window)),
+    stretches: used,
     kept_defaults,
     chain,
   }
 }
-
-// Returns none if the trial measured nothing.
-pub fn Trial.last_step(self) -> Int? { @stretches.last()?.extent.last_step }
 
 fn seeds_used(name: Str, initial: Settings, phases: [Phase]) -> List<Value> {
   first = seed_in(initial, name) else return []

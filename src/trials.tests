@@ -6,7 +6,7 @@ const study_json = `{"ignore": ["host"], "defaults": [`
   + `{"since": "1970-01-01", "settings": {"dt": 1}}, {"since": "1970-01-11", "settings": {"dt": 2}}]}`
 
 fn trial(heap: [Frozen<Run>]) -> Trial {
-  Trial.of(chains.find_all(heap)[0], study.parse(study_json))
+  Trial.of(chains.find_all(heap)[0], study.parse(study_json)) else panic("it has a value")
 }
 
 fn setup(heap: [Frozen<Run>]) -> Text { setups.label(trial(heap).setup.settings) }
@@ -52,4 +52,8 @@ test "a trial has every seed that it used, however they're written" {
 test "a later seed doesn't make up for an unknown first one" {
   first = each(`{}`, `{"seed": null}`)
   expect trial([run("a", first), run("b", `{"seed": 8}`, from: ("a", 1))]).seeds == []
+}
+
+test "a chain that measured nothing is no trial" {
+  expect Trial.of(chains.find_all([run("a", steps: [])])[0], Study {}) is none
 }
