@@ -1,5 +1,5 @@
 // The meaningful settings of a trial over its whole length. A resume may change one partway.
-import ./settings { Settings, Value }
+import ./settings { Settings, Value, is_within }
 
 // Here and in a Schedule, none means that the setting isn't set.
 pub data Change { after: Int, value: Value? }
@@ -44,6 +44,16 @@ pub fn Setup.schedule(self, name: Str) -> Schedule {
   } else {
     Schedule {}
   }
+}
+
+// The settings that have one of these names, or are nested in one.
+pub fn Setup.select(self, groups: [Text]) -> List<Setting> {
+  @settings.filter(setting => groups.any(group => is_within(setting.name, group)))
+}
+
+// Sorts numbers first, by their size, and then the rest by their text.
+pub fn Schedule.sort_key(self) -> (F64, Text) {
+  (@initial?.json.to_float() else F64.infinity(), @label())
 }
 
 pub fn Schedule.label(self) -> Text {

@@ -9,17 +9,25 @@ pub data Defaults { since: Moment, settings: Settings }
 pub data Study {
   seed: Text = "seed",  // The name of the setting that holds the random seed.
   ignored: List<Text> = [],
+  split_by: List<Text> = [],  // Settings whose values separate one experiment from another.
   defaults: List<Defaults> = [],
 }
 
 pub fn parse(source: [u8]) -> Study {
   document = json.parse(json.make_strict(source, :text))
-  document.deny_unknown_names(["seed", "ignore", "defaults"])
-  Study {
+  document.deny_unknown_names(["seed", "ignore", "split_by", "defaults"])
+  study = Study {
     seed: document.at("seed").opt_text(min: 1) else Study {}.seed,
     ignored: read_names(document.at("ignore")),
+    split_by: read_names(document.at("split_by")),
     defaults: read_defaults(document.at("defaults")),
   }
+
+  if not study.split_by.all(name => study.is_meaningful(name)) {
+    fail document.at("split_by").error("can't name the seed or an ignored setting")
+  }
+
+  study
 }
 
 fn read_names(node: json.Node) -> List<Text> { node.opt_list(f: name => name.text(min: 1)) else [] }

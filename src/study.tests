@@ -28,5 +28,6 @@ test "an unclear study is refused" {
     ..,
   }
 
+  expect parse(`{"split_by": ["seed"]}`) fails json.Error { path: "split_by", .. }
   expect parse(`{"ignored": []}`) fails json.Error { path: "ignored", .. }
 }
