@@ -52,8 +52,7 @@ fn grid_position(factors: [Factor], setup: Setup) -> List<Int> {
 // Names a condition by what sets it apart from the others.
 pub fn Experiment.name_of(self, condition: Condition) -> Text {
   if @factors.is_empty() { return "the only condition" }
-  setups.label(@factors.map(factor => Setting {
-    name: factor.name,
-    schedule: condition.setup.schedule(factor.name),
-  }))
+  setups.label(condition.setup.pick(@factor_names()))
 }
+
+pub fn Experiment.factor_names(self) -> List<Text> { @factors.map(factor => factor.name) }

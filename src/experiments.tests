@@ -7,8 +7,6 @@ fn found(all_settings: [Str], split_by: [Text] = []) -> List<Experiment> {
   remodel.remodel(heap, Study { ignored: ["host"], split_by }).experiments
 }
 
-fn Experiment.factor_names(self) -> List<Text> { @factors.map(factor => factor.name) }
-
 fn Experiment.condition_names(self) -> List<Text> {
   @conditions.map(condition => @name_of(condition))
 }

@@ -46,6 +46,11 @@ pub fn Setup.schedule(self, name: Str) -> Schedule {
   }
 }
 
+// The settings with exactly these names, whether they're set or not.
+pub fn Setup.pick(self, names: [Text]) -> List<Setting> {
+  names.map(name => Setting { name, schedule: @schedule(name) })
+}
+
 // The settings that have one of these names, or are nested in one.
 pub fn Setup.select(self, groups: [Text]) -> List<Setting> {
   @settings.filter(setting => groups.any(group => is_within(setting.name, group)))

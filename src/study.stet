@@ -9,17 +9,19 @@ pub data Defaults { since: Moment, settings: Settings }
 pub data Study {
   seed: Text = "seed",  // The name of the setting that holds the random seed.
   ignored: List<Text> = [],
-  split_by: List<Text> = [],  // Settings whose values separate one experiment from another.
+  split_by: List<Text> = [],      // Settings whose values separate one experiment from another.
+  linked: List<List<Text>> = [],  // Sets of settings that were never meant to be crossed.
   defaults: List<Defaults> = [],
 }
 
 pub fn parse(source: [u8]) -> Study {
   document = json.parse(json.make_strict(source, :text))
-  document.deny_unknown_names(["seed", "ignore", "split_by", "defaults"])
+  document.deny_unknown_names(["seed", "ignore", "split_by", "linked", "defaults"])
   study = Study {
     seed: document.at("seed").opt_text(min: 1) else Study {}.seed,
     ignored: read_names(document.at("ignore")),
     split_by: read_names(document.at("split_by")),
+    linked: document.at("linked").opt_list(f: read_names) else [],
     defaults: read_defaults(document.at("defaults")),
   }
 

@@ -1,0 +1,86 @@
+// Finds the combinations of an experiment's levels that were never run.
+import big { Nat }
+import ./experiments { Experiment }
+import ./settings { is_within }
+import ./setups { Setting }
+
+pub type Combination = List<Setting>
+
+// The counts aren't Ints, since 64 switches that were tried one at a time would overflow one.
+pub data Coverage { possible_count: Nat, missing_count: Nat, first_missing: List<Combination> }
+
+pub fn Coverage.of(experiment: Experiment, linked: [List<Text>], max_listed: Size) -> Coverage {
+  // Each listed combination differs from every condition that was run.
+  claim every combination in result.first_missing { is_missing(experiment, combination) }
+
+  axes = find_axes(experiment, linked)
+  var possible_count = Nat.from_u64(1)
+  for axis in axes {
+    possible_count = possible_count.mul(Nat.from_u64(u64(axis.choices.size)))
+  }
+
+  missing_count = possible_count.checked_sub(Nat.from_u64(u64(experiment.conditions.size)))
+    else panic("each condition is a different combination")
+
+  Coverage {
+    possible_count,
+    missing_count,
+    first_missing: list_missing(experiment, axes, max_listed),
+  }
+}
+
+spec fn is_missing(experiment: Experiment, combination: [Setting]) -> Bool {
+  every condition in experiment.conditions {
+    any setting in combination { condition.setup.schedule(setting.name) != setting.schedule }
+  }
+}
+
+// One factor or several linked ones, and the ways that they were set.
+data Axis { choices: List<Combination> }
+
+fn find_axes(experiment: Experiment, linked: [List<Text>]) -> List<Axis> {
+  experiment.factor_names().group_by(name => axis_key(name, linked)).map((_, names) => {
+    choices = Set.of(experiment.conditions.map(condition => condition.setup.pick(names))).keys()
+    Axis {
+      choices: choices.sorted_by(choice => choice.map(setting => setting.schedule.sort_key())),
+    }
+  })
+}
+
+type AxisKey = link(Int) | alone(Text)
+
+fn axis_key(name: Str, linked: [List<Text>]) -> AxisKey {
+  at = linked.find_where(link => link.any(group => is_within(name, group))) else return :alone(name)
+  :link(at)
+}
+
+fn list_missing(experiment: Experiment, axes: [Axis], max_listed: Size) -> List<Combination> {
+  claim every combination in result { is_missing(experiment, combination) }
+
+  var missing = List<Combination>(), position = List.filled(axes.size, 0)
+  while missing.size < max_listed {
+    var combination = List<Setting>()
+    for at, axis in axes { combination.extend(axis.choices[position[at]]) }
+    if not was_run(experiment, combination) { missing.push(combination) }
+    if not advance(edit position, axes) { break }
+  }
+
+  missing
+}
+
+fn was_run(experiment: Experiment, combination: [Setting]) -> Bool {
+  experiment.conditions.any(condition => {
+    combination.all(setting => condition.setup.schedule(setting.name) == setting.schedule)
+  })
+}
+
+// Counts up like an odometer, and returns false after the last position.
+fn advance(edit position: [Int], axes: [Axis]) -> Bool {
+  for at, axis in reverse axes {
+    position[at] += 1
+    if position[at] < axis.choices.size { return true }
+    position[at] = 0
+  }
+
+  false
+}
