@@ -1,0 +1,29 @@
+import ./remodel
+import ./runs { Run }
+import ./samples { run }
+import ./study { Study }
+
+fn written(heap: [Frozen<Run>]) -> Text {
+  var bytes = List<u8>()
+  write(remodel.remodel(heap, Study {}).experiments, piece => bytes.extend(piece))
+  bytes.into_text() else panic("JSON is UTF-8")
+}
+
+test "the import has the stitched repeats, and not the duplicates" {
+  heap = [
+    run("a", `{"seed": 1, "dt": 1e-3, "n": "x"}`, steps: [1, 2]),
+    run("b", `{"dt": 2}`, steps: [2, 3], from: ("a", 1), loss: 0.25),
+    run("c", `{"seed": 1, "dt": 2, "n": "x"}`),
+    run("d", `{"seed": 1, "dt": 2, "n": "x"}`, loss: F64.infinity()),
+  ]
+  expect written(heap)
+    == `{"experiments":[{"name":"all runs","factors":["dt"],"conditions":[`
+      + `{"name":"dt=0.001 then 2 after step 1","settings":{"dt":0.001,"n":"x"},`
+      + `"changes":[{"setting":"dt","after_step":1,"value":2}],"trials":[{"id":"b","seeds":[1],`
+      + `"runs":[{"id":"a","first_step":1,"last_step":1},{"id":"b","first_step":2,"last_step":3}],`
+      + `"measurements":{"loss":[[1,1],[2,0.25],[3,0.25]]}}]},`
+      + `{"name":"dt=2","settings":{"dt":2,"n":"x"},"changes":[],"trials":[{"id":"d","seeds":[1],`
+      + `"runs":[{"id":"d","first_step":1,"last_step":1}],`
+      + `"measurements":{"loss":[[1,"Infinity"]]}}]}]}]}`
+      + "\n"
+}
