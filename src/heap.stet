@@ -1,0 +1,70 @@
+// Gathers runs from the files and folders that the user named.
+import io
+import json
+import ./runs { Run }
+
+pub data Heap {
+  runs: List<Frozen<Run>>,  // Sorted by id, and each id is there once.
+  exported_twice: List<Text> = [],
+  skipped_files: List<Text> = [],
+}
+
+// It has every problem, so that hundreds of files needn't be mended one attempt at a time.
+pub data BadInput { problems: List<Text> }
+
+data Export { file: Text, run: Frozen<Run> }
+
+type Loader {
+  by_id: Map<Text, Export> = Map(),
+  exported_twice: Set<Text> = Set(),
+  skipped_files: List<Text> = [],
+  problems: List<Text> = [],
+}
+
+// The study's file is passed over, so it may be kept among the runs.
+pub fn load(inputs: [Path], study_file: Path?) -> Heap {
+  var loader = Loader {}
+  for input in inputs {
+    loader.add_input(input, study_file) catch e { loader.problems.push("{e.unquoted()}") }
+  }
+
+  if not loader.problems.is_empty() { fail BadInput { problems: loader.problems } }
+  if loader.by_id.is_empty() { fail BadInput { problems: ["no runs were found"] } }
+  Heap {
+    runs: loader.by_id.map((_, export) => export.run).sorted_by(run => run.id[..]),
+    exported_twice: loader.exported_twice.keys().sorted(),
+    skipped_files: loader.skipped_files.sorted(),
+  }
+}
+
+fn Loader.add_input(edit self, input: Path, study_file: Path?) {
+  if io.stat(input)?.kind != :folder { return @add_file(input, study_file) }
+  for entry in io.walk(input, below => not is_hidden(below)) {
+    if entry.stat.kind is :folder or is_hidden(entry.name) { continue }
+    if entry.name.lower_ascii().ends_with(".json") {
+      @add_file(entry.path, study_file) catch e { @problems.push("{e.unquoted()}") }
+    } else {
+      @skipped_files.push(entry.path.text())
+    }
+  }
+}
+
+fn is_hidden(below: Str) -> Bool { below.split('/').any(name => name.starts_with(".")) }
+
+fn Loader.add_file(edit self, path: Path, study_file: Path?) {
+  if study_file is some(study) and io.is_same_file(path, study) { return }
+  found = runs.parse(io.read(path)) catch json.Error(e) {
+    return @problems.push("{path.text()}: {e}")
+  }
+
+  for run in take found { @add(Export { file: path.text(), run: Frozen.of(run) }) }
+}
+
+fn Loader.add(edit self, export: Export) {
+  id = export.run.id
+  match @by_id.get(id) {
+    none => @by_id[id] = export
+    some(earlier) if earlier.run == export.run => _ = @exported_twice.add(id)
+    some(earlier) => @problems.push("{export.file}: a different run {id} is in {earlier.file}")
+  }
+}
