@@ -1,17 +1,19 @@
-// remodel RUNS... --out FILE [--study FILE]
+// remodel RUNS... --out FILE [--study FILE] [--list-missing N]
 import cli
 import io
 import printf
 import ./heap { BadInput }
 import ./remodel
+import ./report
 import ./study { Study }
 import ./tracker
 
 // Remodels loose simulation runs as experiments, conditions and repeats.
 data Options {
-  inputs: Inputs,    // JSON files of runs, or folders of them
-  out: cli.File,     // write the tracker's import to this file
-  study: cli.File?,  // read dated defaults and ignored settings from this file
+  inputs: Inputs,           // JSON files of runs, or folders of them
+  out: cli.File,            // write the tracker's import to this file
+  study: cli.File?,         // read dated defaults and ignored settings from this file
+  list_missing: Size = 50,  // list up to N combinations that an experiment never ran
 }
 
 type Inputs = List<cli.File> where it.size > 0
@@ -50,6 +52,11 @@ fn run(options: Options) -> Exit {
   outcome = remodel.remodel(found.runs, plan)
   io.save_with(out, add => tracker.write(outcome.experiments, add)) catch e {
     complain("couldn't write the import: {e.unquoted()}")
+    return :write_failed
+  }
+
+  io.write_stdout(report.write(found, plan, outcome, options.list_missing)) catch e {
+    complain("couldn't write the report: {e.unquoted()}")
     return :write_failed
   }
 

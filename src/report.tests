@@ -1,0 +1,80 @@
+import ./runs { Run }
+import ./samples { run }
+
+fn reported(found: Heap, plan: Study = Study {}) -> Text {
+  write(found, plan, remodel.remodel(found.runs, plan), 1)
+}
+
+test "the report has abandoned stretches, duplicates and missing combinations" {
+  found = Heap {
+    runs: [
+      run("a", `{"seed": 1, "x": 1, "y": 1}`, steps: [1, 2, 3]),
+      run("b", steps: [1, 2], from: ("a", 1)),
+      run("c", `{"seed": 1, "x": 1, "y": 1}`, steps: [9]),
+      run("d", `{"seed": 1, "x": 2, "y": 2}`),
+    ],
+  }
+
+  expect reported(found) == """
+    4 runs became 1 experiment, 2 conditions and 2 trials.
+
+    Experiment: all runs
+      Varied settings:
+        x: 1 | 2
+        y: 1 | 2
+      Conditions:
+        x=1, y=1: 1 repeat (c)
+        x=2, y=2: 1 repeat (d)
+      Duplicate trials:
+        b shares seed 1 with c: a step 1 (1 value) + b step 2 (1 value)
+      Never run (2 of 4 combinations):
+        x=1, y=2
+        (raise --list-missing to see the rest)
+
+    Abandoned stretches:
+      a steps 2 to 3 (2 values): superseded by a resume from step 1
+
+    Replayed stretches:
+      b step 1 (1 value): not after its own checkpoint, so not used
+
+    """
+}
+
+test "the report has the runs that were left out, and what was assumed" {
+  found = Heap {
+    runs: [
+      Frozen.of(Run { ..run("a").into_owned(), overwritten_count: 2 }),
+      run("b"),
+      run("c", steps: []),
+      run("d", from: ("lost\n", 1)),
+      run("e", from: ("e", 1)),
+    ],
+    exported_twice: ["b"],
+    skipped_files: ["notes.txt"],
+  }
+
+  expect reported(found, Study { ignored: ["hots"] }) == """
+    5 runs became 1 experiment, 1 condition and 1 trial.
+
+    Experiment: all runs
+      Conditions:
+        the only condition: 1 repeat (b)
+      Duplicate trials:
+        a has no known seed, so it may repeat b: a step 1 (1 value)
+      Every combination was run.
+
+    Runs left out:
+      d resumes lost\u{FFFD}, which is missing
+      e resumes e, which doesn't lead back to a fresh start
+      c has no measurements to import
+
+    Warnings:
+      a replaced 2 values by logging a step again
+      a started with no value for seed
+      b started with no value for seed
+      b was exported more than once, and is used once
+      notes.txt was skipped, as it isn't a .json file
+      the study names hots, but no run has that setting
+
+    """
+}

@@ -1,0 +1,49 @@
+// Things that the user should check, as the program had to assume what they meant.
+import ./heap { Heap }
+import ./remodel { Outcome }
+import ./settings { is_within }
+import ./study { Study }
+import ./trials { Trial }
+
+pub fn find(heap: Heap, study: Study, outcome: Outcome) -> List<Text> {
+  var warnings = about_inputs(heap) + about_study(heap, study)
+  for experiment in outcome.experiments {
+    for condition in experiment.conditions {
+      for repeat in condition.repeats { warnings += about_trial(repeat, study) }
+      for duplicate in condition.duplicates { warnings += about_trial(duplicate.trial, study) }
+    }
+  }
+
+  Set.of(warnings).keys().sorted()  // Branches of one run have its warnings in common.
+}
+
+fn about_inputs(heap: Heap) -> List<Text> {
+  overwriting = heap.runs.filter(run => run.overwritten_count > 0)
+  heap.skipped_files.map(file => "{file} was skipped, as it isn't a .json file")
+    + heap.exported_twice.map(id => "{id} was exported more than once, and is used once")
+    + overwriting.map(
+      run => "{run.id} replaced {run.overwritten_count.with_noun("value")} by logging a step again"
+    )
+}
+
+// A name that matches nothing is likely a typo.
+fn about_study(heap: Heap, study: Study) -> List<Text> {
+  var known = Set<Text>()
+  for run in heap.runs { known.extend(run.settings.values.keys()) }
+  for change in study.defaults { known.extend(change.settings.values.keys()) }
+  named = study.ignored + study.split_by + study.linked.join([])
+  unknown = named.filter(group => not known.any(name => is_within(name, group)))
+  unknown.map(group => "the study names {group}, but no run has that setting")
+}
+
+fn about_trial(trial: Trial, study: Study) -> List<Text> {
+  var warnings = trial.kept_defaults.map(stale => {
+    "{stale.run} inherits {stale.name}={stale.kept.json}, but the default had become {stale.newer.json}"
+  })
+
+  if trial.seeds.is_empty() {
+    warnings.push("{trial.id} started with no value for {study.seed}")
+  }
+
+  warnings
+}
