@@ -1,0 +1,57 @@
+#!/usr/bin/env python3
+"""Runs the built program, $PROGRAM, on months of runs. An argument sets the steps in a trial."""
+import itertools
+import json
+import os
+import subprocess
+import sys
+
+STEPS = int(sys.argv[1]) if len(sys.argv) > 1 else 1000
+CHECKPOINT = STEPS // 2
+
+
+def loss(step, is_resumed):
+    return (2 if is_resumed else 1) / (step + 3)
+
+
+def save(name, settings, steps, parent=None):
+    record = {
+        "id": name,
+        "started": "2026-03-01",
+        "resumed_from": parent and {"run": parent, "step": CHECKPOINT},
+        "settings": settings,
+        "measurements": [
+            {"step": step, "loss": loss(step, parent), "energy": step * 1e-300, "count": step}
+            for step in steps
+        ],
+    }
+    with open(f"runs/{name}.json", "w") as file:
+        file.write(json.dumps(record))
+
+
+os.mkdir("runs")
+constants = {f"option{n}": n for n in range(200)}
+for size, rate, (attempt, seed) in itertools.product(range(10), range(10), enumerate([1, 2, 3, 3])):
+    if size != rate:
+        name = f"{size}-{rate}-{attempt}"
+        save(name, {**constants, "size": size, "rate": rate, "seed": seed}, range(CHECKPOINT + 10))
+        save(f"{name}-resumed", {}, range(CHECKPOINT + 1, STEPS), parent=name)
+
+command = [os.environ["PROGRAM"], "runs", "--out", "import.json"]
+report = subprocess.check_output(command, text=True)
+assert report.startswith("720 runs became 1 experiment, 90 conditions and 270 trials.")
+assert "Never run (10 of 100 combinations)" in report
+assert report.count("shares seed 3") == 90
+assert report.count("(27 values): superseded") == 360
+
+with open("import.json") as file:
+    [experiment] = json.load(file)["experiments"]
+assert experiment["factors"] == ["rate", "size"]
+expected = {
+    "loss": [[step, loss(step, step > CHECKPOINT)] for step in range(STEPS)],
+    "energy": [[step, step * 1e-300] for step in range(STEPS)],
+    "count": [[step, step] for step in range(STEPS)],
+}
+for condition in experiment["conditions"]:
+    assert [trial["seeds"] for trial in condition["trials"]] == [[1], [2], [3]]
+    assert all(trial["measurements"] == expected for trial in condition["trials"])
