@@ -12,6 +12,12 @@ pub data Heap {
 // It has every problem, so that hundreds of files needn't be mended one attempt at a time.
 pub data BadInput { problems: List<Text> }
 
+// The error's own text is meant for a log, and would hide a name such as val/loss.
+pub fn problem_in(file: Path, error: json.Error) -> Text {
+  place = if error.path.is_empty() { "" } else { "{error.path}: " }
+  "{file.text()}: {place}{error.reason}"
+}
+
 data Export { file: Text, run: Frozen<Run> }
 
 type Loader {
@@ -54,7 +60,7 @@ fn is_hidden(below: Str) -> Bool { below.split('/').any(name => name.starts_with
 fn Loader.add_file(edit self, path: Path, study_file: Path?) {
   if study_file is some(study) and io.is_same_file(path, study) { return }
   found = runs.parse(io.read(path)) catch json.Error(e) {
-    return @problems.push("{path.text()}: {e}")
+    return @problems.push(problem_in(path, e))
   }
 
   for run in take found { @add(Export { file: path.text(), run: Frozen.of(run) }) }

@@ -30,7 +30,7 @@ table Exit     | code: u8 {
 fn load_study(file: Path?) -> Study {
   path = file else return Study {}
   source = io.read(path)
-  study.parse(source) catch e { fail BadInput { problems: ["{path.text()}: {e}"] } }
+  study.parse(source) catch e { fail BadInput { problems: [heap.problem_in(path, e)] } }
 }
 
 // An import among the runs could replace one, and would be read as a run next time.

@@ -45,9 +45,11 @@ test "every bad file is named, and nothing is written" with scenarios {
   with_tool(() => {
     write_file("runs/c.json", first.replace("0.5", "0.6"))
     write_file("runs/d.json", first.replace("2026-03-01", "March"))
+    write_file("runs/e.json", first.replace(`"loss": 0.5`, `"val/loss": []`))
     expect run_command("runs gone -o out") == refusal("""
       runs/c.json: a different run a is in runs/a.json
-      remodel: runs/d.json: "started": must be like 2026-03-01 or 2026-03-01T09:30:00Z
+      remodel: runs/d.json: started: must be like 2026-03-01 or 2026-03-01T09:30:00Z
+      remodel: runs/e.json: measurements[0].val/loss: must be a number
       remodel: gone: no such file or folder
       """)
     expect read_file("out") is none
