@@ -17,3 +17,22 @@ SPEC.md leaves these open. Each has the answer that the program gives today.
 5. A default never replaces a setting that a run recorded, and never applies to a run from before its date.
 6. Nothing vanishes silently: what isn't in the import is in the report.
 7. A combination is reported as never run only if no trial ran it.
+
+## Other rules
+- Settings compare by exact value: 0.001 and 1e-3 are the same, while 1 and "1" differ, and so do null and unset. Only for a seed is "7" the same as 7.
+- A plain value and a group of the same name replace each other, so `"schedule": null` takes no default for `schedule.decay`.
+- A date alone means its start, and a date or a time with no offset is in UTC.
+- A resume that changes a meaningful setting makes a condition of its own, such as "dt=1 then 2 after step 100". So does one that gets a default for a setting that its parent didn't have. To treat an extended run as a repeat, ignore the setting that holds its length.
+- What a resumed run logs at or before its checkpoint isn't used, and is reported as replayed.
+- A resume supersedes its parent even if it logged nothing, or stopped sooner than the parent did.
+- A run that was resumed twice makes two trials. They share its seed, so under one condition only one counts. Its steps are abandoned only after the later checkpoint.
+- A trial has every seed that its runs used. Two trials of a condition that share any seed are duplicates.
+- A trial that started with a missing or null seed counts only if it's its condition's only repeat.
+- Of duplicates, the one that counts has a known seed, then got furthest, then had its last run started latest, then has the id that sorts last.
+- A trial with no measurements is no repeat, and its combination doesn't count as run.
+- If one run logs a measurement twice at a step, the later row wins, with a warning.
+- A run that was exported twice is used once, with a warning. Two different runs with one id are refused.
+- An unknown member in a run or in the study is refused, as it may be a typo. So are two sets of defaults with one date.
+- A setting that's in several of the study's `linked` lists belongs to the first.
+- In a folder, names that begin with a dot are passed over without a warning. Links to folders aren't followed.
+- The import can't be an input, or be inside an input folder. It replaces an older import completely or not at all.
