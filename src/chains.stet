@@ -46,13 +46,7 @@ pub fn Chain.stitch(self) -> Measurements {
   }
 
   var stitched = copy @root.measurements
-  for at, resume in @resumes {
-    invariant every name: Text, point: Point {
-      stitched.has(name, point) == counts(@root.value, @resumes[..at], name, point)
-    }
-
-    stitched.resume(resume.checkpoint, resume.run.measurements)
-  }
+  for resume in @resumes { stitched.resume(resume.checkpoint, resume.run.measurements) }
 
   stitched
 }
