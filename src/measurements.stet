@@ -58,6 +58,7 @@ pub fn Measurements.resume(edit self, checkpoint: Int, child: Measurements) {
       == if point.step <= checkpoint { (old self).has(name, point) } else { child.has(name, point) }
   }
 
+  // A name that both have comes up twice, and the second time changes nothing.
   empty = Series {}
   names = @by_name.keys() + child.by_name.keys()
   for at, next in names {

@@ -11,7 +11,7 @@ pub data Trial {
   last_started: Moment,
   last_step: Int,
   setup: Setup,
-  seeds: List<Value>,        // Every seed that it used, or none if its first isn't known.
+  seeds: List<Value>,        // Every seed that it used, or empty if its first isn't known.
   stretches: List<Stretch>,  // Where its values come from, in the order of their steps.
   kept_defaults: List<KeptDefault>,
   chain: Chain,
@@ -30,6 +30,8 @@ pub fn Trial.of(chain: Chain, study: Study) -> Trial? {
   var phases = List<Phase>(), kept_defaults = List<KeptDefault>()
   for leg in legs {
     defaults = study.defaults_at(leg.run.started)
+
+    // What a run recorded comes first, then its parent's settings, and then its day's defaults.
     filled = leg.run.settings.filled_from(filled.filled_from(defaults)).without_filled_groups()
     recorded = leg.run.settings.filled_from(recorded)
     if leg.window.is_empty() { continue }
