@@ -39,7 +39,13 @@ test "a seed that's reused at a resume is still reused" {
   expect grouped([run("a", one), run("b", two, from: ("a", 1)), run("c", two)]) == ["c b=c"]
 }
 
+test "a negative seed in quotes is still the same seed" {
+  expect grouped([run("a", `{"seed": -7}`), run("b", `{"seed": "-7"}`), run("c", `{"seed": 7}`)])
+    == ["b c a=b"]
+}
+
 test "an unknown seed only counts when it's alone" {
   expect grouped([run("a"), run("b")]) == ["b a=b"]
+  expect grouped([run("a", one), run("b", `{"seed": ""}`)]) == ["a b=a"]
   expect grouped([run("a", one), run("b", two), run("c", steps: [9])]) == ["a b c=b"]
 }

@@ -1,6 +1,6 @@
 // A trial is a chain of runs with its settings filled in.
-import json
 import ./chains { Chain }
+import ./seeds
 import ./settings { Settings, Value }
 import ./setups { Phase, Setup }
 import ./stretches { Stretch }
@@ -64,20 +64,12 @@ pub fn Trial.of(chain: Chain, study: Study) -> Trial? {
 
 fn seeds_used(name: Str, initial: Settings, phases: [Phase]) -> List<Value> {
   first = seed_in(initial, name) else return []
-  var seeds: List<Value> = [first]
+  var used: List<Value> = [first]
   for phase in phases {
-    if seed_in(phase.settings, name) is some(seed) { _ = seeds.push_unique(seed) }
+    if seed_in(phase.settings, name) is some(seed) { _ = used.push_unique(seed) }
   }
 
-  seeds
+  used
 }
 
-// A seed that came from a command line is often exported in quotes, and "7" is the same seed as 7.
-fn seed_in(filled: Settings, name: Str) -> Value? {
-  seed = try filled.values.get(name)
-  if seed.json == "null" { return none }
-  quoted = json.unquote(seed.json) else return seed
-  if quoted.is_empty() or not quoted.bytes.all(byte => byte.is_digit()) { return seed }
-  first_digit = quoted.bytes.find_where(byte => byte != '0') else (quoted.size - 1)
-  Value { json: json.normalize(quoted[first_digit..]) catch _ { panic("digits are JSON") } }
-}
+fn seed_in(filled: Settings, name: Str) -> Value? { seeds.identify(try filled.values.get(name)) }
