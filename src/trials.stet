@@ -32,7 +32,7 @@ pub fn Trial.of(chain: Chain, study: Study) -> Trial? {
     defaults = study.defaults_at(leg.run.started)
 
     // What a run recorded comes first, then its parent's settings, and then its day's defaults.
-    filled = leg.run.settings.filled_from(filled.filled_from(defaults)).without_filled_groups()
+    filled = leg.run.settings.filled_from(filled).filled_from(defaults).without_filled_groups()
     recorded = leg.run.settings.filled_from(recorded)
     if leg.window.is_empty() { continue }
     if leg.window.after is some(after) {

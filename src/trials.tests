@@ -43,6 +43,13 @@ test "an empty group is the same as leaving it out, once it's filled" {
     == "dt=1, grid.n=4"
 }
 
+test "a resume that turns a group on takes the group's other defaults" {
+  plan = study.parse(`{"defaults": [{"since": "1970-01-01", "settings": {"grid": {"m": 8}}}]}`)
+  heap = [run("a", `{"grid": null}`), run("b", `{"grid": {"n": 4}}`, from: ("a", 1))]
+  found = Trial.of(chains.find_all(heap)[0], plan) else panic("it has a value")
+  expect found.setup.schedule("grid.m").label() == "(unset) then 8 after step 1"
+}
+
 test "a trial has every seed that it used, however they're written" {
   first = each(`{"seed": 7}`, `{"seed": 7.0}`, `{"seed": "7"}`, `{"seed": "007"}`)
   seeds = trial([run("a", first), run("b", `{"seed": "00"}`, from: ("a", 1))]).seeds
