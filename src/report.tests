@@ -78,3 +78,38 @@ test "the report has the runs that were left out, and what was assumed" {
 
     """
 }
+
+// The report's warnings when the defaults change on day 10, between a run and its two resumes.
+fn warnings_after_change(earlier: Str, later: Str, recorded: Str = `{}`) -> Text? {
+  plan = study.parse(
+    `{"defaults": [{"since": "1970-01-01", "settings": `
+      + earlier
+      + `}, {"since": "1970-01-11", "settings": `
+      + later
+      + `}]}`
+  )
+  heap = [
+    run("a", `{"seed": 1}`),
+    run("b", steps: [2], from: ("a", 1), day: 9),
+    run("c", recorded, steps: [3], from: ("b", 2), day: 10),
+  ]
+  copy try reported(Heap { runs: heap }, plan).cut_text("Warnings:").1?.trim()
+}
+
+test "the report says when a resume inherits a default that has since changed" {
+  expect warnings_after_change(`{"dt": 1}`, `{"dt": 2}`)
+    == "c inherits dt=1, but the default had become 2"
+}
+
+test "it says so too when the default changed between a plain value and a group" {
+  expect warnings_after_change(`{"grid": null}`, `{"grid": {"n": 4}}`)
+    == "c inherits grid.n=(unset), but the default had become 4"
+  expect warnings_after_change(`{"grid": {"n": 4}}`, `{"grid": null}`)
+    == "c inherits grid=(unset), but the default had become null"
+}
+
+test "it doesn't if the default is the same, or the resume recorded the setting" {
+  expect warnings_after_change(`{"dt": 1}`, `{"dt": 1.0}`) is none
+  expect warnings_after_change(`{"dt": 1}`, `{"dt": 2}`, `{"dt": 1}`) is none
+  expect warnings_after_change(`{"grid": {"n": 1}}`, `{"grid": {"n": 2}}`, `{"grid": null}`) is none
+}

@@ -66,7 +66,7 @@ pub fn Schedule.label(self) -> Text {
   value_label(@initial) + changes.join("")
 }
 
-fn value_label(value: Value?) -> Text { value?.json else "(unset)" }
+pub fn value_label(value: Value?) -> Text { value?.json else "(unset)" }
 
 pub fn label(chosen: [Setting]) -> Text {
   chosen.map(setting => "{setting.name}={setting.schedule.label()}").join(", ")

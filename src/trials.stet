@@ -17,8 +17,10 @@ pub data Trial {
   chain: Chain,
 }
 
-// A resumed run that inherited an old default, although a fresh run would have had a new one.
-pub data KeptDefault { run: Text, name: Text, kept: Value, newer: Value }
+// A resumed run that inherited an old default, although a fresh run would have had a new one. If
+// the default changed between a plain value and a group, the new name isn't set, and `kept` is
+// none.
+pub data KeptDefault { run: Text, name: Text, kept: Value?, newer: Value }
 
 // Returns none if the chain measured nothing, since a run that died at launch is no repeat.
 pub fn Trial.of(chain: Chain, study: Study) -> Trial? {
@@ -41,9 +43,11 @@ pub fn Trial.of(chain: Chain, study: Study) -> Trial? {
       initial = filled
     }
 
-    for name, newer in defaults.values {
+    as_if_fresh = recorded.filled_from(defaults).without_filled_groups()
+    for name, newer in as_if_fresh.values {
       if recorded.values.has(name) or not study.is_meaningful(name) { continue }
-      if filled.values.get(name) is some(kept) and kept != newer {
+      kept = filled.values.get(name)
+      if kept != newer {
         kept_defaults.push(KeptDefault { run: leg.run.id, name, kept, newer })
       }
     }

@@ -2,6 +2,7 @@
 import ./heap { Heap }
 import ./remodel { Outcome }
 import ./settings { is_within }
+import ./setups
 import ./study { Study }
 import ./trials { Trial }
 
@@ -38,7 +39,8 @@ fn about_study(heap: Heap, study: Study) -> List<Text> {
 
 fn about_trial(trial: Trial, study: Study) -> List<Text> {
   var warnings = trial.kept_defaults.map(stale => {
-    "{stale.run} inherits {stale.name}={stale.kept.json}, but the default had become {stale.newer.json}"
+    kept = setups.value_label(stale.kept)
+    "{stale.run} inherits {stale.name}={kept}, but the default had become {stale.newer.json}"
   })
 
   if trial.seeds.is_empty() {
