@@ -31,6 +31,7 @@ SPEC.md leaves these open. Each has the answer that the program gives today.
 - A seed is unknown if it's missing, null, NaN, `""` or `{}`. A trial that started with an unknown seed counts only if it's its condition's only repeat. An unknown seed at a resume adds none.
 - Of duplicates, the one that counts has a known seed, then got furthest, then had its last run started latest, then has the id that sorts last.
 - A trial with no measurements is no repeat, and its combination doesn't count as run.
+- A run with no measurements still passes its settings on to its resumes, and gets a warning.
 - If one run logs a measurement twice at a step, the later row wins, with a warning.
 - A run that was exported twice is used once, with a warning. Two different runs with one id are refused.
 - An unknown member in a run or in the study is refused, as it may be a typo. So are two sets of defaults with one date.

@@ -79,6 +79,11 @@ test "the report has the runs that were left out, and what was assumed" {
     """
 }
 
+test "a run that gave its trial nothing but settings is named" {
+  heap = [run("a", `{"seed": 1}`, steps: []), run("b", steps: [2], from: ("a", 1))]
+  expect reported(Heap { runs: heap }).ends_with("Warnings:\n  a logged no measurements\n")
+}
+
 // The report's warnings when the defaults change on day 10, between a run and its two resumes.
 fn warnings_after_change(earlier: Str, later: Str, recorded: Str = `{}`) -> Text? {
   plan = study.parse(

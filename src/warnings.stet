@@ -1,5 +1,6 @@
 // Things that the user should check, as the program had to assume what they meant.
 import ./heap { Heap }
+import ./measurements { Window }
 import ./remodel { Outcome }
 import ./settings { is_within }
 import ./setups
@@ -42,6 +43,13 @@ fn about_trial(trial: Trial, study: Study) -> List<Text> {
     kept = setups.value_label(stale.kept)
     "{stale.run} inherits {stale.name}={kept}, but the default had become {stale.newer.json}"
   })
+
+  // Such a run has no stretch, so nothing else would name it.
+  for leg in trial.chain.legs() {
+    if leg.run.measurements.extent(Window {}) is none {
+      warnings.push("{leg.run.id} logged no measurements")
+    }
+  }
 
   if trial.seeds.is_empty() {
     warnings.push("{trial.id} started with no value for {study.seed}")
