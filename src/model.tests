@@ -1,0 +1,205 @@
+// A slow model of the whole job, which asks about one step at a time. It keeps settings nested, and
+// calls none of the program's code.
+import ./sketches { Given, Grid, Metric, Month, Sketches, logged_value }
+
+// These reach to before the first checkpoint and after the last.
+pub const all_steps = [0, 1, 2, 3, 4]
+
+const all_names: List<Text> = ["dt", "grid", "grid.x", "grid.y"]
+
+// The defaults that each month brings, from January on.
+const changes: List<Given> = [
+  Given { dt: :one, grid: :group(:one, none) },
+  Given { dt: :two, grid: :group(none, :two) },
+]
+
+pub data Model { sketches: Sketches }
+
+pub fn Model.study_json(self) -> Text {
+  defaults = List.filled_by(changes.size, at => {
+    "\{\"since\": \"2026-0{at + 1}-01\", \"settings\": {changes[at].written().finish()}}"
+  })
+
+  "\{\"ignore\": [\"host\"], \"defaults\": [{defaults.join(",")}]}"
+}
+
+pub fn Model.runs(self) -> List<Int> { List.filled_by(@sketches.size, at => at) }
+
+pub fn Model.parent(self, at: Int) -> Int? { @sketches[at].parent_at(at) }
+
+pub fn Model.is_orphan(self, at: Int) -> Bool {
+  var ancestor = at
+  for _ in @sketches {
+    ancestor = @parent(ancestor) else return false
+    if ancestor >= @sketches.size { return true }
+  }
+
+  true
+}
+
+pub fn Model.leaves(self) -> List<Int> {
+  @runs().filter(at => not @is_orphan(at) and not @runs().any(other => @parent(other) == at))
+}
+
+// The run that a step of this run's history comes from.
+pub fn Model.owner(self, at: Int, step: Int) -> Int {
+  if @parent(at) is some(parent) and step <= @sketches[at].checkpoint {
+    @owner(parent, step)
+  } else {
+    at
+  }
+}
+
+pub fn Model.logged(self, at: Int, step: Int, metric: Metric) -> Int? {
+  logged_value(at, try @sketches[at].rows.find_last_where(row => row.0 == step and row.1 == metric))
+}
+
+fn over(top: Given, under: Given) -> Given {
+  grid: Grid? = match (top.grid, under.grid) {
+    (some(:group(x, y)), some(:group(old_x, old_y))) => :group(x else old_x, y else old_y)
+    else => top.grid else under.grid
+  }
+
+  Given { dt: top.dt else under.dt, grid, seed: top.seed else under.seed }
+}
+
+fn Model.defaults(self, month: Month) -> Given {
+  var current = Given {}
+  for change in changes.first_items(month) { current = over(change, current) }
+  current
+}
+
+fn Model.filled(self, at: Int) -> Given {
+  inherited = @parent(at).map(parent => @filled(parent)) else Given {}
+  over(over(@sketches[at].given, inherited), @defaults(@sketches[at].month))
+}
+
+fn value_in(given: Given, name: Str) -> Text? {
+  match (name, given.grid) {
+    ("dt", _) => given.dt?.json
+    ("grid", some(:off)) => "null"
+    ("grid", some(:group(none, none))) => `{}`
+    ("grid.x", some(:group(x, _))) => x?.json
+    ("grid.y", some(:group(_, y))) => y?.json
+    else => none
+  }
+}
+
+// A setting's value at each step.
+pub data Timeline { name: Text, values: List<Text?> }
+
+pub fn Model.condition(self, leaf: Int) -> List<Timeline> {
+  all_names.map(name => Timeline {
+    name,
+    values: all_steps.map(step => value_in(@filled(@owner(leaf, step)), name)),
+  })
+}
+
+// The steps after which it changes.
+pub fn Timeline.turns(self) -> List<Int> {
+  all_steps[..all_steps.size - 1].filter(step => @values[step] != @values[step + 1])
+}
+
+pub fn label(timelines: [Timeline]) -> Text {
+  labels = timelines.map(timeline => {
+    shown = timeline.values.map(value => value else "(unset)")
+    turns = timeline.turns().map(step => " then {shown[step + 1]} after step {step}")
+    "{timeline.name}={shown[0]}{turns.join("")}"
+  })
+
+  labels.join(", ")
+}
+
+pub fn Model.seeds(self, leaf: Int) -> List<Int> {
+  by_step = all_steps.map(step => @filled(@owner(leaf, step)).seed)
+  if by_step[0] is not some(:number(_)) { return [] }
+  Set.of(by_step.filter_map(seed => if seed is some(:number(n)) { Int(n) } else { none })).keys()
+}
+
+pub type Values = Map<Text, List<(Int, Int)>>
+
+pub fn Model.values(self, leaf: Int) -> Values {
+  var values = Values()
+  for step in all_steps {
+    for metric in Metric.all {
+      value = @logged(@owner(leaf, step), step, metric) else continue
+      values.get_or_insert(metric.name, []).push((step, value))
+    }
+  }
+
+  values
+}
+
+pub data Span { run: Int, first_step: Int, last_step: Int, value_count: Int }
+
+// What a run logged at these steps.
+pub fn Model.span(self, at: Int, steps: [Int]) -> Span? {
+  count_at =
+    all_steps.map(step => Metric.all.count(metric => @logged(at, step, metric) is not none))
+  measured = steps.filter(step => count_at[step] > 0)
+  Span {
+    run: at,
+    first_step: try measured.first(),
+    last_step: try measured.last(),
+    value_count: measured.sum(step => count_at[step]),
+  }
+}
+
+pub fn Model.spans(self, leaf: Int) -> List<Span> {
+  all_steps.group_by(step => @owner(leaf, step)).filter_map((at, steps) => @span(at, steps))
+}
+
+pub fn Model.repeats(self) -> List<Int> {
+  ranks = @leaves().filter_map(leaf => {
+    (@seeds(leaf).size > 0, try @spans(leaf).last()?.last_step, @sketches[leaf].month, leaf)
+  })
+
+  var kept = List<Int>()
+  for (is_seeded, _, _, leaf) in ranks.sorted().reversed() {
+    rivals = kept.filter(other => @condition(other) == @condition(leaf))
+    if rivals.all(other => is_seeded and not @seeds(other).any(seed => @seeds(leaf).has(seed))) {
+      kept.push(leaf)
+    }
+  }
+
+  kept
+}
+
+pub fn Model.unused_steps(self, at: Int) -> List<Int> {
+  all_steps.filter(step => not @leaves().any(leaf => @owner(leaf, step) == at))
+}
+
+// Each condition, and the last run of each of its repeats.
+pub data Experiment { name: Text, repeats: Map<List<Timeline>, List<Int>> }
+
+pub fn Model.experiments(self) -> List<Experiment> {
+  repeats = @repeats().sorted().group_by(leaf => @condition(leaf))
+  if repeats.is_empty() { [] } else { [Experiment { name: "all runs", repeats }] }
+}
+
+pub fn Experiment.factors(self) -> List<Text> {
+  all_names.filter(name => @choices([name]).size > 1)
+}
+
+// The ways that these settings were set together.
+fn Experiment.choices(self, names: [Text]) -> List<List<Timeline>> {
+  Set.of(@repeats.keys().map(condition => pick(condition, names))).keys()
+}
+
+fn pick(condition: [Timeline], names: [Text]) -> List<Timeline> {
+  condition.filter(timeline => names.has(timeline.name))
+}
+
+pub fn Experiment.name_of(self, condition: [Timeline]) -> Text {
+  if @repeats.size == 1 { "the only condition" } else { label(pick(condition, @factors())) }
+}
+
+pub fn Experiment.missing(self) -> List<Text> {
+  var all: List<List<Timeline>> = [[]]
+  for name in @factors() {
+    all = all.flat_map(start => @choices([name]).map(choice => start + choice))
+  }
+
+  tried = @choices(@factors())
+  all.filter(combination => not tried.has(combination)).map(label)
+}
