@@ -1,27 +1,13 @@
 // A slow model of the whole job, which asks about one step at a time. It keeps settings nested, and
 // calls none of the program's code.
-import ./sketches { Given, Grid, Metric, Month, Sketches, logged_value }
+import ./sketches { Given, Grid, Metric, Month, Sketches, StudySketch, logged_value }
 
 // These reach to before the first checkpoint and after the last.
 pub const all_steps = [0, 1, 2, 3, 4]
 
 const all_names: List<Text> = ["dt", "grid", "grid.x", "grid.y"]
 
-// The defaults that each month brings, from January on.
-const changes: List<Given> = [
-  Given { dt: :one, grid: :group(:one, none) },
-  Given { dt: :two, grid: :group(none, :two) },
-]
-
-pub data Model { sketches: Sketches }
-
-pub fn Model.study_json(self) -> Text {
-  defaults = List.filled_by(changes.size, at => {
-    "\{\"since\": \"2026-0{at + 1}-01\", \"settings\": {changes[at].written().finish()}}"
-  })
-
-  "\{\"ignore\": [\"host\"], \"defaults\": [{defaults.join(",")}]}"
-}
+pub data Model { sketches: Sketches, plan: StudySketch }
 
 pub fn Model.runs(self) -> List<Int> { List.filled_by(@sketches.size, at => at) }
 
@@ -65,7 +51,10 @@ fn over(top: Given, under: Given) -> Given {
 
 fn Model.defaults(self, month: Month) -> Given {
   var current = Given {}
-  for change in changes.first_items(month) { current = over(change, current) }
+  for since in 1..=month {
+    current = over(@plan.defaults.get(since) else Given {}, current)
+  }
+
   current
 }
 
@@ -89,7 +78,7 @@ fn value_in(given: Given, name: Str) -> Text? {
 pub data Timeline { name: Text, values: List<Text?> }
 
 pub fn Model.condition(self, leaf: Int) -> List<Timeline> {
-  all_names.map(name => Timeline {
+  all_names.filter(name => not @plan.is_ignored(name)).map(name => Timeline {
     name,
     values: all_steps.map(step => value_in(@filled(@owner(leaf, step)), name)),
   })
@@ -173,8 +162,20 @@ pub fn Model.unused_steps(self, at: Int) -> List<Int> {
 pub data Experiment { name: Text, repeats: Map<List<Timeline>, List<Int>> }
 
 pub fn Model.experiments(self) -> List<Experiment> {
-  repeats = @repeats().sorted().group_by(leaf => @condition(leaf))
-  if repeats.is_empty() { [] } else { [Experiment { name: "all runs", repeats }] }
+  by_name = @repeats().sorted().group_by(leaf => @experiment_name(leaf))
+  by_name.keys()
+    .sorted()
+    .map(name => Experiment { name, repeats: by_name[name].group_by(leaf => @condition(leaf)) })
+}
+
+fn Model.experiment_name(self, leaf: Int) -> Text {
+  if @plan.splits().is_empty() { return "all runs" }
+  splitting = @condition(leaf).filter(timeline => {
+    @plan.splits().any(name => name.covers(timeline.name))
+      and timeline.values.any(value => value is not none)
+  })
+
+  if splitting.is_empty() { "other runs" } else { label(splitting) }
 }
 
 pub fn Experiment.factors(self) -> List<Text> {
@@ -194,12 +195,20 @@ pub fn Experiment.name_of(self, condition: [Timeline]) -> Text {
   if @repeats.size == 1 { "the only condition" } else { label(pick(condition, @factors())) }
 }
 
-pub fn Experiment.missing(self) -> List<Text> {
-  var all: List<List<Timeline>> = [[]]
-  for name in @factors() {
-    all = all.flat_map(start => @choices([name]).map(choice => start + choice))
+pub fn Experiment.missing(self, plan: StudySketch) -> List<Text> {
+  var all: List<List<Timeline>> = [[]], left = @factors()
+  for link in plan.linked {
+    linked = left.filter(factor => link.any(name => name.covers(factor)))
+    all = crossed(all, @choices(linked))
+    left.retain(factor => not linked.has(factor))
   }
 
+  for factor in left { all = crossed(all, @choices([factor])) }
   tried = @choices(@factors())
-  all.filter(combination => not tried.has(combination)).map(label)
+  in_order = all.map(combination => combination.sorted_by(timeline => timeline.name[..]))
+  in_order.filter(combination => not tried.has(combination)).map(label)
+}
+
+fn crossed(starts: [List<Timeline>], choices: [List<Timeline>]) -> List<List<Timeline>> {
+  starts.flat_map(start => choices.map(choice => start + choice))
 }

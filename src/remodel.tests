@@ -3,7 +3,7 @@ import json { Json, RawJson }
 import ./coverage { Coverage }
 import ./model { Model, Timeline, Values }
 import ./setups
-import ./sketches { Given, Sketch, Sketches, heap_json }
+import ./sketches { Given, Sketch, Sketches, StudySketch, heap_json }
 import ./tracker
 
 data Import is Json { experiments: List<ImportedExperiment> }
@@ -85,25 +85,28 @@ fn check_leftovers(plain: Model, found: Leftovers) {
   }
 }
 
-fn check_coverage(plain: Model, found: [Experiment]) {
+fn check_coverage(plain: Model, plan: Study, found: [Experiment]) {
   for at, experiment in plain.experiments() {
-    missing = experiment.missing()
-    covered = Coverage.of(found[at], [], missing.size + 1)
-    expect covered.first_missing.map(combination => setups.label(combination)).sorted()
-      == missing.sorted()
+    missing = experiment.missing(plain.plan)
+    covered = Coverage.of(found[at], plan.linked, missing.size + 1)
+    listed = covered.first_missing.map(
+      combination => setups.label(combination.sorted_by(setting => setting.name[..]))
+    )
+    expect listed.sorted() == missing.sorted()
     expect covered.missing_count.to_u64() == u64(missing.size)
+    expect covered.possible_count.to_u64() == u64(missing.size + experiment.repeats.size)
   }
 }
 
 fn check_against_model(plain: Model) {
-  heap = runs.parse(heap_json(plain.sketches)).map(run => Frozen.of(run))
-  plan = study.parse(plain.study_json())
+  heap = runs.parse(heap_json(plain.sketches, plain.plan)).map(run => Frozen.of(run))
+  plan = study.parse(plain.plan.json())
   outcome = remodel(heap, plan)
   written = import_of(outcome)
   expect written == import_of(remodel(heap.reversed(), plan))
   check_import(plain, written)
   check_leftovers(plain, outcome.leftovers)
-  check_coverage(plain, outcome.experiments)
+  check_coverage(plain, plan, outcome.experiments)
 }
 
 fn import_of(outcome: Outcome) -> List<u8> {
@@ -112,16 +115,23 @@ fn import_of(outcome: Outcome) -> List<u8> {
   bytes
 }
 
-test "any heap matches the model" (sketches: Sketches) { check_against_model(Model { sketches }) }
+test "any heap matches the model" (sketches: Sketches, plan: StudySketch) {
+  check_against_model(Model { sketches, plan })
+}
 
-test "a heap with no orphans, and so longer chains, matches the model" (sketches: Sketches) {
+test "a heap with no orphans, and so longer chains, matches the model" (
+  sketches: Sketches,
+  plan: StudySketch,
+) {
   check_against_model(Model {
     sketches: sketches.map(sketch => Sketch { ..sketch, is_stray: false }),
+    plan,
   })
 }
 
 test "a heap with one condition, where seeds often collide, matches the model" (
   sketches: Sketches,
+  plan: StudySketch,
 ) {
   alike = sketches.map(sketch => Sketch {
     ..sketch,
@@ -129,5 +139,5 @@ test "a heap with one condition, where seeds often collide, matches the model" (
     given: Given { dt: :one, grid: :off, seed: sketch.given.seed },
   })
 
-  check_against_model(Model { sketches: alike })
+  check_against_model(Model { sketches: alike, plan })
 }

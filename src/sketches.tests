@@ -1,5 +1,5 @@
-// Small heaps for tests to generate, and the JSON that they stand for. Each choice has few values,
-// so that runs often have one in common.
+// Small heaps and studies for tests to generate, and the JSON that they stand for. Each choice has
+// few values, so that runs often have one in common.
 import json
 
 pub type Small = Int where 0 <= it <= 3
@@ -33,6 +33,60 @@ pub data Sketch {
 
 pub type Sketches = List<Sketch> where it.size <= 10
 
+pub table Name | text: Str {
+  dt           | "dt"
+  grid         | "grid"
+  grid_x       | "grid.x"
+  grid_y       | "grid.y"
+}
+
+pub fn Name.covers(self, setting: Str) -> Bool {
+  setting == @text or (self is :grid and setting != "dt")
+}
+
+pub type Names = List<Name> where it.size <= 2
+pub type Links = List<Names> where it.size <= 2
+
+pub data StudySketch {
+  defaults: Map<Month, Given> = Map(),
+  ignored: Name? = none,
+  split_by: Names = [],
+  linked: Links = [],
+  is_seed_nested: Bool = false,
+}
+
+pub fn StudySketch.is_ignored(self, setting: Str) -> Bool {
+  @ignored is some(name) and name.covers(setting)
+}
+
+// A study that splits by an ignored setting is refused, which study.tests tries.
+pub fn StudySketch.splits(self) -> List<Name> {
+  @split_by.filter(name => not @is_ignored(name.text))
+}
+
+fn StudySketch.seed_name(self) -> Str {
+  if @is_seed_nested { "rng.seed" } else { "seed" }
+}
+
+pub fn StudySketch.json(self) -> Text {
+  defaults = @defaults.map((month, given) => {
+    json.object()
+      .put("since", "2026-0{month}-01")
+      .object("settings", given.written(@seed_name()))
+      .finish()
+  })
+
+  json.object()
+    .put("seed", if @is_seed_nested { some(@seed_name()) } else { none })
+    .texts("ignore", ["host", @ignored?.text else "host"])
+    .put("split_by", texts(@splits()))
+    .put("linked", @linked.map(link => texts(link)))
+    .raw_list("defaults", defaults)
+    .finish()
+}
+
+fn texts(names: [Name]) -> List<Text> { names.map(name => name.text) }
+
 // A run's id is its position.
 pub fn Sketch.parent_at(self, at: Int) -> Int? {
   parent = try @parent
@@ -42,11 +96,11 @@ pub fn Sketch.parent_at(self, at: Int) -> Int? {
 // Each value says which run and row it came from.
 pub fn logged_value(at: Int, row: Int) -> Int { row * 10 + at }
 
-pub fn heap_json(sketches: Sketches) -> Text {
-  "[{List.filled_by(sketches.size, at => sketches[at].record(at)).join(",")}]"
+pub fn heap_json(sketches: Sketches, plan: StudySketch) -> Text {
+  "[{List.filled_by(sketches.size, at => sketches[at].record(at, plan.seed_name())).join(",")}]"
 }
 
-fn Sketch.record(self, at: Int) -> Text {
+fn Sketch.record(self, at: Int, seed_name: Str) -> Text {
   rows = List.filled_by(@rows.size, row => {
     (step, metric) = @rows[row]
     json.object().put("step", step).put(metric.name, logged_value(at, row)).finish()
@@ -61,12 +115,15 @@ fn Sketch.record(self, at: Int) -> Text {
     .put("id", "{at}")
     .put("started", "2026-0{@month}-01")
     .raw("resumed_from", origin)
-    .raw("settings", @given.written(@is_respelled).raw("host", "\{\"rack\": {at}}").finish())
+    .raw(
+      "settings",
+      @given.written(seed_name, @is_respelled).raw("host", "\{\"rack\": {at}}").finish(),
+    )
     .raw_list("measurements", rows)
     .finish()
 }
 
-pub fn Given.written(self, is_respelled: Bool = false) -> json.Writer {
+fn Given.written(self, seed_name: Str, is_respelled: Bool = false) -> json.Writer {
   var out = with_level(json.object(), "dt", @dt, is_respelled)
   match @grid {
     none => {}
@@ -81,8 +138,8 @@ pub fn Given.written(self, is_respelled: Bool = false) -> json.Writer {
 
   match @seed {
     none => out
-    some(:unknown) => out.raw("seed", if is_respelled { `"NaN"` } else { "null" })
-    some(:number(n)) => out.raw("seed", if is_respelled { "\"{n}\"" } else { "{n}" })
+    some(:unknown) => out.raw(seed_name, if is_respelled { `"NaN"` } else { "null" })
+    some(:number(n)) => out.raw(seed_name, if is_respelled { "\"{n}\"" } else { "{n}" })
   }
 }
 
