@@ -27,6 +27,11 @@ pub fn Model.leaves(self) -> List<Int> {
   @runs().filter(at => not @is_orphan(at) and not @runs().any(other => @parent(other) == at))
 }
 
+// The runs from a fresh start to this one.
+pub fn Model.history(self, at: Int) -> List<Int> {
+  (@parent(at).map(parent => @history(parent)) else []) + [at]
+}
+
 // The run that a step of this run's history comes from.
 pub fn Model.owner(self, at: Int, step: Int) -> Int {
   if @parent(at) is some(parent) and step <= @sketches[at].checkpoint {
@@ -72,6 +77,24 @@ fn value_in(given: Given, name: Str) -> Text? {
     ("grid.y", some(:group(_, y))) => y?.json
     else => none
   }
+}
+
+fn Model.recorded(self, at: Int) -> Given {
+  over(@sketches[at].given, @parent(at).map(parent => @recorded(parent)) else Given {})
+}
+
+// Each setting that would differ if no default were inherited, with the value that it has and the
+// one that it would have.
+pub fn Model.kept_defaults(self, at: Int) -> List<(Text, Text, Text)> {
+  fresh = over(@recorded(at), @defaults(@sketches[at].month))
+  all_names.filter(name => not @plan.is_ignored(name)).filter_map(name => {
+    (kept, newer) = (value_in(@filled(at), name) else "(unset)", try value_in(fresh, name))
+    if kept == newer or value_in(@recorded(at), name) is not none {
+      none
+    } else {
+      (name, kept, newer)
+    }
+  })
 }
 
 // A setting's value at each step.
@@ -138,6 +161,8 @@ pub fn Model.spans(self, leaf: Int) -> List<Span> {
   all_steps.group_by(step => @owner(leaf, step)).filter_map((at, steps) => @span(at, steps))
 }
 
+pub fn Model.trials(self) -> List<Int> { @leaves().filter(leaf => @spans(leaf).size > 0) }
+
 pub fn Model.repeats(self) -> List<Int> {
   ranks = @leaves().filter_map(leaf => {
     (@seeds(leaf).size > 0, try @spans(leaf).last()?.last_step, @sketches[leaf].month, leaf)
@@ -156,6 +181,13 @@ pub fn Model.repeats(self) -> List<Int> {
 
 pub fn Model.unused_steps(self, at: Int) -> List<Int> {
   all_steps.filter(step => not @leaves().any(leaf => @owner(leaf, step) == at))
+}
+
+// The last step that any resume took from this run or its ancestors.
+pub fn Model.last_step_carried_on(self, at: Int) -> Int {
+  descendants = @leaves().filter(leaf => @history(leaf).has(at))
+  carried = all_steps.filter(step => descendants.any(leaf => @history(at).has(@owner(leaf, step))))
+  carried.max() else panic("step 0 is always the fresh start's")
 }
 
 // Each condition, and the last run of each of its repeats.

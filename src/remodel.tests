@@ -3,7 +3,7 @@ import json { Json, RawJson }
 import ./coverage { Coverage }
 import ./model { Model, Timeline, Values }
 import ./setups
-import ./sketches { Given, Sketch, Sketches, StudySketch, heap_json }
+import ./sketches { Sketch, Sketches, StudySketch, heap_json }
 import ./tracker
 
 data Import is Json { experiments: List<ImportedExperiment> }
@@ -133,11 +133,5 @@ test "a heap with one condition, where seeds often collide, matches the model" (
   sketches: Sketches,
   plan: StudySketch,
 ) {
-  alike = sketches.map(sketch => Sketch {
-    ..sketch,
-    is_stray: false,
-    given: Given { dt: :one, grid: :off, seed: sketch.given.seed },
-  })
-
-  check_against_model(Model { sketches: alike, plan })
+  check_against_model(Model { sketches: sketches.map(sketch => sketch.with_one_condition()), plan })
 }

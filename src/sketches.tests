@@ -93,6 +93,11 @@ pub fn Sketch.parent_at(self, at: Int) -> Int? {
   if parent < at or @is_stray { parent } else { none }
 }
 
+// With the settings alike, seeds often collide.
+pub fn Sketch.with_one_condition(self) -> Sketch {
+  Sketch { ..self, is_stray: false, given: Given { dt: :one, grid: :off, seed: @given.seed } }
+}
+
 // Each value says which run and row it came from.
 pub fn logged_value(at: Int, row: Int) -> Int { row * 10 + at }
 
