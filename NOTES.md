@@ -36,5 +36,5 @@ SPEC.md leaves these open. Each has the answer that the program gives today.
 - A run that was exported twice is used once, with a warning. Two different runs with one id are refused.
 - An unknown member in a run or in the study is refused, as it may be a typo. So are two sets of defaults with one date.
 - A setting that's in several of the study's `linked` lists belongs to the first.
-- In a folder, names that begin with a dot are passed over without a warning. Links to folders aren't followed.
+- In a folder, names that begin with a dot are passed over without a warning. Links to folders aren't followed, and a link to a .json file outside the folder is refused.
 - The import can't be an input, or be inside an input folder. It replaces an older import completely or not at all.

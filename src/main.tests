@@ -34,6 +34,31 @@ test "runs are read from a folder, which may hold the study and other files" wit
   })
 }
 
+test "a run that was exported twice is used once, and the report says so" with scenarios {
+  with_tool(() => {
+    write_file("runs/copy.JSON", first.replace(`"grid": {"n": 4}`, `"grid.n": 4.0`))
+    write_file("runs/notes.txt", "junk")
+    printed = run_command("runs -o out").stdout
+    expect printed.starts_with("2 runs became 1 experiment, 1 condition and 1 trial.")
+    expect printed.ends_with("""
+      Warnings:
+        a was exported more than once, and is used once
+        runs/notes.txt was skipped, as it isn't a .json file
+
+      """)
+  })
+}
+
+test "--list-missing limits the list, and not the count" with scenarios {
+  with_tool(() => {
+    write_file("runs/c.json", first.replace(`"a"`, `"c"`).replace(`"n": 4`, `"n": 8, "m": 1`))
+    title = "Never run (2 of 4 combinations):\n"
+    expect run_command("runs -o out").stdout
+      .contains(title + "    grid.m=1, grid.n=4\n    grid.m=(unset), grid.n=8\n\n")
+    expect run_command("runs -o out --list-missing 0").stdout.contains(title + "    (raise")
+  })
+}
+
 test "an orphan is left out, with exit code 1" with scenarios {
   with_tool(() => {
     expect run_command("runs/more -o out").exit_code == 1
@@ -61,6 +86,15 @@ test "a missing study or an empty heap is refused" with scenarios {
     write_file("empty", "[]")
     expect run_command("empty -o out") == refusal("no runs were found")
     expect run_command("runs -s gone -o out") == refusal("gone: no such file or folder")
+  })
+}
+
+test "a bad study or command line is refused, and nothing is written" with scenarios {
+  with_tool(() => {
+    write_file("study", `{"ignore": ["host"], "ignore": []}`)
+    expect run_command("runs -s study -o out") == refusal("study: has a duplicate key in an object")
+    expect run_command(each("-o out", "runs", "runs -o out --list-missing -1")).exit_code == 2
+    expect read_file("out") is none
   })
 }
 

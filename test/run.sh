@@ -16,3 +16,11 @@ code=0
 test "$code" = 2
 grep -q 'must be outside' errors
 cmp original runs/r1.json
+
+# Nor can it replace a run that's only reached by a link.
+mv runs/r1.json outside.json
+ln -s ../outside.json runs/r1.json
+code=0
+"$PROGRAM" runs --out outside.json 2> errors || code=$?
+test "$code" = 2
+cmp original outside.json
