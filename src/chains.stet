@@ -1,23 +1,130 @@
 // Follows resumed runs back to the runs that they continue, and stitches their measurements.
+part proofs/chains
+
 import ./measurements { Measurements, Point, Window }
 import ./runs { Run }
 
 pub data Resume { checkpoint: Int, run: Frozen<Run> }
 
-// A fresh start and the runs that carried it on, each resumed from the one before.
-pub data Chain { root: Frozen<Run>, resumes: List<Resume> }
+// A fresh start and the runs that carried it on.
+pub type Chain { pub readonly root: Frozen<Run>, pub readonly resumes: List<Resume> }
+  claim @root.resumed_from is none
+  // Each run's own record says that it resumes the one before, from that checkpoint.
+  claim every at, resume in @resumes {
+    resumes_from(resume, if at == 0 { @root } else { @resumes[at - 1].run })
+  }
+
+spec fn resumes_from(resume: Resume, parent: Frozen<Run>) -> Bool {
+  resume.run.resumed_from is some(saved)
+    and saved.run == parent.id
+    and saved.step == resume.checkpoint
+}
+
+// The root is at 0, and the last run is at `@resumes.size`.
+pub spec fn Chain.run_at(self, at: Int) -> Frozen<Run> {
+  if 1 <= at <= @resumes.size { @resumes[at - 1].run } else { @root }
+}
+
+pub spec fn Chain.last(self) -> Frozen<Run> { @run_at(@resumes.size) }
+
+pub spec fn Chain.has(self, id: Text) -> Bool {
+  any at in 0..=@resumes.size { @run_at(at).id == id }
+}
+
+pub spec fn Chain.is_drawn_from(self, runs: [Frozen<Run>]) -> Bool {
+  every at in 0..=@resumes.size {
+    any run in runs { identical(run, @run_at(at)) }
+  }
+}
+
+pub spec fn is_resumed(runs: [Frozen<Run>], id: Text) -> Bool {
+  any run in runs { run.resumed_from is some(saved) and saved.run == id }
+}
 
 // Finds a chain for each run that nothing resumed, so a run that was resumed twice is in two. A run
 // is in none if its ancestors are missing or go in a circle.
 pub fn find_all(runs: [Frozen<Run>]) -> List<Chain> {
+  proved require runs.all_distinct(run => run.id)
+  claim every chain in result {
+    chain.is_drawn_from(runs) and not is_resumed(runs, chain.last().id)
+  }
+
+  // A run whose history leads back to a fresh start is never left out.
+  claim every history: Chain {
+    if history.is_drawn_from(runs) {
+      any chain in result { chain.has(history.last().id) }
+    }
+  }
+
   by_id = Map.of(runs, run => (run.id, run))
   parents = Set.of(runs.filter_map(run => run.resumed_from?.run))
-  runs.filter(run => not parents.has(run.id)).filter_map(last => trace_back(by_id, last))
+  prove every run in runs { by_id.get(run.id) is some(listed) and identical(listed, run) }
+  prove every run in runs { parents.has(run.id) == is_resumed(runs, run.id) }
+  var found = List<Chain>()
+  for at, last in runs {
+    invariant every chain in found {
+      chain.is_listed_in(by_id) and not is_resumed(runs, chain.last().id)
+    }
+
+    invariant every done in runs[..at], whole: Chain {
+      if whole.is_listed_in(by_id) and whole.last().id == done.id and not parents.has(done.id) {
+        any chain in found { chain.last().id == done.id }
+      }
+    }
+
+    if not parents.has(last.id) and trace_back(by_id, last) is some(chain) { found.push(chain) }
+  }
+
+  prove every history: Chain {
+    if history.is_drawn_from(runs) {
+      any chain in found { chain.has(history.last().id) }
+    }
+  } by {
+    leads_to_a_last_run(history, runs, by_id, found)
+  }
+
+  found
+}
+
+spec fn Chain.is_listed_in(self, by_id: Map<Text, Frozen<Run>>) -> Bool {
+  every at in 0..=@resumes.size {
+    by_id.get(@run_at(at).id) is some(run) and identical(run, @run_at(at))
+  }
 }
 
 fn trace_back(by_id: Map<Text, Frozen<Run>>, last: Frozen<Run>) -> Chain? {
+  proved require every id, run in by_id { run.id == id }
+  proved require by_id.get(last.id) is some(run) and identical(run, last)
+  claim if result is some(chain) { chain.is_listed_in(by_id) and identical(chain.last(), last) }
+  claim every chain: Chain {
+    if chain.is_listed_in(by_id) and chain.last().id == last.id { result is not none }
+  }
+
+  prove every chain: Chain {
+    if chain.is_listed_in(by_id) { chain.resumes.size < by_id.size }
+  } by {
+    has_fewer_resumes_than_runs(chain, by_id)
+  }
+
   var run = last, resumes = List<Resume>()
   while run.resumed_from is some(checkpoint) {
+    invariant by_id.get(run.id) is some(listed) and identical(listed, run)
+    invariant every resume in resumes {
+      by_id.get(resume.run.id) is some(listed) and identical(listed, resume.run)
+    }
+
+    invariant identical(last, if resumes.size == 0 { run } else { resumes[0].run })
+    invariant every at, resume in resumes {
+      resumes_from(resume, if at + 1 == resumes.size { run } else { resumes[at + 1].run })
+    }
+
+    invariant every chain: Chain {
+      if chain.is_listed_in(by_id) and chain.last().id == last.id {
+        resumes.size <= chain.resumes.size
+          and identical(run, chain.run_at(chain.resumes.size - resumes.size))
+      }
+    }
+
     if resumes.size == by_id.size { return none }  // Some run has come up twice.
     resumes.push(Resume { checkpoint: checkpoint.step, run })
     run = try by_id.get(checkpoint.run)

@@ -26,9 +26,12 @@ type Loader {
   skipped_files: List<Text> = [],
   problems: List<Text> = [],
 }
+  claim every id, export in @by_id { export.run.id == id }
 
 // The study's file is passed over, so it may be kept among the runs.
 pub fn load(inputs: [Path], study_file: Path?) -> Heap {
+  claim if succeeds { result.runs.all_distinct(run => run.id) }
+
   var loader = Loader {}
   for input in inputs {
     loader.add_input(input, study_file) catch e { loader.problems.push("{e.unquoted()}") }

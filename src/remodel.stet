@@ -13,8 +13,9 @@ pub data Outcome {
   unmeasured: List<Chain>,  // Those that have no values, and so are no trials.
 }
 
-// No two of the runs may have the same id.
 pub fn remodel(heap: [Frozen<Run>], study: Study) -> Outcome {
+  proved require heap.all_distinct(run => run.id)
+
   all_chains = chains.find_all(heap)
   var measured = List<Trial>(), unmeasured = List<Chain>()
   for chain in all_chains {
