@@ -137,6 +137,13 @@ spec fn is_superseded(step: Int, later: [Resume]) -> Bool {
   any resume in later { step > resume.checkpoint }
 }
 
+// Whether the trial takes this step from the run at this position.
+pub spec fn Chain.takes(self, at: Int, step: Int) -> Bool {
+  0 <= at <= @resumes.size
+    and (at == 0 or step > @resumes[at - 1].checkpoint)
+    and every later in at..@resumes.size { step <= @resumes[later].checkpoint }
+}
+
 // A value counts if its run logged it after its own checkpoint, and no later run superseded it.
 spec fn counts(root: Run, resumes: [Resume], name: Text, point: Point) -> Bool {
   (root.measurements.has(name, point) and not is_superseded(point.step, resumes))
@@ -152,6 +159,12 @@ pub fn Chain.stitch(self) -> Measurements {
     result.has(name, point) == counts(@root.value, @resumes, name, point)
   }
 
+  claim every at in 0..=@resumes.size, name: Text, point: Point {
+    if @takes(at, point.step) {
+      result.has(name, point) == @run_at(at).measurements.has(name, point)
+    }
+  }
+
   var stitched = copy @root.measurements
   for resume in @resumes { stitched.resume(resume.checkpoint, resume.run.measurements) }
 
@@ -161,10 +174,31 @@ pub fn Chain.stitch(self) -> Measurements {
 // A run, and the steps that its chain takes from it.
 pub data Leg { run: Frozen<Run>, window: Window }
 
+// Whether `step` is the lowest checkpoint of the resumes from `from` on, or none if there are none.
+spec fn is_first_checkpoint(step: Int?, resumes: [Resume], from: Int) -> Bool {
+  lowest = step else return from == resumes.size
+  0 <= from
+    and (every later in from..resumes.size { lowest <= resumes[later].checkpoint })
+    and any later in from..resumes.size { lowest == resumes[later].checkpoint }
+}
+
+pub spec fn Chain.has_leg(self, at: Int, leg: Leg) -> Bool {
+  identical(leg.run, @run_at(at))
+    and leg.window.after == leg.run.resumed_from?.step
+    and is_first_checkpoint(leg.window.through, @resumes, at)
+}
+
 // A leg's window is empty if a later run went back past its start.
 pub fn Chain.legs(self) -> List<Leg> {
+  claim result.size == @resumes.size + 1
+  claim every at, leg in result { @has_leg(at, leg) }
+  claim every at, leg in result, step: Int { leg.window.has(step) == @takes(at, step) }
+
   var legs = List<Leg>(), through: Int? = none
-  for resume in reverse @resumes {
+  for at, resume in reverse @resumes {
+    invariant legs.size == @resumes.size - at and is_first_checkpoint(through, @resumes, at)
+    invariant every done, leg in legs { @has_leg(@resumes.size - done, leg) }
+
     legs.push(Leg { run: resume.run, window: Window { after: resume.checkpoint, through } })
     through = min(resume.checkpoint, through else resume.checkpoint)
   }

@@ -78,14 +78,29 @@ pub fn Measurements.resume(edit self, checkpoint: Int, child: Measurements) {
 // A range of steps. An end that's none is open.
 pub data Window { after: Int? = none, through: Int? = none }
 
+pub spec fn Window.has(self, step: Int) -> Bool {
+  (if @after is some(after) { step > after } else { true })
+    and (if @through is some(through) { step <= through } else { true })
+}
+
 pub fn Window.is_empty(self) -> Bool {
   @after is some(after) and @through is some(through) and through <= after
 }
 
 pub data Extent { first_step: Int, last_step: Int, value_count: Int }
 
+pub spec fn Extent.has(self, step: Int) -> Bool { @first_step <= step <= @last_step }
+
 // Returns none if nothing was measured in the window.
 pub fn Measurements.extent(self, window: Window) -> Extent? {
+  claim every name: Text, point: Point {
+    if @has(name, point) and window.has(point.step) {
+      result is some(found) and found.has(point.step)
+    }
+  }
+
+  claim if result is some(found) { window.has(found.first_step) and window.has(found.last_step) }
+
   extents = @by_name.filter_map((_, series) => series.extent(window))
   Extent {
     first_step: try extents.map(extent => extent.first_step).min(),
@@ -95,6 +110,12 @@ pub fn Measurements.extent(self, window: Window) -> Extent? {
 }
 
 fn Series.extent(self, window: Window) -> Extent? {
+  claim every point in @points {
+    if window.has(point.step) { result is some(found) and found.has(point.step) }
+  }
+
+  claim if result is some(found) { window.has(found.first_step) and window.has(found.last_step) }
+
   start = window.after.map(step => @count_through(step)) else 0
   end = window.through.map(step => @count_through(step)) else @points.size
   if start >= end { return none }
