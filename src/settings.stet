@@ -28,20 +28,43 @@ fn Settings.add_members(edit self, prefix: Str, node: json.Node) {
 
 fn Value.is_empty_group(self) -> Bool { @json == `{}` }
 
+// Whether the name is the group's, then a dot, and then anything.
+pub spec fn is_nested(name: Text, group: Text) -> Bool {
+  group.size < name.size
+    and name.bytes[..group.size] == group.bytes
+    and name.bytes[group.size] == '.'
+}
+
 // Whether the name is the group itself, or is nested in it.
 pub fn is_within(name: Str, group: Str) -> Bool {
+  claim result == (name == group or is_nested(name, group))
+
   rest = name.strip_prefix(group) else return false
   rest.is_empty() or rest.starts_with(".")
 }
 
 // The groups around a.b.c are a and a.b.
 fn groups_around(name: Str) -> List<Text> {
+  claim every group: Text { result.has(group) == is_nested(name, group) }
+
   var groups = List<Text>()
   for at, byte in name.bytes {
+    invariant every group: Text {
+      groups.has(group) == (is_nested(name, group) and group.size < at)
+    }
+
     if byte == '.' { groups.push(name[..at]) }
   }
 
   groups
+}
+
+// Whether these settings say nothing about the name: not itself, a member of it, or a plain value
+// in place of its group.
+pub spec fn Settings.has_gap_at(self, name: Text) -> Bool {
+  every own, value in @values {
+    own != name and not is_nested(own, name) and (value.json == `{}` or not is_nested(name, own))
+  }
 }
 
 // Fills the gaps from `fallback`. A plain value and a group of the same name replace each other, so
@@ -50,6 +73,11 @@ pub fn Settings.filled_from(self, fallback: Settings) -> Settings {
   claim every name, value in @values { result.values.get(name) == value }
   claim every name, value in result.values {
     @values.has(name) or fallback.values.get(name) == value
+  }
+
+  claim every name: Text {
+    result.values.get(name)
+      == if @has_gap_at(name) { fallback.values.get(name) } else { @values.get(name) }
   }
 
   own_groups = @groups()
@@ -63,11 +91,19 @@ pub fn Settings.filled_from(self, fallback: Settings) -> Settings {
 }
 
 fn Settings.has_value_around(self, name: Str) -> Bool {
+  claim result == any own, value in @values { is_nested(name, own) and value.json != `{}` }
+
   groups_around(name).any(group => @values.get(group) is some(value) and not value.is_empty_group())
 }
 
 // Drops each `{}` whose group has since been filled, as it no longer says anything.
 pub fn Settings.without_filled_groups(self) -> Settings {
+  claim every name, value in result.values { @values.get(name) == value }
+  claim every name, value in @values {
+    result.values.has(name)
+      == (value.json != `{}` or not any member, _ in @values { is_nested(member, name) })
+  }
+
   groups = @groups()
   var values = copy @values
   values.retain((name, value) => not (value.is_empty_group() and groups.has(name)))
@@ -75,5 +111,9 @@ pub fn Settings.without_filled_groups(self) -> Settings {
 }
 
 fn Settings.groups(self) -> Set<Text> {
+  claim every group: Text {
+    result.has(group) == any name, _ in @values { is_nested(name, group) }
+  }
+
   Set.of(@values.keys().flat_map(name => groups_around(name)))
 }

@@ -1,5 +1,6 @@
 // The meaningful settings of a trial over its whole length. A resume may change one partway.
 import ./settings { Settings, Value, is_within }
+import ./study { Study }
 
 // Here and in a Schedule, none means that the setting isn't set.
 pub data Change { after: Int, value: Value? }
@@ -10,22 +11,98 @@ pub data Setting { name: Text, schedule: Schedule }
 
 // The settings are sorted by name, so the order that a record gave them in doesn't affect `==`.
 pub type Setup { pub readonly settings: List<Setting> }
+  claim every later in 0..@settings.size {
+    every earlier in 0..later { @settings[earlier].name < @settings[later].name }
+  }
 
 // The settings that were in force after a checkpoint.
 pub data Phase { after: Int, settings: Settings }
 
-pub fn Setup.of(initial: Settings, phases: [Phase], is_meaningful: fn(Str) -> Bool) -> Setup {
-  var names = Set.of(initial.values.keys())
-  for phase in phases { names.extend(phase.settings.values.keys()) }
-  meaningful = names.keys().filter(name => is_meaningful(name)).sorted()
-  Setup {
-    settings: meaningful.map(name => Setting { name, schedule: follow(name, initial, phases) }),
+pub spec fn are_in_order(phases: [Phase]) -> Bool {
+  every later in 0..phases.size {
+    every earlier in 0..later { phases[earlier].after < phases[later].after }
   }
 }
 
+pub spec fn in_force(initial: Settings, phases: [Phase], step: Int) -> Settings {
+  claim identical(result, initial) or any phase in phases { identical(result, phase.settings) }
+
+  last = phases.last() else return initial
+  if step > last.after { last.settings } else { in_force(initial, phases[..phases.size - 1], step) }
+}
+
+spec fn value_at(initial: Value?, changes: [Change], step: Int) -> Value? {
+  last = changes.last() else return initial
+  if step > last.after { last.value } else { value_at(initial, changes[..changes.size - 1], step) }
+}
+
+// The value that a setting has at a step, or none if it isn't set.
+pub spec fn Setup.value_at(self, name: Text, step: Int) -> Value? {
+  setting = @settings.first_where(setting => setting.name == name) else return none
+  value_at(setting.schedule.initial, setting.schedule.changes, step)
+}
+
+pub fn Setup.of(initial: Settings, phases: [Phase], study: Study) -> Setup {
+  proved require are_in_order(phases)
+  claim every name: Text, step: Int {
+    result.value_at(name, step)
+      == if study.cares_about(name) {
+        in_force(initial, phases, step).values.get(name)
+      } else {
+        none
+      }
+  }
+
+  var names = Set.of(initial.values.keys())
+  for at, phase in phases {
+    invariant every name: Text { not initial.values.has(name) or names.has(name) }
+    invariant every done in phases[..at], name: Text {
+      not done.settings.values.has(name) or names.has(name)
+    }
+
+    names.extend(phase.settings.values.keys())
+  }
+
+  meaningful = names.keys().filter(name => study.is_meaningful(name)).sorted()
+  prove every name: Text {
+    meaningful.has(name) == (names.has(name) and study.cares_about(name))
+  }
+
+  prove every name: Text, step: Int {
+    names.has(name) or not in_force(initial, phases, step).values.has(name)
+  }
+
+  settings = meaningful.map(name => Setting { name, schedule: follow(name, initial, phases) })
+  prove every setting in settings, step: Int {
+    value_at(setting.schedule.initial, setting.schedule.changes, step)
+      == in_force(initial, phases, step).values.get(setting.name)
+  }
+
+  prove every name: Text {
+    meaningful.has(name) == any setting in settings { setting.name == name }
+  }
+
+  Setup { settings }
+}
+
 fn follow(name: Str, initial: Settings, phases: [Phase]) -> Schedule {
+  proved require are_in_order(phases)
+  claim every step: Int {
+    value_at(result.initial, result.changes, step)
+      == in_force(initial, phases, step).values.get(name)
+  }
+
   var schedule = Schedule { initial: initial.values.get(name) }
-  for phase in phases {
+  for at, phase in phases {
+    invariant every change in schedule.changes, later in at..phases.size {
+      change.after < phases[later].after
+    }
+
+    invariant every step: Int {
+      value_at(schedule.initial, schedule.changes, step)
+        == in_force(initial, phases[..at], step).values.get(name)
+    }
+
     change = Change { after: phase.after, value: phase.settings.values.get(name) }
     if change.value != schedule.latest() { schedule.changes.push(change) }
   }
@@ -38,6 +115,10 @@ fn Schedule.latest(self) -> Value? {
 }
 
 pub fn Setup.schedule(self, name: Str) -> Schedule {
+  claim every setting in @settings { setting.name != name or result == setting.schedule }
+  claim (any setting in @settings { setting.name == name })
+    or (result.initial is none and result.changes.size == 0)
+
   at = @settings.partition_point(setting => setting.name < name)
   if @settings.get(at) is some(setting) and setting.name == name {
     setting.schedule

@@ -1,7 +1,7 @@
 // What the records don't say: the defaults over time, and which settings mean nothing.
 import json
 import ./dates
-import ./settings { Settings, is_within }
+import ./settings { Settings, is_nested, is_within }
 
 // A change to the defaults. Those that it doesn't name stay as they were.
 pub data Defaults { since: Moment, settings: Settings }
@@ -50,9 +50,23 @@ fn read_defaults(node: json.Node) -> List<Defaults> {
   changes
 }
 
+pub spec fn Study.cares_about(self, name: Text) -> Bool {
+  name != @seed and every group in @ignored { name != group and not is_nested(name, group) }
+}
+
 // Whether a difference in this setting makes a different condition.
 pub fn Study.is_meaningful(self, name: Str) -> Bool {
+  claim result == @cares_about(name)
+
   name != @seed and not @ignored.any(group => is_within(name, group))
+}
+
+spec fn Study.is_newest(self, change: Defaults, name: Text, started: Moment) -> Bool {
+  change.since <= started and every other in @defaults {
+    identical(other, change)
+      or not (change.since <= other.since <= started)
+      or other.settings.has_gap_at(name)
+  }
 }
 
 pub fn Study.defaults_at(self, started: Moment) -> Settings {
@@ -63,8 +77,24 @@ pub fn Study.defaults_at(self, started: Moment) -> Settings {
     }
   }
 
+  // A default holds from its date until a later one speaks of that setting.
+  claim every change in @defaults, name, value in change.settings.values {
+    if @is_newest(change, name, started) { result.values.get(name) == value }
+  }
+
   var current = Settings {}
-  for change in @defaults.sorted_by(change => change.since) {
+  in_order = @defaults.sorted_by(change => change.since)
+  for at, change in in_order {
+    invariant every name, value in current.values {
+      any earlier in @defaults {
+        earlier.since <= started and earlier.settings.values.get(name) == value
+      }
+    }
+
+    invariant every earlier in in_order[..at], name, value in earlier.settings.values {
+      if @is_newest(earlier, name, started) { current.values.get(name) == value }
+    }
+
     if change.since <= started { current = change.settings.filled_from(current) }
   }
 

@@ -30,7 +30,12 @@ pub fn Trial.of(chain: Chain, study: Study) -> Trial? {
 
   var filled = Settings {}, recorded = Settings {}, initial = Settings {}
   var phases = List<Phase>(), kept_defaults = List<KeptDefault>()
-  for leg in legs {
+  for at, leg in legs {
+    invariant setups.are_in_order(phases)
+    invariant every phase in phases, later in at..legs.size {
+      later > 0 and phase.after < chain.resumes[later - 1].checkpoint
+    }
+
     defaults = study.defaults_at(leg.run.started)
 
     // What a run recorded comes first, then its parent's settings, and then its day's defaults.
@@ -58,7 +63,7 @@ pub fn Trial.of(chain: Chain, study: Study) -> Trial? {
     id: last.id,
     last_started: last.started,
     last_step,
-    setup: Setup.of(initial, phases, name => study.is_meaningful(name)),
+    setup: Setup.of(initial, phases, study),
     seeds: seeds_used(study.seed, initial, phases),
     stretches: used,
     kept_defaults,
