@@ -59,12 +59,13 @@ fn groups_around(name: Str) -> List<Text> {
   groups
 }
 
-// Whether these settings say nothing about the name: not itself, a member of it, or a plain value
-// in place of its group.
+// Whether a setting has this name, is a member of it, or is a plain value in place of its group.
+pub spec fn speaks_of(own: Text, value: Value, name: Text) -> Bool {
+  own == name or is_nested(own, name) or (is_nested(name, own) and value.json != `{}`)
+}
+
 pub spec fn Settings.has_gap_at(self, name: Text) -> Bool {
-  every own, value in @values {
-    own != name and not is_nested(own, name) and (value.json == `{}` or not is_nested(name, own))
-  }
+  every own, value in @values { not speaks_of(own, value, name) }
 }
 
 // Fills the gaps from `fallback`. A plain value and a group of the same name replace each other, so

@@ -61,7 +61,7 @@ pub fn Study.is_meaningful(self, name: Str) -> Bool {
   name != @seed and not @ignored.any(group => is_within(name, group))
 }
 
-spec fn Study.is_newest(self, change: Defaults, name: Text, started: Moment) -> Bool {
+pub spec fn Study.is_newest(self, change: Defaults, name: Text, started: Moment) -> Bool {
   change.since <= started and every other in @defaults {
     identical(other, change)
       or not (change.since <= other.since <= started)

@@ -1,8 +1,10 @@
 // A trial is a chain of runs with its settings filled in.
-import ./chains { Chain }
+import ./chains { Chain, Leg }
+import ./filling
+import ./measurements { Point }
 import ./seeds
 import ./settings { Settings, Value }
-import ./setups { Phase, Setup }
+import ./setups { Phase, Setup, in_force }
 import ./stretches { Stretch }
 import ./study { Study }
 
@@ -15,6 +17,7 @@ pub data Trial {
   stretches: List<Stretch>,  // Where its values come from, in the order of their steps.
   kept_defaults: List<KeptDefault>,
   chain: Chain,
+  by_run: ProofOnly<List<Settings>>,  // What each run of the chain ran with.
 }
 
 // A resumed run that inherited an old default, although a fresh run would have had a new one. If
@@ -22,59 +25,138 @@ pub data Trial {
 // none.
 pub data KeptDefault { run: Text, name: Text, kept: Value?, newer: Value }
 
+// Whether its id, setup and seeds are true to its runs' records.
+pub spec fn Trial.follows(self, study: Study) -> Bool {
+  @id == @chain.last().id
+    and @by_run.size == @chain.resumes.size + 1
+    and filling.are_filled(@by_run, @chain, study)
+    and @has_right_setup(study)
+    and @has_right_seeds(study)
+}
+
+// At each step, it has just the meaningful settings of the run that it takes that step from.
+spec fn Trial.has_right_setup(self, study: Study) -> Bool {
+  every at, filled in @by_run, step: Int, name: Text {
+    if @chain.takes(at, step) {
+      @setup.value_at(name, step)
+        == if study.cares_about(name) { filled.values.get(name) } else { none }
+    }
+  }
+}
+
+pub spec fn Trial.used_seed(self, seed: Value, study: Study) -> Bool {
+  any at, filled in @by_run, step: Int {
+    @chain.takes(at, step) and seed_in(filled, study.seed) == seed
+  }
+}
+
+spec fn Trial.has_right_seeds(self, study: Study) -> Bool {
+  first = @by_run.first() else return false
+  if seed_in(first, study.seed) is none { return @seeds.size == 0 }
+  @seeds.size > 0
+    and (every seed: Value { not @used_seed(seed, study) or @seeds.has(seed) })
+    and every seed in @seeds {
+      any filled in @by_run { seed_in(filled, study.seed) == seed }
+    }
+}
+
 // Returns none if the chain measured nothing, since a run that died at launch is no repeat.
 pub fn Trial.of(chain: Chain, study: Study) -> Trial? {
-  legs = chain.legs()
-  used = legs.filter_map(leg => Stretch.of(leg.run.value, leg.window))
-  last_step = try used.last()?.extent.last_step
+  claim if result is some(trial) { identical(trial.chain, chain) and trial.follows(study) }
 
-  var filled = Settings {}, recorded = Settings {}, initial = Settings {}
-  var phases = List<Phase>(), kept_defaults = List<KeptDefault>()
-  for at, leg in legs {
-    invariant setups.are_in_order(phases)
-    invariant every phase in phases, later in at..legs.size {
-      later > 0 and phase.after < chain.resumes[later - 1].checkpoint
-    }
-
-    defaults = study.defaults_at(leg.run.started)
-
-    // What a run recorded comes first, then its parent's settings, and then its day's defaults.
-    filled = leg.run.settings.filled_from(filled).filled_from(defaults).without_filled_groups()
-    recorded = leg.run.settings.filled_from(recorded)
-    if leg.window.is_empty() { continue }
-    if leg.window.after is some(after) {
-      phases.push(Phase { after, settings: filled })
-    } else {
-      initial = filled
-    }
-
-    as_if_fresh = recorded.filled_from(defaults).without_filled_groups()
-    for name, newer in as_if_fresh.values {
-      if recorded.values.has(name) or not study.is_meaningful(name) { continue }
-      kept = filled.values.get(name)
-      if kept != newer {
-        kept_defaults.push(KeptDefault { run: leg.run.id, name, kept, newer })
-      }
+  // Every value that it takes is in one of its stretches.
+  claim every at in 0..=chain.resumes.size, name: Text, point: Point {
+    if chain.takes(at, point.step) and chain.run_at(at).measurements.has(name, point) {
+      result is some(trial)
+        and any stretch in trial.stretches { stretch.has(chain.run_at(at).id, point.step) }
     }
   }
 
+  legs = chain.legs()
+  used = legs.filter_map(leg => Stretch.of(leg.run.value, leg.window))
+  last_step = try used.last()?.extent.last_step
+  by_run = filling.settings_by_run(chain, study)
+  phases = find_phases(chain, by_run)
   last = legs[legs.size - 1].run
   Trial {
     id: last.id,
     last_started: last.started,
     last_step,
-    setup: Setup.of(initial, phases, study),
-    seeds: seeds_used(study.seed, initial, phases),
+    setup: Setup.of(by_run[0], phases, study),
+    seeds: seeds_used(study.seed, by_run[0], phases),
     stretches: used,
-    kept_defaults,
+    kept_defaults: find_kept_defaults(legs, by_run, study),
     chain,
+    by_run: proof_only(by_run),
   }
 }
 
+// A resume that was wholly superseded has no phase.
+fn find_phases(chain: Chain, by_run: [Settings]) -> List<Phase> {
+  proved require by_run.size == chain.resumes.size + 1
+  claim setups.are_in_order(result)
+  claim every phase in result {
+    any filled in by_run { identical(phase.settings, filled) }
+  }
+
+  claim every at, filled in by_run, step: Int {
+    if chain.takes(at, step) { identical(in_force(by_run[0], result, step), filled) }
+  }
+
+  var phases = List<Phase>()
+  for at, leg in chain.legs() {
+    invariant setups.are_in_order(phases)
+    invariant every phase in phases, later in at..by_run.size {
+      later > 0 and phase.after < chain.resumes[later - 1].checkpoint
+    }
+
+    invariant every done in 0..at, step: Int {
+      if chain.takes(done, step) { identical(in_force(by_run[0], phases, step), by_run[done]) }
+    }
+
+    if leg.window.after is some(after) and not leg.window.is_empty() {
+      phases.push(Phase { after, settings: by_run[at] })
+    }
+  }
+
+  phases
+}
+
+fn find_kept_defaults(legs: [Leg], by_run: [Settings], study: Study) -> List<KeptDefault> {
+  var recorded = Settings {}, found = List<KeptDefault>()
+  for at, leg in legs {
+    recorded = leg.run.settings.filled_from(recorded)
+    if leg.window.is_empty() { continue }
+    as_if_fresh = recorded.filled_from(study.defaults_at(leg.run.started)).without_filled_groups()
+    for name, newer in as_if_fresh.values {
+      if recorded.values.has(name) or not study.is_meaningful(name) { continue }
+      kept = by_run[at].values.get(name)
+      if kept != newer {
+        found.push(KeptDefault { run: leg.run.id, name, kept, newer })
+      }
+    }
+  }
+
+  found
+}
+
 fn seeds_used(name: Str, initial: Settings, phases: [Phase]) -> List<Value> {
+  claim (result.size == 0) == (seed_in(initial, name) is none)
+  claim result.size == 0 or every seed: Value {
+    result.has(seed)
+      == (seed_in(initial, name) == seed
+        or any phase in phases { seed_in(phase.settings, name) == seed })
+  }
+
   first = seed_in(initial, name) else return []
   var used: List<Value> = [first]
-  for phase in phases {
+  for at, phase in phases {
+    invariant every seed: Value {
+      used.has(seed)
+        == (seed_in(initial, name) == seed
+          or any done in phases[..at] { seed_in(done.settings, name) == seed })
+    }
+
     if seed_in(phase.settings, name) is some(seed) { _ = used.push_unique(seed) }
   }
 

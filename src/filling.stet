@@ -1,0 +1,86 @@
+// Works out the settings that each run of a chain ran with.
+import ./chains { Chain }
+import ./runs { Run }
+import ./settings { Settings, speaks_of }
+import ./study { Study }
+
+// What a run recorded comes first, then its parent's settings, and then its day's defaults. An
+// empty group is exempt, as it's dropped once it has members.
+pub spec fn is_filled(filled: Settings, run: Run, parent: Settings, study: Study) -> Bool {
+  keeps_recorded(filled, run)
+    and inherits(filled, run, parent)
+    and takes_defaults(filled, run, parent, study)
+    and invents_nothing(filled, run, parent, study)
+}
+
+spec fn keeps_recorded(filled: Settings, run: Run) -> Bool {
+  every name, value in run.settings.values {
+    value.json == `{}` or filled.values.get(name) == value
+  }
+}
+
+spec fn inherits(filled: Settings, run: Run, parent: Settings) -> Bool {
+  every name, value in parent.values {
+    if run.settings.has_gap_at(name) { value.json == `{}` or filled.values.get(name) == value }
+  }
+}
+
+// A parent's setting that the run replaced doesn't stand in a default's way.
+spec fn needs_default(name: Text, run: Run, parent: Settings) -> Bool {
+  run.settings.has_gap_at(name) and every other, value in parent.values {
+    not (run.settings.has_gap_at(other) and speaks_of(other, value, name))
+  }
+}
+
+spec fn takes_defaults(filled: Settings, run: Run, parent: Settings, study: Study) -> Bool {
+  every change in study.defaults, name, value in change.settings.values {
+    if needs_default(name, run, parent) and study.is_newest(change, name, run.started) {
+      value.json == `{}` or filled.values.get(name) == value
+    }
+  }
+}
+
+spec fn invents_nothing(filled: Settings, run: Run, parent: Settings, study: Study) -> Bool {
+  every name, value in filled.values {
+    run.settings.values.get(name) == value
+      or (run.settings.has_gap_at(name) and parent.values.get(name) == value)
+      or (needs_default(name, run, parent) and any change in study.defaults {
+        change.since <= run.started and change.settings.values.get(name) == value
+      })
+  }
+}
+
+fn fill(run: Run, parent: Settings, study: Study) -> Settings {
+  claim is_filled(result, run, parent, study)
+
+  inherited = run.settings.filled_from(parent)
+  prove every name: Text {
+    inherited.has_gap_at(name) == needs_default(name, run, parent)
+  }
+
+  inherited.filled_from(study.defaults_at(run.started)).without_filled_groups()
+}
+
+pub spec fn are_filled(by_run: [Settings], chain: Chain, study: Study) -> Bool {
+  every at, filled in by_run {
+    is_filled(
+      filled,
+      chain.run_at(at).value,
+      if at == 0 { Settings {} } else { by_run[at - 1] },
+      study,
+    )
+  }
+}
+
+pub fn settings_by_run(chain: Chain, study: Study) -> List<Settings> {
+  claim result.size == chain.resumes.size + 1 and are_filled(result, chain, study)
+
+  var by_run: List<Settings> = [fill(chain.root.value, Settings {}, study)]
+  for at, resume in chain.resumes {
+    invariant by_run.size == at + 1 and are_filled(by_run, chain, study)
+
+    by_run.push(fill(resume.run.value, by_run[at], study))
+  }
+
+  by_run
+}
