@@ -144,6 +144,12 @@ pub spec fn Chain.takes(self, at: Int, step: Int) -> Bool {
     and every later in at..@resumes.size { step <= @resumes[later].checkpoint }
 }
 
+pub spec fn Chain.has_no_values(self) -> Bool {
+  every at in 0..=@resumes.size, name: Text, point: Point {
+    not (@takes(at, point.step) and @run_at(at).measurements.has(name, point))
+  }
+}
+
 // A value counts if its run logged it after its own checkpoint, and no later run superseded it.
 spec fn counts(root: Run, resumes: [Resume], name: Text, point: Point) -> Bool {
   (root.measurements.has(name, point) and not is_superseded(point.step, resumes))

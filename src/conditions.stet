@@ -1,5 +1,7 @@
 // Groups trials into conditions, and decides which of them count as independent repeats.
+import ./settings { Value }
 import ./setups { Setup }
+import ./study { Study }
 import ./trials { Trial }
 
 // A trial that doesn't count, and the id of a repeat that it may share a seed with.
@@ -28,6 +30,25 @@ pub type Condition {
     }
   }
 
+// The spec's rules, said of the runs themselves. `remodel` claims what this requires.
+pub proof fn repeats_differ_only_by_seed(condition: Condition, study: Study, one: Int, other: Int) {
+  require 0 <= one < other < condition.repeats.size
+  require every repeat in condition.repeats { repeat.follows(study) }
+
+  spec a = condition.repeats[one]
+  spec b = condition.repeats[other]
+
+  // The runs that two repeats take a step from agree on every meaningful setting.
+  claim every in_a, of_a in a.by_run, in_b, of_b in b.by_run, step: Int, name: Text {
+    if a.chain.takes(in_a, step) and b.chain.takes(in_b, step) and study.cares_about(name) {
+      of_a.values.get(name) == of_b.values.get(name)
+    }
+  }
+
+  // No seed was in use in both, at whatever steps.
+  claim every seed: Value { not (a.used_seed(seed, study) and b.used_seed(seed, study)) }
+}
+
 fn may_share_seed(a: Trial, b: Trial) -> Bool {
   claim result
     == (a.seeds.size == 0 or b.seeds.size == 0 or any seed in b.seeds { a.seeds.has(seed) })
@@ -35,15 +56,17 @@ fn may_share_seed(a: Trial, b: Trial) -> Bool {
   a.seeds.is_empty() or b.seeds.is_empty() or a.seeds.any(seed => b.seeds.has(seed))
 }
 
-spec fn Condition.holds(self, id: Text) -> Bool {
-  (any repeat in @repeats { repeat.id == id })
-    or any duplicate in @duplicates { duplicate.trial.id == id }
+pub spec fn Condition.holds(self, trial: Trial) -> Bool {
+  (any repeat in @repeats { identical(repeat, trial) })
+    or any duplicate in @duplicates { identical(duplicate.trial, trial) }
 }
 
 fn Condition.add(edit self, trial: Trial) {
   proved require trial.setup == @setup
   claim @setup == old @setup
-  claim every id: Text { @holds(id) == (id == trial.id or (old self).holds(id)) }
+  claim every other: Trial {
+    @holds(other) == (identical(other, trial) or (old self).holds(other))
+  }
 
   if @repeats.first_where(repeat => may_share_seed(trial, repeat)) is some(repeat) {
     @duplicates.push(Duplicate { trial, of: repeat.id })
@@ -57,7 +80,13 @@ fn Condition.add(edit self, trial: Trial) {
 pub fn group(trials: [Trial]) -> Map<Setup, Condition> {
   claim every setup, condition in result { condition.setup == setup }
   claim every trial in trials {
-    result.get(trial.setup) is some(condition) and condition.holds(trial.id)
+    result.get(trial.setup) is some(condition) and condition.holds(trial)
+  }
+
+  claim every _, condition in result, held: Trial {
+    if condition.holds(held) {
+      any trial in trials { identical(trial, held) }
+    }
   }
 
   ranked = trials
@@ -67,7 +96,13 @@ pub fn group(trials: [Trial]) -> Map<Setup, Condition> {
   for at, trial in ranked {
     invariant every setup, condition in by_setup { condition.setup == setup }
     invariant every done in ranked[..at] {
-      by_setup.get(done.setup) is some(condition) and condition.holds(done.id)
+      by_setup.get(done.setup) is some(condition) and condition.holds(done)
+    }
+
+    invariant every _, condition in by_setup, held: Trial {
+      if condition.holds(held) {
+        any given in trials { identical(given, held) }
+      }
     }
 
     if edit by_setup.get(trial.setup) is some(condition) {

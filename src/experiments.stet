@@ -7,25 +7,42 @@ pub data Factor { name: Text, levels: List<Schedule> }
 
 pub data Experiment { name: Text, factors: List<Factor>, conditions: List<Condition> }
 
-pub fn group(all: [Condition], split_by: [Text]) -> List<Experiment> {
-  experiments = all
-    .group_by(condition => condition.setup.select(split_by))
-    .map((shared, members) => {
-      name = if split_by.is_empty() {
-        "all runs"
-      } else if shared.is_empty() {
-        "other runs"
-      } else {
-        setups.label(shared)
-      }
+pub spec fn Experiment.has(self, condition: Condition) -> Bool {
+  any member in @conditions { identical(member, condition) }
+}
 
-      Experiment.of(name, members)
-    })
+pub fn group(all: [Condition], split_by: [Text]) -> List<Experiment> {
+  claim every condition in all {
+    any experiment in result { experiment.has(condition) }
+  }
+
+  claim every experiment in result, member in experiment.conditions {
+    any condition in all { identical(condition, member) }
+  }
+
+  groups = all.group_by(condition => condition.setup.select(split_by))
+  prove every _, members in groups, member in members {
+    any condition in all { identical(condition, member) }
+  }
+
+  experiments = groups.map((shared, members) => Experiment.of(name_for(shared, split_by), members))
+  prove every experiment in experiments, member in experiment.conditions {
+    any condition in all { identical(condition, member) }
+  }
 
   experiments.sorted_by(experiment => experiment.name[..])
 }
 
+fn name_for(shared: [Setting], split_by: [Text]) -> Text {
+  if split_by.is_empty() { return "all runs" }
+  if shared.is_empty() { "other runs" } else { setups.label(shared) }
+}
+
 fn Experiment.of(name: Str, members: [Condition]) -> Experiment {
+  claim every condition: Condition {
+    result.has(condition) == any member in members { identical(member, condition) }
+  }
+
   factors = find_factors(members.map(condition => condition.setup))
   Experiment {
     name,

@@ -1,9 +1,10 @@
 // The whole job, from runs to experiments, with no input or output.
-import ./chains { Chain }
+import ./chains { Chain, is_resumed }
 import ./conditions
 import ./experiments { Experiment }
+import ./measurements { Point }
 import ./runs { Run }
-import ./stretches { Leftovers }
+import ./stretches { Leftovers, is_chained }
 import ./study { Study }
 import ./trials { Trial }
 
@@ -13,12 +14,67 @@ pub data Outcome {
   unmeasured: List<Chain>,  // Those that have no values, and so are no trials.
 }
 
+spec fn Outcome.has_trial(self, trial: Trial) -> Bool {
+  any experiment in @experiments, condition in experiment.conditions { condition.holds(trial) }
+}
+
 pub fn remodel(heap: [Frozen<Run>], study: Study) -> Outcome {
   proved require heap.all_distinct(run => run.id)
 
+  // Each repeat is made from the heap's own runs, and is true to their records.
+  claim every experiment in result.experiments, condition in experiment.conditions, repeat in condition.repeats {
+    repeat.follows(study) and repeat.chain.is_drawn_from(heap) and not is_resumed(heap, repeat.id)
+  }
+
+  // No run is lost: it's in a trial, in a chain that measured nothing, or an orphan.
+  claim every run in heap {
+    (any trial: Trial { result.has_trial(trial) and trial.chain.has(run.id) })
+      or is_chained(result.unmeasured, run.id)
+      or result.leftovers.has_orphan(run.id)
+  }
+
+  // No run is called an orphan if it leads back to a fresh start.
+  claim every history: Chain {
+    if history.is_drawn_from(heap) { not result.leftovers.has_orphan(history.last().id) }
+  }
+
+  // No value is lost: it's in a trial, in a leftover stretch, or an orphan's.
+  claim every run in heap, name: Text, point: Point {
+    if run.measurements.has(name, point) {
+      (any trial: Trial { result.has_trial(trial) and trial.takes(run.id, point.step) })
+        or result.leftovers.has_step(run.id, point.step)
+        or result.leftovers.has_orphan(run.id)
+    }
+  }
+
   all_chains = chains.find_all(heap)
+  (measured, unmeasured) = make_trials(all_chains, study)
+  outcome = Outcome {
+    experiments: arrange(measured, study),
+    leftovers: stretches.leftovers(heap, all_chains),
+    unmeasured,
+  }
+
+  prove every trial in measured { outcome.has_trial(trial) }
+  outcome
+}
+
+// Returns the trials, and the chains that measured nothing.
+fn make_trials(all: [Chain], study: Study) -> (List<Trial>, List<Chain>) {
+  claim every trial in result.0 {
+    trial.follows(study) and any chain in all { identical(chain, trial.chain) }
+  }
+
+  claim every chain in all { is_kept(chain, result.0, result.1) }
+
   var measured = List<Trial>(), unmeasured = List<Chain>()
-  for chain in all_chains {
+  for at, chain in all {
+    invariant every trial in measured {
+      trial.follows(study) and any given in all { identical(given, trial.chain) }
+    }
+
+    invariant every done in all[..at] { is_kept(done, measured, unmeasured) }
+
     if Trial.of(chain, study) is some(trial) {
       measured.push(trial)
     } else {
@@ -26,9 +82,22 @@ pub fn remodel(heap: [Frozen<Run>], study: Study) -> Outcome {
     }
   }
 
-  Outcome {
-    experiments: experiments.group(conditions.group(measured).values(), study.split_by),
-    leftovers: stretches.leftovers(heap, all_chains),
-    unmeasured,
+  (measured, unmeasured)
+}
+
+spec fn is_kept(chain: Chain, measured: [Trial], unmeasured: [Chain]) -> Bool {
+  (any trial in measured { identical(trial.chain, chain) and trial.lists_its_values() })
+    or (chain.has_no_values() and any other in unmeasured { identical(other, chain) })
+}
+
+fn arrange(measured: [Trial], study: Study) -> List<Experiment> {
+  claim every trial in measured {
+    any experiment in result, condition in experiment.conditions { condition.holds(trial) }
   }
+
+  claim every experiment in result, condition in experiment.conditions, repeat in condition.repeats {
+    any trial in measured { identical(trial, repeat) }
+  }
+
+  experiments.group(conditions.group(measured).values(), study.split_by)
 }

@@ -60,17 +60,25 @@ spec fn Trial.has_right_seeds(self, study: Study) -> Bool {
     }
 }
 
+// Whether it takes this step from this run, and lists it among its stretches.
+pub spec fn Trial.takes(self, id: Text, step: Int) -> Bool {
+  (any at in 0..=@chain.resumes.size { @chain.run_at(at).id == id and @chain.takes(at, step) })
+    and any stretch in @stretches { stretch.has(id, step) }
+}
+
+pub spec fn Trial.lists_its_values(self) -> Bool {
+  every at in 0..=@chain.resumes.size, name: Text, point: Point {
+    if @chain.takes(at, point.step) and @chain.run_at(at).measurements.has(name, point) {
+      any stretch in @stretches { stretch.has(@chain.run_at(at).id, point.step) }
+    }
+  }
+}
+
 // Returns none if the chain measured nothing, since a run that died at launch is no repeat.
 pub fn Trial.of(chain: Chain, study: Study) -> Trial? {
   claim if result is some(trial) { identical(trial.chain, chain) and trial.follows(study) }
 
-  // Every value that it takes is in one of its stretches.
-  claim every at in 0..=chain.resumes.size, name: Text, point: Point {
-    if chain.takes(at, point.step) and chain.run_at(at).measurements.has(name, point) {
-      result is some(trial)
-        and any stretch in trial.stretches { stretch.has(chain.run_at(at).id, point.step) }
-    }
-  }
+  claim if result is some(trial) { trial.lists_its_values() } else { chain.has_no_values() }
 
   legs = chain.legs()
   used = legs.filter_map(leg => Stretch.of(leg.run.value, leg.window))
