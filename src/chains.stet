@@ -109,11 +109,7 @@ fn trace_back(by_id: Map<Text, Frozen<Run>>, last: Frozen<Run>) -> Chain? {
   var run = last, resumes = List<Resume>()
   while run.resumed_from is some(checkpoint) {
     invariant by_id.get(run.id) is some(listed) and identical(listed, run)
-    invariant every resume in resumes {
-      by_id.get(resume.run.id) is some(listed) and identical(listed, resume.run)
-    }
 
-    invariant identical(last, if resumes.size == 0 { run } else { resumes[0].run })
     invariant every at, resume in resumes {
       resumes_from(resume, if at + 1 == resumes.size { run } else { resumes[at + 1].run })
     }

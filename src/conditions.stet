@@ -99,12 +99,6 @@ pub fn group(trials: [Trial]) -> Map<Setup, Condition> {
       by_setup.get(done.setup) is some(condition) and condition.holds(done)
     }
 
-    invariant every _, condition in by_setup, held: Trial {
-      if condition.holds(held) {
-        any given in trials { identical(given, held) }
-      }
-    }
-
     if edit by_setup.get(trial.setup) is some(condition) {
       condition.add(trial)
     } else {

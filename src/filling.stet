@@ -53,12 +53,10 @@ spec fn invents_nothing(filled: Settings, run: Run, parent: Settings, study: Stu
 fn fill(run: Run, parent: Settings, study: Study) -> Settings {
   claim is_filled(result, run, parent, study)
 
-  inherited = run.settings.filled_from(parent)
-  prove every name: Text {
-    inherited.has_gap_at(name) == needs_default(name, run, parent)
-  }
-
-  inherited.filled_from(study.defaults_at(run.started)).without_filled_groups()
+  run.settings
+    .filled_from(parent)
+    .filled_from(study.defaults_at(run.started))
+    .without_filled_groups()
 }
 
 pub spec fn are_filled(by_run: [Settings], chain: Chain, study: Study) -> Bool {

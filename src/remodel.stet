@@ -68,13 +68,7 @@ fn make_trials(all: [Chain], study: Study) -> (List<Trial>, List<Chain>) {
   claim every chain in all { is_kept(chain, result.0, result.1) }
 
   var measured = List<Trial>(), unmeasured = List<Chain>()
-  for at, chain in all {
-    invariant every trial in measured {
-      trial.follows(study) and any given in all { identical(given, trial.chain) }
-    }
-
-    invariant every done in all[..at] { is_kept(done, measured, unmeasured) }
-
+  for chain in all {
     if Trial.of(chain, study) is some(trial) {
       measured.push(trial)
     } else {

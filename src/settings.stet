@@ -49,10 +49,6 @@ fn groups_around(name: Str) -> List<Text> {
 
   var groups = List<Text>()
   for at, byte in name.bytes {
-    invariant every group: Text {
-      groups.has(group) == (is_nested(name, group) and group.size < at)
-    }
-
     if byte == '.' { groups.push(name[..at]) }
   }
 

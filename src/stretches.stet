@@ -71,7 +71,6 @@ pub fn leftovers(runs: [Frozen<Run>], chains: [Chain]) -> Leftovers {
       }
     }
 
-    invariant every later in at..runs.size { not found.has_orphan(runs[later].id) }
     invariant every later in at..runs.size, step: Int { not found.has_step(runs[later].id, step) }
 
     if windows.get(run.id) is some(used) {

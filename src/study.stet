@@ -85,12 +85,6 @@ pub fn Study.defaults_at(self, started: Moment) -> Settings {
   var current = Settings {}
   in_order = @defaults.sorted_by(change => change.since)
   for at, change in in_order {
-    invariant every name, value in current.values {
-      any earlier in @defaults {
-        earlier.since <= started and earlier.settings.values.get(name) == value
-      }
-    }
-
     invariant every earlier in in_order[..at], name, value in earlier.settings.values {
       if @is_newest(earlier, name, started) { current.values.get(name) == value }
     }

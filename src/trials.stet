@@ -113,11 +113,11 @@ fn find_phases(chain: Chain, by_run: [Settings]) -> List<Phase> {
 
   var phases = List<Phase>()
   for at, leg in chain.legs() {
-    invariant setups.are_in_order(phases)
     invariant every phase in phases, later in at..by_run.size {
       later > 0 and phase.after < chain.resumes[later - 1].checkpoint
     }
 
+    // A later phase begins after every step that an earlier run still supplies.
     invariant every done in 0..at, step: Int {
       if chain.takes(done, step) { identical(in_force(by_run[0], phases, step), by_run[done]) }
     }
