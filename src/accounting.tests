@@ -5,7 +5,7 @@ import ./model { Model, Span, Values, all_steps }
 import ./remodel
 import ./report
 import ./runs
-import ./sketches { Given, Sketch, Sketches, StudySketch, heap_json }
+import ./sketches { Given, Sketch, Sketches, StudySketch, heap_json, with_long_chain }
 import ./study
 import ./tracker
 
@@ -160,6 +160,22 @@ fn check_warnings(plain: Model, output: Output) {
   }
 }
 
+fn check_experiments(plain: Model, output: Output) {
+  all = plain.experiments()
+  conditions = all.flat_map(experiment => experiment.repeats.map((timelines, leaves) => {
+    ids = leaves.map(leaf => "{leaf}").join(", ")
+    "{experiment.name_of(timelines)}: {leaves.size.with_noun("repeat")} ({ids})"
+  }))
+
+  expect output.below("Conditions") == conditions.sorted()
+  expect output.below("Never run").size
+    == all.sum(experiment => experiment.missing(plain.plan).size)
+  expect output.report.starts_with(
+    "{plain.sketches.size.with_noun("run")} became {all.size.with_noun("experiment")}, "
+      + "{conditions.size.with_noun("condition")} and {plain.repeats().size.with_noun("trial")}."
+  )
+}
+
 fn check_report(plain: Model) {
   output = Output.of(plain)
   check_nothing_vanishes(plain, output)
@@ -167,8 +183,7 @@ fn check_report(plain: Model) {
   check_left_out(plain, output)
   check_duplicates(plain, output)
   check_warnings(plain, output)
-  expect output.below("Never run").size
-    == plain.experiments().sum(experiment => experiment.missing(plain.plan).size)
+  check_experiments(plain, output)
 }
 
 test "the report accounts for any heap" (sketches: Sketches, plan: StudySketch) {
@@ -190,4 +205,12 @@ test "the report accounts for resumes that record no settings" (
   })
 
   check_report(Model { sketches: bare, plan })
+}
+
+test "the report accounts for a long chain and its branches" (
+  sketches: Sketches,
+  plan: StudySketch,
+) {
+  alike = sketches.map(sketch => sketch.with_one_condition())
+  check_report(Model { sketches: with_long_chain(each(sketches, alike)), plan })
 }

@@ -32,6 +32,11 @@ test "linked settings aren't crossed with each other" {
     == [`n=1, opt.m=9, opt.name="sgd"`, `n=2, opt.m=(unset), opt.name="adam"`]
 }
 
+test "a setting that's linked twice belongs to the first list" {
+  tried: List<Text> = [`{"a": 1, "b": 1, "c": 1}`, `{"a": 2, "b": 2, "c": 2}`]
+  expect covered(tried, [["a", "b"], ["b", "c"]]).labels() == ["a=1, b=1, c=2", "a=2, b=2, c=1"]
+}
+
 test "a huge grid is counted exactly, and only its start is listed" {
   coverage = covered(List.filled_by(70, at => "\{\"switch{at}\": true}"), max_listed: 2)
   expect "{coverage.missing_count}" == "1180591620717411303354"  // That's 2^70 - 70.

@@ -3,7 +3,7 @@ import json { Json, RawJson }
 import ./coverage { Coverage }
 import ./model { Model, Timeline, Values }
 import ./setups
-import ./sketches { Sketch, Sketches, StudySketch, heap_json }
+import ./sketches { Sketch, Sketches, StudySketch, heap_json, with_long_chain }
 import ./tracker
 
 data Import is Json { experiments: List<ImportedExperiment> }
@@ -134,4 +134,8 @@ test "a heap with one condition, where seeds often collide, matches the model" (
   plan: StudySketch,
 ) {
   check_against_model(Model { sketches: sketches.map(sketch => sketch.with_one_condition()), plan })
+}
+
+test "a heap with a long chain matches the model" (sketches: Sketches, plan: StudySketch) {
+  check_against_model(Model { sketches: with_long_chain(sketches), plan })
 }

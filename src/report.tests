@@ -84,6 +84,31 @@ test "a run that gave its trial nothing but settings is named" {
   expect reported(Heap { runs: heap }).ends_with("Warnings:\n  a logged no measurements\n")
 }
 
+test "every level is listed, and conditions are in the grid's order" {
+  heap = [run("a", `{"x": 10, "y": 1}`), run("b", `{"x": 9, "y": 2}`), run("c", `{"x": 9, "y": 3}`)]
+  expect reported(Heap { runs: heap }).contains("""
+        x: 9 | 10
+        y: 1 | 2 | 3
+      Conditions:
+        x=9, y=2: 1 repeat (b)
+        x=9, y=3: 1 repeat (c)
+        x=10, y=1: 1 repeat (a)
+    """)
+}
+
+test "a name in the study gets a warning unless a run or a default has it" {
+  plan = study.parse(
+    `{"split_by": ["m", "dt"], "linked": [["n", "grid"]], `
+      + `"defaults": [{"since": "1970-01-01", "settings": {"dt": 1}}]}`
+  )
+  expect reported(Heap { runs: [run("a", `{"seed": 1, "grid": {"x": 1}}`)] }, plan).ends_with("""
+    Warnings:
+      the study names m, but no run has that setting
+      the study names n, but no run has that setting
+
+    """)
+}
+
 // The report's warnings when the defaults change on day 10, between a run and its two resumes.
 fn warnings_after_change(earlier: Str, later: Str, recorded: Str = `{}`) -> Text? {
   plan = study.parse(

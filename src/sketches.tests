@@ -98,6 +98,22 @@ pub fn Sketch.with_one_condition(self) -> Sketch {
   Sketch { ..self, is_stray: false, given: Given { dt: :one, grid: :off, seed: @given.seed } }
 }
 
+// Generated parents and checkpoints seldom line up. Here each of the first runs carries on from the
+// one before and supplies a step, and the others branch off as they like.
+pub fn with_long_chain(sketches: Sketches) -> Sketches {
+  List.filled_by(sketches.size, at => {
+    sketch = Sketch { ..sketches[at], is_stray: false }
+    step = Small.of(at) else return sketch
+    previous = Small.of(at - 1)
+    Sketch {
+      ..sketch,
+      parent: previous,
+      checkpoint: previous else 0,
+      rows: sketch.rows + [(step, Metric.loss)],
+    }
+  })
+}
+
 // Each value says which run and row it came from.
 pub fn logged_value(at: Int, row: Int) -> Int { row * 10 + at }
 

@@ -9,6 +9,15 @@ fn written(heap: [Frozen<Run>]) -> Text {
   bytes.into_text() else panic("JSON is UTF-8")
 }
 
+test "the import has each seed of a trial once" {
+  heap = [
+    run("a", `{"seed": 2}`),
+    run("b", `{"seed": "1"}`, steps: [2], from: ("a", 1)),
+    run("c", `{"seed": 2}`, steps: [3], from: ("b", 2)),
+  ]
+  expect written(heap).contains(`"seeds":[2,1]`)
+}
+
 test "the import has the stitched repeats, and not the duplicates" {
   heap = [
     run("a", `{"seed": 1, "dt": 1e-3, "n": "x"}`, steps: [1, 2]),
