@@ -96,6 +96,11 @@ test "every level is listed, and conditions are in the grid's order" {
     """)
 }
 
+test "every repeat of a condition is listed" {
+  heap = List.filled_by(4, at => run("r{at}", "\{\"seed\": {at}}"))
+  expect reported(Heap { runs: heap }).contains("the only condition: 4 repeats (r0, r1, r2, r3)\n")
+}
+
 test "a name in the study gets a warning unless a run or a default has it" {
   plan = study.parse(
     `{"split_by": ["m", "dt"], "linked": [["n", "grid"]], `
