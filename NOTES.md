@@ -22,12 +22,14 @@ SPEC.md leaves these open. Each has the answer that the program gives today.
 - Settings compare by exact value: 0.001 and 1e-3 are the same, while 1 and "1" differ, and so do null and unset. A bare NaN or Infinity is read as that word in quotes.
 - Only for a seed is a whole number in quotes the same as the number, so "007" and "7.0" are 7, and "-7" is -7.
 - A plain value and a group of the same name replace each other, so `"schedule": null` takes no default for `schedule.decay`.
+- A resume that replaces a plain value with a group takes that group's other defaults from its own day.
 - A date alone means its start, and a date or a time with no offset is in UTC.
 - A resume that changes a meaningful setting makes a condition of its own, such as "dt=1 then 2 after step 100". So does one that gets a default for a setting that its parent didn't have. To treat an extended run as a repeat, ignore the setting that holds its length.
 - What a resumed run logs at or before its checkpoint isn't used, and is reported as replayed.
 - A resume supersedes its parent even if it logged nothing, or stopped sooner than the parent did.
 - A run that was resumed twice makes two trials. They share its seed, so under one condition only one counts. Its steps are abandoned only after the later checkpoint.
 - A trial has every seed that its runs used. Two trials of a condition that share any seed are duplicates.
+- A resume that a later one wholly superseded adds no seed or change to the trial, except what the later one inherits from it.
 - A seed is unknown if it's missing, null, NaN, `""` or `{}`. A trial that started with an unknown seed counts only if it's its condition's only repeat. An unknown seed at a resume adds none.
 - Of duplicates, the one that counts has a known seed, then got furthest, then had its last run started latest, then has the id that sorts last.
 - A trial with no measurements is no repeat, and its combination doesn't count as run.

@@ -81,10 +81,16 @@ It's one line of JSON, with this structure:
 NaN and the infinities are written as the strings "NaN", "Infinity" and "-Infinity". Duplicate trials aren't imported. [NOTES.md](NOTES.md) has the finer rules.
 
 ## What's proved, and what's tested
-- A stitched trial has at most one value per measurement per step. This is proved.
-- Stitching a chain of runs keeps exactly the values that come after their own run's checkpoint, and that no later run superseded. This is proved, and finding the chains is only tested.
-- All repeats of a condition have the same meaningful settings, no two of them share a seed, and a trial with no known seed only counts alone. Every trial becomes a repeat or a duplicate, and a duplicate only if it may share a seed with a repeat. This is proved of the settings and seeds that were worked out for each trial. Working them out is only tested.
-- Filling gaps never replaces a setting that's there, and the defaults for a date have nothing from a later date. This is proved. That the newest default wins, and that each run is filled from the right ones, is only tested.
-- No condition of an experiment matches a combination that's listed as never run. This is proved. The count, and that none is overlooked, are only tested.
+The proofs begin once the runs and the study have been read, and end before the import and the report are written. They don't rule out a panic.
 
-Reading the files, splitting experiments, discovering varied settings, finding abandoned stretches, and writing the import and the report are only tested. The tests compare generated heaps with a slow model, save the import through simulated crashes, and run the built program on 720 runs.
+- **Chains.** It's proved that each trial follows its runs' own `resumed_from`, from a fresh start to a run that nothing resumed, and that a run is only called an orphan if it doesn't lead back to a fresh start.
+- **Stitching.** It's proved that a trial has at most one value per measurement per step. It has exactly the values that come after their own run's checkpoint, and that no later run superseded.
+- **Defaults.** It's proved that a run keeps the settings that it recorded, and fills its gaps from its parent and then from the newest defaults of its day. It gets no value from anywhere else, and none from a later date. When an empty group, `{}`, stays in a trial's settings is only tested.
+- **Conditions.** It's proved that at every step, the runs behind two repeats of a condition agree on every meaningful setting, including after a resume. That trials with the same settings end up in one condition, and not in two, is only tested.
+- **Seeds.** It's proved that two repeats of a condition never have a seed in common, whether at the start or after a resume, and that a trial that started with an unknown seed only counts alone. A trial is only called a duplicate if it may share a seed with a repeat. Telling which seed a run's setting stands for, as with "7" and 7, is only tested, and so is which of two duplicates counts.
+- **Nothing is lost.** It's proved that every run is in a repeat, a duplicate or a chain that has no values, or is an orphan. Every value is in a repeat's or a duplicate's stretches, in an abandoned or replayed stretch, or in an orphan. No value that a trial takes is in an abandoned or replayed stretch. That the import and the report then show all of these, with the right counts, is only tested.
+- **Never run.** It's proved that no condition of an experiment matches a combination that's listed as never run. The count, and that none is overlooked, are only tested.
+
+Reading the files, flattening and comparing JSON settings, splitting experiments, discovering varied settings, the warnings, and writing the import and the report are only tested.
+
+The tests generate heaps and studies, with nested, null and respelled settings, quoted seeds, missing and circular parents, `split_by` and `linked`. They compare every member of the import with a slow model, and look for every logged value in the import or the printed report. They also save the import through simulated crashes, and run the built program on 720 runs.
