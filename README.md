@@ -85,7 +85,7 @@ The proofs begin once the runs and the study have been read, and end before the 
 
 - **Chains.** It's proved that each trial follows its runs' own `resumed_from`, from a fresh start to a run that nothing resumed, and that a run is only called an orphan if it doesn't lead back to a fresh start.
 - **Stitching.** It's proved that a trial has at most one value per measurement per step. It has exactly the values that come after their own run's checkpoint, and that no later run superseded.
-- **Defaults.** It's proved that a run keeps the settings that it recorded, and fills its gaps from its parent and then from the newest defaults of its day. It gets no value from anywhere else, and none from a later date. When an empty group, `{}`, stays in a trial's settings is only tested.
+- **Defaults.** It's proved that a run keeps the settings that it recorded, and fills its gaps from its parent and then from the newest defaults of its day. It gets no value from anywhere else, and fills no gap from a default of a later date unless its parent had that value. When an empty group, `{}`, stays in a trial's settings is only tested.
 - **Conditions.** It's proved that at every step, the runs behind two repeats of a condition agree on every meaningful setting, including after a resume. That trials with the same settings end up in one condition, and not in two, is only tested.
 - **Seeds.** It's proved that two repeats of a condition never have a seed in common, whether at the start or after a resume, and that a trial that started with an unknown seed only counts alone. A trial is only called a duplicate if it may share a seed with a repeat. Telling which seed a run's setting stands for, as with "7" and 7, is only tested, and so is which of two duplicates counts.
 - **Nothing is lost.** It's proved that every run is in a repeat, a duplicate or a chain that has no values, or is an orphan. Every value is in a repeat's or a duplicate's stretches, in an abandoned or replayed stretch, or in an orphan. No value that a trial takes is in an abandoned or replayed stretch. That the import and the report then show all of these, with the right counts, is only tested.
