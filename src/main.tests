@@ -108,6 +108,16 @@ test "the import never replaces an input" with scenarios {
   })
 }
 
+test "a run isn't replaced when the import's name is left out" with scenarios {
+  with_tool(() => {
+    // This is what a shell makes of `-o runs/*.json`.
+    write_file("runs/c.json", first.replace(`"a"`, `"c"`))
+    ended = run_command("-o runs/a.json runs/c.json")
+    expect read_file("runs/a.json") == first
+    expect ended == refusal("--out would replace runs/a.json, which isn't an earlier import")
+  })
+}
+
 test "an import that can't be written gives exit code 3" with scenarios {
   with_tool(() => { expect run_command("runs -o nowhere/out").exit_code == 3 })
 }
