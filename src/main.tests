@@ -1,5 +1,7 @@
 // These tests run the real main on a simulated machine.
-import server/scenarios { CommandResult, check_all_or_nothing, read_file, run_command, write_file }
+import server/scenarios {
+  CommandResult, check_all_or_nothing, read_file, read_file_bytes, run_command, write_file,
+}
 import ./runs
 
 const first = `{"id": "a", "started": "2026-03-01", "settings": {"seed": 1, "grid": {"n": 4}},`
@@ -115,6 +117,37 @@ test "a run isn't replaced when the import's name is left out" with scenarios {
     ended = run_command("-o runs/a.json runs/c.json")
     expect read_file("runs/a.json") == first
     expect ended == refusal("--out would replace runs/a.json, which isn't an earlier import")
+  })
+}
+
+test "no file of the user's is changed, whichever is named as the import" (noise: List<u8>)
+    with scenarios {
+  with_tool(() => {
+    files = [
+      ("runs/a.json", copy first.bytes),
+      ("runs/more/b.json", copy second.bytes),
+      ("cut.json", copy first.bytes[..9]),
+      ("study", copy `{}`.bytes),
+      ("notes", concat(["#", noise])),
+    ]
+    for (name, contents) in files { write_file(name, contents) }
+    for (out, _) in files {
+      for inputs in ["runs", "runs/a.json", "runs/more -s study"] {
+        exit_code = run_command("{inputs} -o {out}").exit_code
+        expect files.all(((name, contents)) => read_file_bytes(name) == contents)
+        expect exit_code == 2
+      }
+    }
+  })
+}
+
+test "an earlier import or an empty file is replaced" with scenarios {
+  with_tool(() => {
+    write_file("out", "")
+    expect run_command("runs/more -o out").exit_code == 1
+    expect run_command("runs/a.json -o out").exit_code == 0
+    expect run_command("runs -o out").exit_code == 0
+    expect imported().contains(`"loss":[[1,0.5],[2,0.25]]`)
   })
 }
 
