@@ -39,4 +39,4 @@ SPEC.md leaves these open. Each has the answer that the program gives today.
 - An unknown member in a run or in the study is refused, as it may be a typo. So are two sets of defaults with one date.
 - A setting that's in several of the study's `linked` lists belongs to the first.
 - In a folder, names that begin with a dot are passed over without a warning. Links to folders aren't followed, and a link to a .json file outside the folder is refused.
-- The import can't be an input, or be inside an input folder. It replaces an older import completely or not at all.
+- The import can't be an input, or be inside an input folder. It only replaces an empty file or an older import that still begins as it was written, and does so completely or not at all.

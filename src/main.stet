@@ -40,12 +40,22 @@ fn check_destination(out: Path, input: Path) {
   }
 }
 
+// With `-o runs/*.json`, the shell would make a run the import's file.
+fn check_replaceable(out: Path) {
+  found = io.stat(out) else return
+  if found.kind is not :file or found.size == 0 { return }
+  if io.open(out).read_exact(0, tracker.opening.size) != tracker.opening.bytes {
+    fail BadInput { problems: ["--out would replace {out.text()}, which isn't an earlier import"] }
+  }
+}
+
 fn run(options: Options) -> Exit {
   inputs = options.inputs.map(input => input.path())
   study_file = options.study?.path()
   out = options.out.path()
   for input in inputs { check_destination(out, input) }
   if study_file is some(input) { check_destination(out, input) }
+  check_replaceable(out)
 
   plan = load_study(study_file)
   found = heap.load(inputs, study_file)

@@ -8,6 +8,9 @@ import ./setups { Setup }
 import ./stretches { Stretch }
 import ./trials { Trial }
 
+// Every import begins this way, and no run or study can.
+pub const opening = `{"experiments":`
+
 // Passes the JSON to `add` a trial at a time, so that only one stitched trial is in memory.
 pub fn write<E>(experiments: [Experiment], add: fn([u8]) fails E) {
   var out = Encoder.new()
