@@ -36,3 +36,8 @@ test "the import has the stitched repeats, and not the duplicates" {
       + `"measurements":{"loss":[[1,"Infinity"]]}}]}]}]}`
       + "\n"
 }
+
+test "a 128-bit seed is imported as the whole number that it is" {
+  heap = [run("a", `{"seed": 243799254704924441050048792905230269161}`)]
+  expect written(heap).contains(`"seeds":[243799254704924441050048792905230269161]`)
+}
