@@ -41,3 +41,19 @@ test "a 128-bit seed is imported as the whole number that it is" {
   heap = [run("a", `{"seed": 243799254704924441050048792905230269161}`)]
   expect written(heap).contains(`"seeds":[243799254704924441050048792905230269161]`)
 }
+
+// A reader takes a number with an exponent for a float, which has 17 digits at most.
+test "a whole number that's too long for a float keeps its digits, wherever it is" (
+  high: u64,
+  low: u64,
+) {
+  number = "{each("", "-")}1{high}{"{low}".pad_start(20, '0')}7{each("", "000")}"
+  nested = "[\"\\\"1e+30\",\{\"n\":{number}},2e+30,{number}]"
+  imported = written([
+    run("a", "\{\"seed\": {each(number, "\"{number}\"")}, \"n\": {number}}"),
+    run("b", "\{\"n\": {nested}}", steps: [2], from: ("a", 1)),
+  ])
+  expect imported.contains("\"seeds\":[{number}]")
+  expect imported.contains("\"settings\":\{\"n\":{number}}")
+  expect imported.contains("\"value\":{nested}}")
+}
