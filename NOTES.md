@@ -20,6 +20,7 @@ SPEC.md leaves these open. Each has the answer that the program gives today.
 
 ## Other rules
 - Settings compare by exact value: 0.001 and 1e-3 are the same, while 1 and "1" differ, and so do null and unset. A bare NaN or Infinity is read as that word in quotes.
+- A number in a setting is written in one way, so 1.0 becomes 1. A whole number that's too long for a float, such as a 128-bit seed, keeps its digits.
 - Only for a seed is a whole number in quotes the same as the number, so "007" and "7.0" are 7, and "-7" is -7.
 - A plain value and a group of the same name replace each other, so `"schedule": null` takes no default for `schedule.decay`.
 - A resume that replaces a plain value with a group takes that group's other defaults from its own day.

@@ -1,6 +1,7 @@
 // Tells which seed a setting's value stands for, since exports spell one seed in several ways.
 import json
 import ./settings { Value }
+import ./spelling
 
 // What exports write when no seed was given. A data frame writes NaN.
 const placeholders: List<Text> = [`null`, `""`, `"NaN"`, `{}`]
@@ -22,6 +23,6 @@ fn whole_number(text: Str) -> Value? {
   if fraction is some(places) and not places.bytes.all(byte => byte == '0') { return none }
   first_digit = digits.bytes.find_where(byte => byte != '0') else (digits.size - 1)
   Value {
-    json: json.normalize("{sign}{digits[first_digit..]}") catch _ { panic("digits are JSON") },
+    json: spelling.normalize("{sign}{digits[first_digit..]}") catch _ { panic("digits are JSON") },
   }
 }

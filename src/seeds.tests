@@ -1,5 +1,5 @@
 fn identified(written: Str) -> Text? {
-  (try identify(Value { json: json.normalize(written) })).json
+  (try identify(Value { json: spelling.normalize(written) })).json
 }
 
 test "a whole number is one seed, however it's written" (number: Int) {

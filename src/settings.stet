@@ -1,5 +1,6 @@
 // A run's settings, with nested objects flattened to dotted names such as optimizer.rate.
 import json
+import ./spelling
 
 // A value as normalized JSON, so that 0.001 and 1e-3 are equal, and 1 and "1" aren't.
 pub data Value { json: Text }
@@ -15,7 +16,7 @@ pub fn Settings.read(node: json.Node) -> Settings {
 fn Settings.add_members(edit self, prefix: Str, node: json.Node) {
   for member in node.entries() {
     name = "{prefix}{member.name}"
-    value = Value { json: json.normalize(member.value.json()) }
+    value = Value { json: spelling.normalize(member.value.json()) }
     if member.value.value() is :object(_) and not value.is_empty_group() {
       @add_members("{name}.", member.value)
     } else if @values.has(name) {
