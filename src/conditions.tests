@@ -44,6 +44,12 @@ test "a negative seed in quotes is still the same seed" {
     == ["b c a=b"]
 }
 
+test "a seed that an exporter turned into text isn't another repeat" {
+  (seed, as_text) = each(("100000", "1e+05"), ("1772323200.5", "1772323200.5"), ("1", "None"))
+  expect grouped([run("a", "\{\"seed\": \"{as_text}\"}"), run("b", "\{\"seed\": {seed}}")])
+    == ["b a=b"]
+}
+
 test "an unknown seed only counts when it's alone" {
   expect grouped([run("a"), run("b")]) == ["b a=b"]
   expect grouped([run("a", one), run("b", `{"seed": ""}`)]) == ["a b=a"]
