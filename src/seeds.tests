@@ -5,8 +5,23 @@ fn identified(written: Str) -> Text? {
 test "a whole number is one seed, however it's written" (number: Int) {
   sign = if number < 0 { "-" } else { each("", "+") }
   digits = "{number}".trim_prefix("-")
-  spelling = each("{number}", "{number}.0", "\"{sign}00{digits}\"", "\" {sign}{digits}.0 \"")
-  expect identified(spelling) == "{number}"
+  written = each("{number}", "{number}.0", "\"{sign}00{digits}\"", "\" {sign}{digits}.0 \"")
+  expect identified(written) == "{number}"
+}
+
+test "quotes don't make a number another seed" (whole: Int, fraction: u16, power: u8) {
+  exponent = each("", "e+{Int(power).zero_pad(2)}", "E+{power}", "e-{power}")
+  number = "{whole}{each("", ".{fraction}")}{exponent}"
+  expect identified("\"{number}\"") == spelling.normalize(number)
+}
+
+test "a language's word for nothing is no seed, in any case" (capitals: u8) {
+  word = each("", "null", "none", "nil", "nothing", "nan", "na", "n/a", "<na>", "[]", `{}`)
+  letters = List.filled_by(word.size, at => {
+    if capitals >> at & 1 == 1 { word[at..=at].upper_ascii() } else { word[at..=at] }
+  })
+
+  expect identified("\"{each("", " ")}{letters.join("")}\"") is none
 }
 
 test "a long seed isn't rounded" {
