@@ -21,7 +21,7 @@ SPEC.md leaves these open. Each has the answer that the program gives today.
 ## Other rules
 - Settings compare by exact value: 0.001 and 1e-3 are the same, while 1 and "1" differ, and so do null and unset. A bare NaN or Infinity is read as that word in quotes.
 - A number in a setting is written in one way, so 1.0 becomes 1. A whole number that's too long for a float, such as a 128-bit seed, keeps its digits.
-- Only for a seed is a whole number in quotes the same as the number, so "007" and "7.0" are 7, and "-7" is -7.
+- Only for a seed is a number in quotes the same as the number, so "007" and "7.0" are 7, and "1e+05" is 100000. An exponent needs its sign, as "12e34" may be a hash.
 - A plain value and a group of the same name replace each other, so `"schedule": null` takes no default for `schedule.decay`.
 - A resume that replaces a plain value with a group takes that group's other defaults from its own day.
 - A date alone means its start, and a date or a time with no offset is in UTC.
@@ -31,7 +31,7 @@ SPEC.md leaves these open. Each has the answer that the program gives today.
 - A run that was resumed twice makes two trials. They share its seed, so under one condition only one counts. Its steps are abandoned only after the later checkpoint.
 - A trial has every seed that its runs used. Two trials of a condition that share any seed are duplicates.
 - A resume that a later one wholly superseded adds no seed or change to the trial, except what the later one inherits from it.
-- A seed is unknown if it's missing, null, NaN, `""` or `{}`. A trial that started with an unknown seed counts only if it's its condition's only repeat. An unknown seed at a resume adds none.
+- A seed is unknown if it's missing, blank, null, NaN, `[]` or `{}`, even in quotes, or is "None", "nil", "nothing", "NA", "N/A" or "<NA>", in any case. A trial that started with an unknown seed counts only if it's its condition's only repeat. An unknown seed at a resume adds none.
 - Of duplicates, the one that counts has a known seed, then got furthest, then had its last run started latest, then has the id that sorts last.
 - A trial with no measurements is no repeat, and its combination doesn't count as run.
 - A run with no measurements still passes its settings on to its resumes, and gets a warning.

@@ -3,26 +3,39 @@ import json
 import ./settings { Value }
 import ./spelling
 
-// What exports write when no seed was given. A data frame writes NaN.
-const placeholders: List<Text> = [`null`, `""`, `"NaN"`, `{}`]
+// What exports write when no seed was given, in lower case. A data frame writes NaN or NA.
+const placeholders: List<Text> = [
+  "",
+  "null",
+  "none",
+  "nil",
+  "nothing",
+  "nan",
+  "na",
+  "n/a",
+  "<na>",
+  "[]",
+  `{}`,
+]
 
 // Returns one spelling for each seed, or none if the value isn't a seed at all.
 pub fn identify(value: Value) -> Value? {
-  if placeholders.has(value.json) { return none }
-
   // A seed that came from a command line is often exported in quotes.
-  quoted = json.unquote(value.json) else return value
-  whole_number(quoted.trim()) else value
+  text = json.unquote(value.json) else value.json
+  if placeholders.has(text.trim().lower_ascii()) { return none }
+  number(text.trim().lower_ascii()) else value
 }
 
-// Reads text such as 007, -7 or 7.0, of any length.
-fn whole_number(text: Str) -> Value? {
+// Reads text such as 007, -7, 7.0 or 1e+05, of any length. An exponent needs its sign, since 12e34
+// may be a hash.
+fn number(text: Str) -> Value? {
   sign = if text.starts_with("-") { "-" } else { "" }
-  (digits, fraction) = (text.strip_prefix("-") else text.trim_prefix("+")).cut('.')
-  if digits.is_empty() or not digits.bytes.all(byte => byte.is_digit()) { return none }
-  if fraction is some(places) and not places.bytes.all(byte => byte == '0') { return none }
-  first_digit = digits.bytes.find_where(byte => byte != '0') else (digits.size - 1)
-  Value {
-    json: spelling.normalize("{sign}{digits[first_digit..]}") catch _ { panic("digits are JSON") },
-  }
+  (mantissa, exponent) = (text.strip_prefix("-") else text.trim_prefix("+")).cut('e')
+  (whole, fraction) = mantissa.cut('.')
+  if whole.is_empty() or not whole.bytes.all(byte => byte.is_digit()) { return none }
+  power = exponent else "+0"
+  if power.get(0) is not some('+' | '-') { return none }
+  first_digit = whole.bytes.find_where(byte => byte != '0') else (whole.size - 1)
+  strict = "{sign}{whole[first_digit..]}.{fraction else ""}0e{power}"
+  Value { json: spelling.normalize(strict) catch _ { return none } }
 }

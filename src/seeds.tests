@@ -31,10 +31,23 @@ test "a long seed isn't rounded" {
 }
 
 test "other text is a seed just as it's written" {
-  written = each(`"12e34"`, `"7.5"`, `"-"`, `"--7"`, `"-+7"`, `".0"`, `"abc"`, `[1,2]`)
+  written = each(
+    `"12e34"`,
+    `"7.5.1"`,
+    `"1e+"`,
+    `"1e+5x"`,
+    `"-"`,
+    `"--7"`,
+    `"-+7"`,
+    `".0"`,
+    `"abc"`,
+    `[1,2]`,
+  )
   expect identified(written) == written
 }
 
 expect identified(`"-0"`) == "0"
 
-test "a placeholder is no seed" { expect identified(each(`null`, `""`, `"NaN"`, `{}`)) is none }
+test "a placeholder is no seed" {
+  expect identified(each(`null`, `""`, `"NaN"`, `{}`, `[]`)) is none
+}
