@@ -101,6 +101,12 @@ test "every repeat of a condition is listed" {
   expect reported(Heap { runs: heap }).contains("the only condition: 4 repeats (r0, r1, r2, r3)\n")
 }
 
+test "runs that differ only in an ignored setting have one condition, even if it's all of a group" {
+  heap = [run("a", `{"seed": 1, "log": {"dir": "x"}}`), run("b", `{"seed": 1, "log": {}}`)]
+  expect reported(Heap { runs: heap }, Study { ignored: ["log.dir"] })
+    .starts_with("2 runs became 1 experiment, 1 condition and 1 trial.")
+}
+
 test "a name in the study gets a warning unless a run or a default has it" {
   plan = study.parse(
     `{"split_by": ["m", "dt"], "linked": [["n", "grid"]], `
