@@ -79,6 +79,12 @@ fn value_in(given: Given, name: Str) -> Text? {
   }
 }
 
+// What's left of a setting once the ignored ones have been taken out.
+fn Model.meaningful(self, given: Given, name: Str) -> Text? {
+  value = try value_in(given, name)
+  if value == `{}` and @plan.ignored is some(:grid_x | :grid_y) { none } else { value }
+}
+
 fn Model.recorded(self, at: Int) -> Given {
   over(@sketches[at].given, @parent(at).map(parent => @recorded(parent)) else Given {})
 }
@@ -88,7 +94,7 @@ fn Model.recorded(self, at: Int) -> Given {
 pub fn Model.kept_defaults(self, at: Int) -> List<(Text, Text, Text)> {
   fresh = over(@recorded(at), @defaults(@sketches[at].month))
   all_names.filter(name => not @plan.is_ignored(name)).filter_map(name => {
-    (kept, newer) = (value_in(@filled(at), name) else "(unset)", try value_in(fresh, name))
+    (kept, newer) = (@meaningful(@filled(at), name) else "(unset)", try @meaningful(fresh, name))
     if kept == newer or value_in(@recorded(at), name) is not none {
       none
     } else {
@@ -103,7 +109,7 @@ pub data Timeline { name: Text, values: List<Text?> }
 pub fn Model.condition(self, leaf: Int) -> List<Timeline> {
   all_names.filter(name => not @plan.is_ignored(name)).map(name => Timeline {
     name,
-    values: all_steps.map(step => value_in(@filled(@owner(leaf, step)), name)),
+    values: all_steps.map(step => @meaningful(@filled(@owner(leaf, step)), name)),
   })
 }
 

@@ -78,7 +78,7 @@ pub fn StudySketch.json(self) -> Text {
 
   json.object()
     .put("seed", if @is_seed_nested { some(@seed_name()) } else { none })
-    .texts("ignore", ["host", @ignored?.text else "host"])
+    .texts("ignore", ["host", "log.to.dir", @ignored?.text else "host"])
     .put("split_by", texts(@splits()))
     .put("linked", @linked.map(link => texts(link)))
     .raw_list("defaults", defaults)
@@ -121,6 +121,9 @@ pub fn heap_json(sketches: Sketches, plan: StudySketch) -> Text {
   "[{List.filled_by(sketches.size, at => sketches[at].record(at, plan.seed_name())).join(",")}]"
 }
 
+// These differ only in a setting that every study ignores.
+const logs: List<Text> = [`{"to": {"dir": 1}}`, `{"to": {}}`, `{}`]
+
 fn Sketch.record(self, at: Int, seed_name: Str) -> Text {
   rows = List.filled_by(@rows.size, row => {
     (step, metric) = @rows[row]
@@ -138,7 +141,10 @@ fn Sketch.record(self, at: Int, seed_name: Str) -> Text {
     .raw("resumed_from", origin)
     .raw(
       "settings",
-      @given.written(seed_name, @is_respelled).raw("host", "\{\"rack\": {at}}").finish(),
+      @given.written(seed_name, @is_respelled)
+        .raw("host", "\{\"rack\": {at}}")
+        .raw("log", logs[at % logs.size])
+        .finish(),
     )
     .raw_list("measurements", rows)
     .finish()
@@ -158,6 +164,7 @@ fn Given.written(self, seed_name: Str, is_respelled: Bool = false) -> json.Write
   }
 
   match @seed {
+    none if is_respelled and seed_name == "rng.seed" => out.raw("rng", `{}`)
     none => out
     some(:unknown) => out.raw(seed_name, if is_respelled { `"NaN"` } else { "null" })
     some(:number(n)) => out.raw(seed_name, if is_respelled { "\"{n}\"" } else { "{n}" })
