@@ -23,6 +23,7 @@ SPEC.md leaves these open. Each has the answer that the program gives today.
 - A number in a setting is written in one way, so 1.0 becomes 1. A whole number that's too long for a float, such as a 128-bit seed, keeps its digits.
 - Only for a seed is a number in quotes the same as the number, so "007" and "7.0" are 7, and "1e+05" is 100000. An exponent needs its sign, as "12e34" may be a hash.
 - A plain value and a group of the same name replace each other, so `"schedule": null` takes no default for `schedule.decay`.
+- An empty group, `{}`, differs from an unset one, unless the seed or an ignored setting belongs in it.
 - A resume that replaces a plain value with a group takes that group's other defaults from its own day.
 - A date alone means its start, and a date or a time with no offset is in UTC.
 - A resume that changes a meaningful setting makes a condition of its own, such as "dt=1 then 2 after step 100". So does one that gets a default for a setting that its parent didn't have. To treat an extended run as a repeat, ignore the setting that holds its length.

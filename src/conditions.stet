@@ -40,8 +40,8 @@ pub proof fn repeats_differ_only_by_seed(condition: Condition, study: Study, one
 
   // The runs that two repeats take a step from agree on every meaningful setting.
   claim every in_a, of_a in a.by_run, in_b, of_b in b.by_run, step: Int, name: Text {
-    if a.chain.takes(in_a, step) and b.chain.takes(in_b, step) and study.cares_about(name) {
-      of_a.values.get(name) == of_b.values.get(name)
+    if a.chain.takes(in_a, step) and b.chain.takes(in_b, step) {
+      study.meaningful_value(of_a, name) == study.meaningful_value(of_b, name)
     }
   }
 

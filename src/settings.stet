@@ -27,7 +27,7 @@ fn Settings.add_members(edit self, prefix: Str, node: json.Node) {
   }
 }
 
-fn Value.is_empty_group(self) -> Bool { @json == `{}` }
+pub fn Value.is_empty_group(self) -> Bool { @json == `{}` }
 
 // Whether the name is the group's, then a dot, and then anything.
 pub spec fn is_nested(name: Text, group: Text) -> Bool {

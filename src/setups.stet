@@ -1,6 +1,5 @@
 // The meaningful settings of a trial over its whole length. A resume may change one partway.
 import ./settings { Settings, Value, is_within }
-import ./study { Study }
 
 // Here and in a Schedule, none means that the setting isn't set.
 pub data Change { after: Int, value: Value? }
@@ -42,15 +41,10 @@ pub spec fn Setup.value_at(self, name: Text, step: Int) -> Value? {
   value_at(setting.schedule.initial, setting.schedule.changes, step)
 }
 
-pub fn Setup.of(initial: Settings, phases: [Phase], study: Study) -> Setup {
+pub fn Setup.of(initial: Settings, phases: [Phase]) -> Setup {
   proved require are_in_order(phases)
   claim every name: Text, step: Int {
-    result.value_at(name, step)
-      == if study.cares_about(name) {
-        in_force(initial, phases, step).values.get(name)
-      } else {
-        none
-      }
+    result.value_at(name, step) == in_force(initial, phases, step).values.get(name)
   }
 
   var names = Set.of(initial.values.keys())
@@ -63,23 +57,21 @@ pub fn Setup.of(initial: Settings, phases: [Phase], study: Study) -> Setup {
     names.extend(phase.settings.values.keys())
   }
 
-  meaningful = names.keys().filter(name => study.is_meaningful(name)).sorted()
-  prove every name: Text {
-    meaningful.has(name) == (names.has(name) and study.cares_about(name))
-  }
+  in_order = names.keys().sorted()
+  prove every name: Text { in_order.has(name) == names.has(name) }
 
   prove every name: Text, step: Int {
     names.has(name) or not in_force(initial, phases, step).values.has(name)
   }
 
-  settings = meaningful.map(name => Setting { name, schedule: follow(name, initial, phases) })
+  settings = in_order.map(name => Setting { name, schedule: follow(name, initial, phases) })
   prove every setting in settings, step: Int {
     value_at(setting.schedule.initial, setting.schedule.changes, step)
       == in_force(initial, phases, step).values.get(setting.name)
   }
 
   prove every name: Text {
-    meaningful.has(name) == any setting in settings { setting.name == name }
+    in_order.has(name) == any setting in settings { setting.name == name }
   }
 
   Setup { settings }

@@ -1,7 +1,7 @@
 // What the records don't say: the defaults over time, and which settings mean nothing.
 import json
 import ./dates
-import ./settings { Settings, is_nested, is_within }
+import ./settings { Settings, Value, is_nested, is_within }
 
 // A change to the defaults. Those that it doesn't name stay as they were.
 pub data Defaults { since: Moment, settings: Settings }
@@ -50,15 +50,39 @@ fn read_defaults(node: json.Node) -> List<Defaults> {
   changes
 }
 
-pub spec fn Study.cares_about(self, name: Text) -> Bool {
+spec fn Study.cares_about(self, name: Text) -> Bool {
   name != @seed and every group in @ignored { name != group and not is_nested(name, group) }
 }
 
 // Whether a difference in this setting makes a different condition.
-pub fn Study.is_meaningful(self, name: Str) -> Bool {
+fn Study.is_meaningful(self, name: Str) -> Bool {
   claim result == @cares_about(name)
 
   name != @seed and not @ignored.any(group => is_within(name, group))
+}
+
+// An empty group is no different from one that holds only the seed or an ignored setting.
+pub spec fn Study.meaningful_value(self, all: Settings, name: Text) -> Value? {
+  value = try all.values.get(name)
+  is_as_if_ignored = value.json == `{}`
+    and (is_nested(@seed, name) or any member in @ignored { is_nested(member, name) })
+  if @cares_about(name) and not is_as_if_ignored { value } else { none }
+}
+
+// The settings that tell one condition from another.
+pub fn Study.meaningful_part(self, all: Settings) -> Settings {
+  claim every name: Text { result.values.get(name) == @meaningful_value(all, name) }
+
+  var values = copy all.values
+  values.retain((name, value) => {
+    @is_meaningful(name) and not (value.is_empty_group() and @ignores_part_of(name))
+  })
+
+  Settings { values }
+}
+
+fn Study.ignores_part_of(self, group: Str) -> Bool {
+  is_within(@seed, group) or @ignored.any(name => is_within(name, group))
 }
 
 pub spec fn Study.is_newest(self, change: Defaults, name: Text, started: Moment) -> Bool {

@@ -38,8 +38,7 @@ pub spec fn Trial.follows(self, study: Study) -> Bool {
 spec fn Trial.has_right_setup(self, study: Study) -> Bool {
   every at, filled in @by_run, step: Int, name: Text {
     if @chain.takes(at, step) {
-      @setup.value_at(name, step)
-        == if study.cares_about(name) { filled.values.get(name) } else { none }
+      @setup.value_at(name, step) == study.meaningful_value(filled, name)
     }
   }
 }
@@ -84,19 +83,30 @@ pub fn Trial.of(chain: Chain, study: Study) -> Trial? {
   used = legs.filter_map(leg => Stretch.of(leg.run.value, leg.window))
   last_step = try used.last()?.extent.last_step
   by_run = filling.settings_by_run(chain, study)
-  phases = find_phases(chain, by_run)
   last = legs[legs.size - 1].run
   Trial {
     id: last.id,
     last_started: last.started,
     last_step,
-    setup: Setup.of(by_run[0], phases, study),
-    seeds: seeds_used(study.seed, by_run[0], phases),
+    setup: find_setup(chain, by_run, study),
+    seeds: seeds_used(study.seed, by_run[0], find_phases(chain, by_run)),
     stretches: used,
     kept_defaults: find_kept_defaults(legs, by_run, study),
     chain,
     by_run: proof_only(by_run),
   }
+}
+
+fn find_setup(chain: Chain, by_run: [Settings], study: Study) -> Setup {
+  proved require by_run.size == chain.resumes.size + 1
+  claim every at, filled in by_run, step: Int, name: Text {
+    if chain.takes(at, step) {
+      result.value_at(name, step) == study.meaningful_value(filled, name)
+    }
+  }
+
+  meaningful = by_run.map(filled => study.meaningful_part(filled))
+  Setup.of(meaningful[0], find_phases(chain, meaningful))
 }
 
 // A resume that was wholly superseded has no phase.
@@ -136,9 +146,10 @@ fn find_kept_defaults(legs: [Leg], by_run: [Settings], study: Study) -> List<Kep
     recorded = leg.run.settings.filled_from(recorded)
     if leg.window.is_empty() { continue }
     as_if_fresh = recorded.filled_from(study.defaults_at(leg.run.started)).without_filled_groups()
-    for name, newer in as_if_fresh.values {
-      if recorded.values.has(name) or not study.is_meaningful(name) { continue }
-      kept = by_run[at].values.get(name)
+    as_resumed = study.meaningful_part(by_run[at])
+    for name, newer in study.meaningful_part(as_if_fresh).values {
+      if recorded.values.has(name) { continue }
+      kept = as_resumed.values.get(name)
       if kept != newer {
         found.push(KeptDefault { run: leg.run.id, name, kept, newer })
       }
