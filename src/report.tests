@@ -142,6 +142,16 @@ test "the report says when a resume inherits a default that has since changed" {
     == "c inherits dt=1, but the default had become 2"
 }
 
+test "it says so when the default is the seed's" {
+  plan = study.parse(
+    `{"defaults": [{"since": "1970-01-01", "settings": {"seed": 1}}, `
+      + `{"since": "1970-01-11", "settings": {"seed": 2}}]}`
+  )
+  heap = [run("a"), run("b", steps: [2], from: ("a", 1), day: 10), run("c", day: 10)]
+  expect reported(Heap { runs: heap }, plan)
+    .ends_with("Warnings:\n  b inherits seed=1, but the default had become 2\n")
+}
+
 test "it says so too when the default changed between a plain value and a group" {
   expect warnings_after_change(`{"grid": null}`, `{"grid": {"n": 4}}`)
     == "c inherits grid.n=(unset), but the default had become 4"
