@@ -207,6 +207,19 @@ test "the report accounts for resumes that record no settings" (
   check_report(Model { sketches: bare, plan })
 }
 
+test "the report accounts for a chain that runs on each month's defaults" (
+  sketches: Sketches,
+  january: Given,
+  february: Given,
+  plan: StudySketch,
+) {
+  bare = with_long_chain(sketches).map(sketch => Sketch { ..sketch, given: Given {} })
+  var dated = copy plan
+  dated.defaults[1] = january
+  dated.defaults[2] = february
+  check_report(Model { sketches: bare, plan: dated })
+}
+
 test "the report accounts for a long chain and its branches" (
   sketches: Sketches,
   plan: StudySketch,

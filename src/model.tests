@@ -75,6 +75,8 @@ fn value_in(given: Given, name: Str) -> Text? {
     ("grid", some(:group(none, none))) => `{}`
     ("grid.x", some(:group(x, _))) => x?.json
     ("grid.y", some(:group(_, y))) => y?.json
+    ("seed" | "rng.seed", _) =>
+      given.seed.map(seed => if seed is :number(n) { "{n}" } else { "null" })
     else => none
   }
 }
@@ -93,7 +95,8 @@ fn Model.recorded(self, at: Int) -> Given {
 // one that it would have.
 pub fn Model.kept_defaults(self, at: Int) -> List<(Text, Text, Text)> {
   fresh = over(@recorded(at), @defaults(@sketches[at].month))
-  all_names.filter(name => not @plan.is_ignored(name)).filter_map(name => {
+  names = all_names.filter(name => not @plan.is_ignored(name)) + ["{@plan.seed_name()}"]
+  names.filter_map(name => {
     (kept, newer) = (@meaningful(@filled(at), name) else "(unset)", try @meaningful(fresh, name))
     if kept == newer or value_in(@recorded(at), name) is not none {
       none

@@ -64,7 +64,7 @@ pub fn StudySketch.splits(self) -> List<Name> {
   @split_by.filter(name => not @is_ignored(name.text))
 }
 
-fn StudySketch.seed_name(self) -> Str {
+pub fn StudySketch.seed_name(self) -> Str {
   if @is_seed_nested { "rng.seed" } else { "seed" }
 }
 
