@@ -146,8 +146,8 @@ fn find_kept_defaults(legs: [Leg], by_run: [Settings], study: Study) -> List<Kep
     recorded = leg.run.settings.filled_from(recorded)
     if leg.window.is_empty() { continue }
     as_if_fresh = recorded.filled_from(study.defaults_at(leg.run.started)).without_filled_groups()
-    as_resumed = study.meaningful_part(by_run[at])
-    for name, newer in study.meaningful_part(as_if_fresh).values {
+    as_resumed = meaningful_and_seed(by_run[at], study)
+    for name, newer in meaningful_and_seed(as_if_fresh, study).values {
       if recorded.values.has(name) { continue }
       kept = as_resumed.values.get(name)
       if kept != newer {
@@ -157,6 +157,12 @@ fn find_kept_defaults(legs: [Leg], by_run: [Settings], study: Study) -> List<Kep
   }
 
   found
+}
+
+fn meaningful_and_seed(all: Settings, study: Study) -> Settings {
+  var chosen = study.meaningful_part(all)
+  if all.values.get(study.seed) is some(seed) { chosen.values[study.seed] = seed }
+  chosen
 }
 
 fn seeds_used(name: Str, initial: Settings, phases: [Phase]) -> List<Value> {
