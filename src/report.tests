@@ -120,6 +120,16 @@ test "a name in the study gets a warning unless a run or a default has it" {
     """)
 }
 
+test "a setting that hides another's default, as n does n.iter's, gets a warning" {
+  plan = study.parse(
+    `{"defaults": [{"since": "1970-01-01", "settings": {"n": 3, "n.iter": 1}}, `
+      + `{"since": "1970-01-11", "settings": {"n.iter": 2}}]}`
+  )
+  heap = [run("a", `{"seed": 1, "n": 5}`), run("b", `{"seed": 2, "n": 5}`, day: 10)]
+  expect reported(Heap { runs: heap }, plan)
+    .contains("Warnings:\n  n is both a setting and a group")
+}
+
 // The report's warnings when the defaults change on day 10, between a run and its two resumes.
 fn warnings_after_change(earlier: Str, later: Str, recorded: Str = `{}`) -> Text? {
   plan = study.parse(
