@@ -130,6 +130,34 @@ test "a setting that hides another's default, as n does n.iter's, gets a warning
     .contains("Warnings:\n  n is both a setting and a group")
 }
 
+table Dotted | text: Str {
+  n          | "n"
+  next       | "next"
+  n_iter     | "n.iter"
+  n_iter_max | "n.iter.max"
+}
+
+fn with_names(names: [Dotted]) -> Text {
+  "\{{Set.of(names).map(name => "\"{name.text}\": 1").join(", ")}}"
+}
+
+test "names that are used together never replace each other without a warning" (
+  recorded: List<Dotted>,
+  defaulted: List<Dotted>,
+) {
+  plan = study.parse(
+    `{"defaults": [{"since": "1970-01-01", "settings": ` + with_names(defaulted) + `}]}`
+  )
+  printed = reported(Heap { runs: [run("a", with_names(recorded))] }, plan)
+  for name in Dotted.all {
+    has_clash = [recorded, defaulted].any(names => {
+      names.has(name) and names.any(other => other.text.starts_with("{name.text}."))
+    })
+
+    expect printed.contains("  {name.text} is both a setting and a group") == has_clash
+  }
+}
+
 // The report's warnings when the defaults change on day 10, between a run and its two resumes.
 fn warnings_after_change(earlier: Str, later: Str, recorded: Str = `{}`) -> Text? {
   plan = study.parse(
