@@ -22,7 +22,7 @@ SPEC.md leaves these open. Each has the answer that the program gives today.
 - Settings compare by exact value: 0.001 and 1e-3 are the same, while 1 and "1" differ, and so do null and unset. A bare NaN or Infinity is read as that word in quotes.
 - A number in a setting is written in one way, so 1.0 becomes 1. A whole number that's too long for a float, such as a 128-bit seed, keeps its digits.
 - Only for a seed is a number in quotes the same as the number, so "007" and "7.0" are 7, and "1e+05" is 100000. An exponent needs its sign, as "12e34" may be a hash.
-- A plain value and a group of the same name replace each other, so `"schedule": null` takes no default for `schedule.decay`.
+- A plain value and a group of the same name replace each other, so `"schedule": null` takes no default for `schedule.decay`. If one run or one set of defaults has both, as with `n` and `n.iter`, there's a warning.
 - An empty group, `{}`, differs from an unset one, unless the seed or an ignored setting belongs in it.
 - A resume that replaces a plain value with a group takes that group's other defaults from its own day.
 - A date alone means its start, and a date or a time with no offset is in UTC.

@@ -108,6 +108,12 @@ pub fn Settings.without_filled_groups(self) -> Settings {
   Settings { values }
 }
 
+// The names that have both a plain value and members, as n has beside n.iter.
+pub fn Settings.clashing_names(self) -> List<Text> {
+  groups = @groups()
+  @without_filled_groups().values.keys().filter(name => groups.has(name))
+}
+
 fn Settings.groups(self) -> Set<Text> {
   claim every group: Text {
     result.has(group) == any name, _ in @values { is_nested(name, group) }

@@ -8,7 +8,7 @@ import ./study { Study }
 import ./trials { Trial }
 
 pub fn find(heap: Heap, study: Study, outcome: Outcome) -> List<Text> {
-  var warnings = about_inputs(heap) + about_study(heap, study)
+  var warnings = about_inputs(heap) + about_study(heap, study) + about_clashes(heap, study)
   for experiment in outcome.experiments {
     for condition in experiment.conditions {
       for repeat in condition.repeats { warnings += about_trial(repeat, study) }
@@ -36,6 +36,16 @@ fn about_study(heap: Heap, study: Study) -> List<Text> {
   named = study.ignored + study.split_by + study.linked.join([])
   unknown = named.filter(group => not known.any(name => is_within(name, group)))
   unknown.map(group => "the study names {group}, but no run has that setting")
+}
+
+// Names that are given together are separate settings, but filling gaps takes them for
+// alternatives.
+fn about_clashes(heap: Heap, study: Study) -> List<Text> {
+  names = heap.runs.flat_map(run => run.settings.clashing_names())
+    + study.defaults.flat_map(change => change.settings.clashing_names())
+  names.map(
+    name => "{name} is both a setting and a group, so giving one drops the other's default or inherited value"
+  )
 }
 
 fn about_trial(trial: Trial, study: Study) -> List<Text> {
