@@ -74,11 +74,12 @@ pub fn Study.meaningful_part(self, all: Settings) -> Settings {
   claim every name: Text { result.values.get(name) == @meaningful_value(all, name) }
 
   var values = copy all.values
-  values.retain((name, value) => {
-    @is_meaningful(name) and not (value.is_empty_group() and @ignores_part_of(name))
-  })
-
+  values.retain((name, value) => @is_meaningful_as(name, value))
   Settings { values }
+}
+
+pub fn Study.is_meaningful_as(self, name: Str, value: Value) -> Bool {
+  @is_meaningful(name) and not (value.is_empty_group() and @ignores_part_of(name))
 }
 
 fn Study.ignores_part_of(self, group: Str) -> Bool {

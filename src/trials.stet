@@ -146,10 +146,14 @@ fn find_kept_defaults(legs: [Leg], by_run: [Settings], study: Study) -> List<Kep
     recorded = leg.run.settings.filled_from(recorded)
     if leg.window.is_empty() { continue }
     as_if_fresh = recorded.filled_from(study.defaults_at(leg.run.started)).without_filled_groups()
-    as_resumed = meaningful_and_seed(by_run[at], study)
-    for name, newer in meaningful_and_seed(as_if_fresh, study).values {
-      if recorded.values.has(name) { continue }
-      kept = as_resumed.values.get(name)
+    for name, newer in as_if_fresh.values {
+      if recorded.values.has(name) or not matters(name, newer, study) { continue }
+      kept: Value? = if by_run[at].values.get(name) is some(value) and matters(name, value, study) {
+        value
+      } else {
+        none
+      }
+
       if kept != newer {
         found.push(KeptDefault { run: leg.run.id, name, kept, newer })
       }
@@ -159,10 +163,8 @@ fn find_kept_defaults(legs: [Leg], by_run: [Settings], study: Study) -> List<Kep
   found
 }
 
-fn meaningful_and_seed(all: Settings, study: Study) -> Settings {
-  var chosen = study.meaningful_part(all)
-  if all.values.get(study.seed) is some(seed) { chosen.values[study.seed] = seed }
-  chosen
+fn matters(name: Str, value: Value, study: Study) -> Bool {
+  name == study.seed or study.is_meaningful_as(name, value)
 }
 
 fn seeds_used(name: Str, initial: Settings, phases: [Phase]) -> List<Value> {
