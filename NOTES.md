@@ -6,8 +6,16 @@ SPEC.md leaves these open. Each has the answer that the program gives today.
 - **What do the exports and the tracker's import look like?** Both are JSON of our own design, which README.md describes. Neither has been tried against the lab's tools.
 - **Where does one experiment end and the next begin?** The user names the settings that separate experiments. Without any, the whole heap is one experiment.
 - **Does a resumed run take a setting that it doesn't record from its parent, or from the defaults of its own day?** From its parent, as a checkpoint usually carries its settings. The report says when a default had changed in between.
-- **Does a resume that changes a setting still supersede its parent?** Yes, as SPEC.md makes no exception. So branching off a finished run abandons that run's later steps, and the report says so.
+- **Does a resume that changes a setting still supersede its parent?** Yes, as SPEC.md makes no exception. So branching off a finished run abandons that run's later steps, even if the branch died at launch, and the report says so. The finished run's combination may then be listed as never run. The alternative is to keep that run as a trial too.
 - **Is a seed "reused" when two different conditions have it?** No. Sweeps commonly run seeds 1, 2 and 3 under every condition, so seeds are only compared within one condition.
+- **Are `n` and `n.iter` two settings?** No, they replace each other, as `"schedule": null` and `schedule.decay` do. So a run that records `n` gets no default for `n.iter`, and runs that ran under different defaults can become repeats. There's a warning only if one run or one set of defaults has both. The alternative is that only null replaces a group.
+- **Can a seed be a group, such as `{"numpy": 1, "torch": 1}`?** No. Its members count as varied settings, and each trial is warned of as having no seed. A study with `"seed": "seed.numpy"` and `"ignore": ["seed"]` uses one of them. The alternative is to take the whole group as the seed.
+- **Does a seed of -1, 0 or false mean "pick one at random"?** No, each is a seed like any other. A list in quotes, `"[1, 2]"`, is also a different seed from `[1, 2]`. Either can add a repeat that may not be independent, with no warning.
+- **Is a trial still independent if a resume records an unknown seed?** Yes, it's judged by its known seeds, with no warning. The alternative is to count it only when it's alone.
+- **Did an orphan run its combination?** No, as it's no trial. So that combination may be listed as never run, when exporting the missing parent is all that it needs.
+- **Should "never run" leave out mixes that can't exist,** such as `schedule=null, schedule.decay=0.5`? It lists and counts them, unless the study links `schedule`.
+- **Should a doubtful resume get a warning?** There's none if it started before its parent, or if its checkpoint is far past the parent's last step. Either could mean a wrong parent or an export that was cut short.
+- **Should a hidden file of runs, such as .r1.json, get a warning?** It gets none, since editors and macOS leave many such files. That's an exception to rule 6.
 
 ## Rules that must always hold
 1. A trial never has two values for one measurement at one step.
@@ -19,7 +27,7 @@ SPEC.md leaves these open. Each has the answer that the program gives today.
 7. A combination is reported as never run only if no trial ran it.
 
 ## Other rules
-- Settings compare by exact value: 0.001 and 1e-3 are the same, while 1 and "1" differ, and so do null and unset. A bare NaN or Infinity is read as that word in quotes.
+- Settings compare by exact value: 0.001 and 1e-3 are the same, while 1 and "1" differ, and so do null and unset. A bare NaN or Infinity is read as that word in quotes, and any half of a surrogate pair, such as `\udc80`, as U+FFFD.
 - A number in a setting is written in one way, so 1.0 becomes 1. A whole number that's too long for a float, such as a 128-bit seed, keeps its digits.
 - Only for a seed is a number in quotes the same as the number, so "007" and "7.0" are 7, and "1e+05" is 100000. An exponent needs its sign, as "12e34" may be a hash.
 - A plain value and a group of the same name replace each other, so `"schedule": null` takes no default for `schedule.decay`. If one run or one set of defaults has both, as with `n` and `n.iter`, there's a warning.

@@ -25,7 +25,7 @@ That prints:
     Abandoned stretches:
       r1 step 200 (1 value): superseded by a resume from step 100
 
-Name any number of files and folders. A folder is searched to any depth for .json files. `--study` is optional, and a first try without it shows which settings vary, and so which to ignore. Combinations that were never run are all counted, and the first 50 of each experiment are listed, or as many as `--list-missing N` says.
+`--out` only replaces an earlier import or an empty file. Name any number of files and folders. A folder is searched to any depth for .json files. `--study` is optional, and a first try without it shows which settings vary, and so which to ignore. Combinations that were never run are all counted, and the first 50 of each experiment are listed, or as many as `--list-missing N` says.
 
 | Exit code | Meaning |
 |-|-|
@@ -85,12 +85,12 @@ The proofs begin once the runs and the study have been read, and end before the 
 
 - **Chains.** It's proved that each trial follows its runs' own `resumed_from`, from a fresh start to a run that nothing resumed, and that a run is only called an orphan if it doesn't lead back to a fresh start.
 - **Stitching.** It's proved that a trial has at most one value per measurement per step. It has exactly the values that come after their own run's checkpoint, and that no later run superseded.
-- **Defaults.** It's proved that a run keeps the settings that it recorded, and fills its gaps from its parent and then from the newest defaults of its day. It gets no value from anywhere else, and fills no gap from a default of a later date unless its parent had that value. When an empty group, `{}`, stays in a trial's settings is only tested.
-- **Conditions.** It's proved that at every step, the runs behind two repeats of a condition agree on every meaningful setting, including after a resume. That trials with the same settings end up in one condition, and not in two, is only tested.
-- **Seeds.** It's proved that two repeats of a condition never have a seed in common, whether at the start or after a resume, and that a trial that started with an unknown seed only counts alone. A trial is only called a duplicate if it may share a seed with a repeat. Telling which seed a run's setting stands for, as with "7" and 7, is only tested, and so is which of two duplicates counts.
+- **Defaults.** It's proved that a run keeps the settings that it recorded, and fills its gaps from its parent and then from the newest defaults of its day. A run that records `n` has no gap at `n.iter`, or the other way around. It gets no value from anywhere else, and fills no gap from a default of a later date unless its parent had that value. When an empty group, `{}`, stays in a trial's settings is only tested.
+- **Conditions.** It's proved that at every step, the runs behind two repeats of a condition agree on every meaningful setting, including after a resume. That trials with the same settings end up in one condition is only tested. In two, a reused seed would count twice.
+- **Seeds.** It's proved that two repeats of a condition never have a known seed in common, whether at the start or after a resume, and that a trial that started with an unknown seed only counts alone. A trial is only called a duplicate if it may share a seed with a repeat. Telling which seed a run's setting stands for, as with "7" and 7, is only tested, and so is which of two duplicates counts.
 - **Nothing is lost.** It's proved that every run is in a repeat, a duplicate or a chain that has no values, or is an orphan. Every value is in a repeat's or a duplicate's stretches, in an abandoned or replayed stretch, or in an orphan. No value that a trial takes is in an abandoned or replayed stretch. That the import and the report then show all of these, with the right counts, is only tested.
 - **Never run.** It's proved that no condition of an experiment matches a combination that's listed as never run. The count, and that none is overlooked, are only tested.
 
-Reading the files, flattening and comparing JSON settings, splitting experiments, discovering varied settings, the warnings, and writing the import and the report are only tested.
+Reading the files, protecting them from `--out`, flattening and comparing JSON settings, splitting experiments, discovering varied settings, the warnings, and writing the import and the report are only tested.
 
 The tests generate heaps and studies, with nested, null and respelled settings, quoted seeds, missing and circular parents, `split_by` and `linked`. They compare every member of the import with a slow model, and look for every logged value in the import or the printed report. They also save the import through simulated crashes, and run the built program on 720 runs.
