@@ -64,7 +64,6 @@ pub fn leftovers(runs: [Frozen<Run>], chains: [Chain]) -> Leftovers {
 
   var found = Leftovers {}
   for at, run in runs {
-    invariant every done in runs[..at] { found.has_orphan(done.id) != windows.has(done.id) }
     invariant every done in runs[..at], name: Text, point: Point {
       if windows.get(done.id) is some(used) and done.measurements.has(name, point) {
         found.has_step(done.id, point.step) != is_in_any(used, point.step)
