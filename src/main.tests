@@ -2,7 +2,6 @@
 import server/scenarios {
   CommandResult, check_all_or_nothing, read_file, read_file_bytes, run_command, write_file,
 }
-import ./runs
 
 const first = `{"id": "a", "started": "2026-03-01", "settings": {"seed": 1, "grid": {"n": 4}},`
   + ` "measurements": [{"step": 1, "loss": 0.5}, {"step": 2, "loss": NaN}]}`
@@ -162,11 +161,22 @@ test "whatever fails, the import is the old one or the new one" with scenarios {
   })
 }
 
-test "a damaged file is refused or remodeled, without a crash" (position: u16, new_byte: u8?) {
+test "a damaged file is refused or remodeled, without a crash" (position: u16, new_byte: u8?)
+    with scenarios {
   var input = copy "[{first}, {second}]".bytes
   index = Int(position) % input.size
   if new_byte is some(byte) { input[index] = byte } else { input.truncate(index) }
-  parsed = runs.parse(input) catch _ { return }
-  outcome = remodel.remodel(parsed.map(each_run => Frozen.of(each_run)), Study {})
-  tracker.write(outcome.experiments, _ => {})
+  with_tool(() => {
+    write_file("damaged", input)
+    exit_code = run_command("damaged -o out").exit_code
+    expect exit_code <= 2
+    expect (read_file("out") is none) == (exit_code == 2)
+  })
+}
+
+test "two runs with one id in one file are refused" with scenarios {
+  with_tool(() => {
+    write_file("both", "[{first}, {second.replace(`"b"`, `"a"`)}]")
+    expect run_command("both -o out") == refusal("both: a different run a is in both")
+  })
 }
