@@ -62,6 +62,12 @@ Each member is optional, and [example/study.json](example/study.json) shows two.
 | `split_by` | `["model"]` | Settings whose values separate experiments. Without it, there's one experiment. |
 | `linked` | `[["optimizer", "momentum"]]` | Settings that weren't meant to be crossed, so that their untried mixes aren't reported as never run. |
 
+If the seed is a group, such as `"seed": {"numpy": 1, "torch": 1}`, the study must name one member as the seed and ignore the group. Otherwise its members count as varied settings, and no trial has a seed.
+
+```json
+{"seed": "seed.numpy", "ignore": ["seed"]}
+```
+
 ## The import
 It's one line of JSON, with this structure:
 

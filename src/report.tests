@@ -107,6 +107,22 @@ test "runs that differ only in an ignored setting have one condition, even if it
     .starts_with("2 runs became 1 experiment, 1 condition and 1 trial.")
 }
 
+test "a seed that's a group works with the study that README.md shows" {
+  heap = [
+    run("a", `{"seed": {"numpy": 1, "torch": 1}}`),
+    run("b", `{"seed": {"numpy": 2, "torch": 2}}`),
+    run("c", `{"seed": {"numpy": 2, "torch": 3}}`),
+  ]
+  plan = study.parse(`{"seed": "seed.numpy", "ignore": ["seed"]}`)
+  expect reported(Heap { runs: heap }, plan).ends_with("""
+        the only condition: 2 repeats (a, c)
+      Duplicate trials:
+        b shares seed 2 with c: b step 1 (1 value)
+      Every combination was run.
+
+    """)
+}
+
 test "a name in the study gets a warning unless a run or a default has it" {
   plan = study.parse(
     `{"split_by": ["m", "dt"], "linked": [["n", "grid"]], `
