@@ -146,6 +146,72 @@ test "a setting that hides another's default, as n does n.iter's, gets a warning
     .contains("Warnings:\n  n is both a setting and a group")
 }
 
+test "runs that record n, under different defaults for n.iter, aren't repeats" {
+  plan = study.parse(
+    `{"defaults": [{"since": "1970-01-01", "settings": {"n.iter": 1000}}, `
+      + `{"since": "1970-01-11", "settings": {"n.iter": 5000}}]}`
+  )
+  heap = [run("a", `{"n": 50, "seed": 1}`), run("b", `{"n": 50, "seed": 2}`, day: 10)]
+  expect reported(Heap { runs: heap }, plan) == """
+    2 runs became 1 experiment, 2 conditions and 2 trials.
+
+    Experiment: all runs
+      Varied settings:
+        n.iter: 1000 | 5000
+      Conditions:
+        n.iter=1000: 1 repeat (a)
+        n.iter=5000: 1 repeat (b)
+      Every combination was run.
+
+    Warnings:
+      n is both a setting and a group, so check its defaults
+
+    """
+}
+
+test "a resume that records n.iter keeps its parent's n, so a reused seed counts once" {
+  both = `{"n": 50, "n.iter": 10, "seed": 1}`
+  heap = [
+    run("a", both, steps: [1, 2]),
+    run("b", `{"n.iter": 10}`, steps: [3], from: ("a", 2), day: 1),
+    run("c", both, steps: [1, 2, 3]),
+  ]
+  expect reported(Heap { runs: heap }) == """
+    3 runs became 1 experiment, 1 condition and 1 trial.
+
+    Experiment: all runs
+      Conditions:
+        the only condition: 1 repeat (b)
+      Duplicate trials:
+        c shares seed 1 with b: c steps 1 to 3 (3 values)
+      Every combination was run.
+
+    Warnings:
+      n is both a setting and a group, so check its defaults
+
+    """
+}
+
+test "null or false and a group of its name still replace each other" {
+  plan = study.parse(
+    `{"defaults": [{"since": "1970-01-01", "settings": `
+      + `{"augment": {"crop": 4}, "schedule": {"decay": 0.5}, "clip": false}}, `
+      + `{"since": "1970-01-11", "settings": `
+      + `{"augment": {"crop": 8}, "schedule": {"decay": 0.9}, "clip": null}}]}`
+  )
+  recorded = `{"augment": false, "schedule": null, "clip": {"norm": 1}, "seed": `
+  heap = [run("a", recorded + "1}"), run("b", recorded + "2}", day: 10)]
+  expect reported(Heap { runs: heap }, plan) == """
+    2 runs became 1 experiment, 1 condition and 2 trials.
+
+    Experiment: all runs
+      Conditions:
+        the only condition: 2 repeats (a, b)
+      Every combination was run.
+
+    """
+}
+
 table Dotted | text: Str {
   n          | "n"
   next       | "next"
