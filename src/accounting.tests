@@ -154,6 +154,8 @@ fn check_warnings(plain: Model, output: Output) {
   }))
 
   expect warnings.filter(line => line.contains(" inherits ")) == inherited.sorted()
+  expect warnings.has("grid is both a setting and a group, so check its defaults")
+    == plain.has_clash()
   for leaf in plain.trials() {
     expect warnings.any(line => line.starts_with("{leaf} started with no value"))
       == plain.seeds(leaf).is_empty()

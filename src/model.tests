@@ -1,6 +1,6 @@
 // A slow model of the whole job, which asks about one step at a time. It keeps settings nested, and
 // calls none of the program's code.
-import ./sketches { Given, Grid, Metric, Month, Sketches, StudySketch, logged_value }
+import ./sketches { Given, Grid, Level, Metric, Month, Sketches, StudySketch, logged_value }
 
 // These reach to before the first checkpoint and after the last.
 pub const all_steps = [0, 1, 2, 3, 4]
@@ -45,9 +45,17 @@ pub fn Model.logged(self, at: Int, step: Int, metric: Metric) -> Int? {
   logged_value(at, try @sketches[at].rows.find_last_where(row => row.0 == step and row.1 == metric))
 }
 
+fn members(grid: Grid?) -> (Level?, Level?) {
+  if grid is some(:group(x, y) | :on(_, x, y)) { (x, y) } else { (none, none) }
+}
+
 fn over(top: Given, under: Given) -> Given {
+  x = members(top.grid).0 else members(under.grid).0
+  y = members(top.grid).1 else members(under.grid).1
   grid: Grid? = match (top.grid, under.grid) {
-    (some(:group(x, y)), some(:group(old_x, old_y))) => :group(x else old_x, y else old_y)
+    (some(:on(value, _, _)), _) => :on(value, x, y)
+    (some(:group(_, _)), some(:on(value, _, _))) if (x else y) is not none => :on(value, x, y)
+    (some(:group(_, _)), _) => :group(x, y)
     else => top.grid else under.grid
   }
 
@@ -71,10 +79,11 @@ fn Model.filled(self, at: Int) -> Given {
 fn value_in(given: Given, name: Str) -> Text? {
   match (name, given.grid) {
     ("dt", _) => given.dt?.json
-    ("grid", some(:off)) => "null"
+    ("grid", some(:off(value))) => value.json
+    ("grid", some(:on(value, _, _))) => value.json
     ("grid", some(:group(none, none))) => `{}`
-    ("grid.x", some(:group(x, _))) => x?.json
-    ("grid.y", some(:group(_, y))) => y?.json
+    ("grid.x", grid) => members(grid).0?.json
+    ("grid.y", grid) => members(grid).1?.json
     ("seed" | "rng.seed", _) =>
       given.seed.map(seed => if seed is :number(n) { "{n}" } else { "null" })
     else => none
@@ -98,12 +107,16 @@ pub fn Model.kept_defaults(self, at: Int) -> List<(Text, Text, Text)> {
   names = all_names.filter(name => not @plan.is_ignored(name)) + ["{@plan.seed_name()}"]
   names.filter_map(name => {
     (kept, newer) = (@meaningful(@filled(at), name) else "(unset)", try @meaningful(fresh, name))
-    if kept == newer or value_in(@recorded(at), name) is not none {
-      none
-    } else {
-      (name, kept, newer)
-    }
+    if kept == newer or value_in(@recorded(at), name) == newer { none } else { (name, kept, newer) }
   })
+}
+
+// Whether grid is both a setting and a group in a record, in one month's defaults, or in what a run
+// of a trial ran with.
+pub fn Model.has_clash(self) -> Bool {
+  filled = @trials().flat_map(leaf => @history(leaf)).map(at => @filled(at))
+  all = @sketches.map(sketch => sketch.given) + @plan.defaults.values() + filled
+  all.any(given => given.grid is some(:on(_, x, y)) and (x else y) is not none)
 }
 
 // A setting's value at each step.

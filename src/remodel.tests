@@ -3,7 +3,7 @@ import json { Json, RawJson }
 import ./coverage { Coverage }
 import ./model { Model, Timeline, Values }
 import ./setups
-import ./sketches { Sketch, Sketches, StudySketch, heap_json, with_long_chain }
+import ./sketches { Given, Sketch, Sketches, StudySketch, heap_json, with_long_chain }
 import ./tracker
 
 data Import is Json { experiments: List<ImportedExperiment> }
@@ -138,4 +138,18 @@ test "a heap with one condition, where seeds often collide, matches the model" (
 
 test "a heap with a long chain matches the model" (sketches: Sketches, plan: StudySketch) {
   check_against_model(Model { sketches: with_long_chain(sketches), plan })
+}
+
+// This states the harm alone: a change from nowhere would let a reused seed count again.
+test "a resume that records nothing, on its parent's day, changes nothing" (
+  sketch: Sketch,
+  february: Given,
+  january: Given,
+) {
+  first = Sketch { ..sketch, parent: none, month: 2, rows: [(1, :loss)] }
+  resume = Sketch { ..first, parent: 0, checkpoint: 1, given: Given {}, rows: [(2, :loss)] }
+  plan = StudySketch { defaults: Map.of_pairs([(1, january), (2, february)]) }
+  heap = runs.parse(heap_json([first, resume], plan)).map(run => Frozen.of(run))
+  setup = remodel(heap, study.parse(plan.json())).experiments[0].conditions[0].setup
+  expect setup.settings.all(setting => setting.schedule.changes.is_empty())
 }

@@ -219,24 +219,51 @@ table Dotted | text: Str {
   n_iter_max | "n.iter.max"
 }
 
-fn with_names(names: [Dotted]) -> Text {
-  "\{{Set.of(names).map(name => "\"{name.text}\": 1").join(", ")}}"
+type DottedSettings = Map<Dotted, Plain>
+
+table Plain | json: Str | is_off: Bool {
+  null      | `null`    | true
+  no        | `false`   | true
+  yes       | `true`    | false
+  zero      | `0`       | false
+  blank     | `""`      | false
 }
 
-test "names that are used together never replace each other without a warning" (
-  recorded: List<Dotted>,
-  defaulted: List<Dotted>,
+fn dotted_json(given: DottedSettings) -> Text {
+  "\{{given.map((name, value) => "\"{name.text}\": {value.json}").join(", ")}}"
+}
+
+fn Dotted.is_member_of(self, group: Dotted) -> Bool { @text.starts_with("{group.text}.") }
+
+test "only null and false replace a group, and any name that's both gets a warning" (
+  recorded: DottedSettings,
+  defaulted: DottedSettings,
 ) {
-  plan = study.parse(
-    `{"defaults": [{"since": "1970-01-01", "settings": ` + with_names(defaulted) + `}]}`
-  )
-  printed = reported(Heap { runs: [run("a", with_names(recorded))] }, plan)
-  for name in Dotted.all {
-    has_clash = [recorded, defaulted].any(names => {
-      names.has(name) and names.any(other => other.text.starts_with("{name.text}."))
+  var filled = copy recorded
+  for name, value in defaulted {
+    is_replaced = recorded.any((own, own_value) => {
+      own == name
+        or (own_value.is_off and name.is_member_of(own))
+        or (value.is_off and own.is_member_of(name))
     })
 
-    expect printed.contains("  {name.text} is both a setting and a group") == has_clash
+    if not is_replaced { filled[name] = value }
+  }
+
+  plan = study.parse(
+    `{"defaults": [{"since": "1970-01-01", "settings": ` + dotted_json(defaulted) + `}]}`
+  )
+  heap = [run("a", dotted_json(recorded))]
+  setup = remodel.remodel(heap, plan).experiments[0].conditions[0].setup
+  printed = reported(Heap { runs: heap }, plan)
+  for name in Dotted.all {
+    expect setup.schedule(name.text).initial?.json == filled.get(name)?.json
+    has_clash = [recorded, defaulted, filled].any(given => {
+      given.has(name) and given.any((other, _) => other.is_member_of(name))
+    })
+
+    expect printed.contains("  {name.text} is both a setting and a group, so check its defaults\n")
+      == has_clash
   }
 }
 

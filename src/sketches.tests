@@ -13,8 +13,21 @@ pub table Level | json: Str | respelled: Str {
   null          | `null`    | `null`
 }
 
-// This is null, or a group with the members x and y.
-pub type Grid = off | group(Level?, Level?)
+pub table Off | json: Str {
+  null        | `null`
+  no          | `false`
+}
+
+// Plain values that might be mistaken for null or false.
+pub table On | json: Str {
+  zero       | `0`
+  yes        | `true`
+  quoted     | `"false"`
+  empty_list | `[]`
+}
+
+// A group has the members x and y, and so may a plain value that doesn't stand in for it.
+pub type Grid = off(Off) | group(Level?, Level?) | on(On, Level?, Level?)
 
 pub type SeedNumber = Int where -1 <= it <= 2
 pub type Seed = number(SeedNumber) | unknown
@@ -95,7 +108,11 @@ pub fn Sketch.parent_at(self, at: Int) -> Int? {
 
 // With the settings alike, seeds often collide.
 pub fn Sketch.with_one_condition(self) -> Sketch {
-  Sketch { ..self, is_stray: false, given: Given { dt: :one, grid: :off, seed: @given.seed } }
+  Sketch {
+    ..self,
+    is_stray: false,
+    given: Given { dt: :one, grid: :off(:null), seed: @given.seed },
+  }
 }
 
 // Generated parents and checkpoints seldom line up. Here each of the first runs carries on from the
@@ -154,7 +171,10 @@ fn Given.written(self, seed_name: Str, is_respelled: Bool = false) -> json.Write
   var out = with_level(json.object(), "dt", @dt, is_respelled)
   match @grid {
     none => {}
-    some(:off) => out = out.raw("grid", "null")
+    some(:off(value)) => out = out.raw("grid", value.json)
+    some(:on(value, x, y)) => {
+      out = with_level(with_level(out.raw("grid", value.json), "grid.x", x), "grid.y", y)
+    }
     some(:group(x, y)) if is_respelled and (x else y) is not none => {
       out = with_level(with_level(out, "grid.y", y, true), "grid.x", x, true)
     }
