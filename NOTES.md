@@ -3,7 +3,7 @@
 ## Rules that must always hold
 1. A trial never has two values for one measurement at one step.
 2. After a checkpoint, a trial has the resumed run's values and none of its parent's. Up to the checkpoint, it has the parent's.
-3. Runs that differ in a meaningful setting are never repeats of one condition.
+3. Runs that supply values under different meaningful settings are never repeats of one condition.
 4. A reused seed never counts as another repeat.
 5. A default never replaces a setting that a run recorded, and never applies to a run from before its date.
 6. Nothing vanishes silently: what isn't in the import is in the report. Hidden files are the one exception.
@@ -14,10 +14,10 @@
 - Settings compare by exact value: 0.001 and 1e-3 are the same, while 1 and "1" differ, and so do null and unset. A bare NaN or Infinity is read as that word in quotes, and any half of a surrogate pair, such as `\udc80`, as U+FFFD.
 - A number in a setting is written in one way, so 1.0 becomes 1. A whole number that's too long for a float, such as a 128-bit seed, keeps its digits.
 - Only for a seed is a number in quotes the same as the number, so "007" and "7.0" are 7, and "1e+05" is 100000. An exponent needs its sign, as "12e34" may be a hash.
-- A plain value and a group of the same name replace each other, so `"schedule": null` takes no default for `schedule.decay`. If one run or one set of defaults has both, as with `n` and `n.iter`, there's a warning.
-- An empty group, `{}`, differs from an unset one, unless the seed or an ignored setting belongs in it.
+- A name that's both a setting and a group, as with `n` and `n.iter`, gets a warning if one record or one set of defaults has both, or if a run of a trial has both once its gaps are filled.
+- An empty group, `{}`, differs from an unset one, unless the seed or an ignored setting belongs in it. `"n": {}` overrides a default or inherited `"n": 50` while it stays empty, and is as if it were left out once it gets a member.
 - A resume takes a setting that it doesn't record from its parent, and not from the defaults of its own day. There's a warning if a default had changed in between.
-- A resume that replaces a plain value with a group takes that group's other defaults from its own day.
+- A resume that replaces null or false with a group takes that group's other defaults from its own day.
 - A date alone means its start, and a date or a time with no offset is in UTC.
 - A resume that changes a meaningful setting makes a condition of its own, such as "dt=1 then 2 after step 100". So does one that gets a default for a setting that its parent didn't have. To treat an extended run as a repeat, ignore the setting that holds its length.
 - What a resumed run logs at or before its checkpoint isn't used, and is reported as replayed.

@@ -1,7 +1,7 @@
 // Works out the settings that each run of a chain ran with.
 import ./chains { Chain }
 import ./runs { Run }
-import ./settings { Settings, speaks_of }
+import ./settings { Settings, Value, replaces }
 import ./study { Study }
 
 // What a run recorded comes first, then its parent's settings, and then its day's defaults. An
@@ -21,20 +21,31 @@ spec fn keeps_recorded(filled: Settings, run: Run) -> Bool {
 
 spec fn inherits(filled: Settings, run: Run, parent: Settings) -> Bool {
   every name, value in parent.values {
-    if run.settings.has_gap_at(name) { value.json == `{}` or filled.values.get(name) == value }
+    if run.settings.has_gap_for(name, value) {
+      value.json == `{}` or filled.values.get(name) == value
+    }
   }
 }
 
 // A parent's setting that the run replaced doesn't stand in a default's way.
-spec fn needs_default(name: Text, run: Run, parent: Settings) -> Bool {
-  run.settings.has_gap_at(name) and every other, value in parent.values {
-    not (run.settings.has_gap_at(other) and speaks_of(other, value, name))
+spec fn needs_default(name: Text, value: Value, run: Run, parent: Settings) -> Bool {
+  run.settings.has_gap_for(name, value) and every other, inherited in parent.values {
+    not (run.settings.has_gap_for(other, inherited) and replaces(other, inherited, name, value))
+  }
+}
+
+// A default may also take the place of an empty group.
+spec fn allows_default(name: Text, value: Value, run: Run, parent: Settings) -> Bool {
+  run.settings.has_room_for(name, value) and every other, inherited in parent.values {
+    not (run.settings.has_gap_for(other, inherited) and replaces(other, inherited, name, value))
+      or (other == name and inherited.json == `{}`)
   }
 }
 
 spec fn takes_defaults(filled: Settings, run: Run, parent: Settings, study: Study) -> Bool {
   every change in study.defaults, name, value in change.settings.values {
-    if needs_default(name, run, parent) and study.is_newest(change, name, run.started) {
+    if needs_default(name, value, run, parent)
+        and study.is_newest(change, name, value, run.started) {
       value.json == `{}` or filled.values.get(name) == value
     }
   }
@@ -43,8 +54,8 @@ spec fn takes_defaults(filled: Settings, run: Run, parent: Settings, study: Stud
 spec fn invents_nothing(filled: Settings, run: Run, parent: Settings, study: Study) -> Bool {
   every name, value in filled.values {
     run.settings.values.get(name) == value
-      or (run.settings.has_gap_at(name) and parent.values.get(name) == value)
-      or (needs_default(name, run, parent) and any change in study.defaults {
+      or (run.settings.has_room_for(name, value) and parent.values.get(name) == value)
+      or (allows_default(name, value, run, parent) and any change in study.defaults {
         change.since <= run.started and change.settings.values.get(name) == value
       })
   }

@@ -136,7 +136,7 @@ test "a name in the study gets a warning unless a run or a default has it" {
     """)
 }
 
-test "a setting that hides another's default, as n does n.iter's, gets a warning" {
+test "defaults that have both n and n.iter get a warning" {
   plan = study.parse(
     `{"defaults": [{"since": "1970-01-01", "settings": {"n": 3, "n.iter": 1}}, `
       + `{"since": "1970-01-11", "settings": {"n.iter": 2}}]}`
@@ -299,7 +299,7 @@ test "it says so when the default is the seed's" {
     .ends_with("Warnings:\n  b inherits seed=1, but the default had become 2\n")
 }
 
-test "it says so too when the default changed between a plain value and a group" {
+test "it says so too when the default changed between null and a group" {
   expect warnings_after_change(`{"grid": null}`, `{"grid": {"n": 4}}`)
     == "c inherits grid.n=(unset), but the default had become 4"
   expect warnings_after_change(`{"grid": {"n": 4}}`, `{"grid": null}`)

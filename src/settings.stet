@@ -29,6 +29,12 @@ fn Settings.add_members(edit self, prefix: Str, node: json.Node) {
 
 pub fn Value.is_empty_group(self) -> Bool { @json == `{}` }
 
+// Whether it stands in for a whole group, as in `"schedule": null`.
+fn Value.is_off(self) -> Bool { @json == "null" or @json == "false" }
+
+// Whether it's a setting apart from a group of its name, as `"n": 50` is from n.iter.
+fn Value.is_separate(self) -> Bool { not @is_off() and not @is_empty_group() }
+
 // Whether the name is the group's, then a dot, and then anything.
 pub spec fn is_nested(name: Text, group: Text) -> Bool {
   group.size < name.size
@@ -56,42 +62,64 @@ fn groups_around(name: Str) -> List<Text> {
   groups
 }
 
-// Whether a setting has this name, is a member of it, or is a plain value in place of its group.
-pub spec fn speaks_of(own: Text, value: Value, name: Text) -> Bool {
-  own == name or is_nested(own, name) or (is_nested(name, own) and value.json != `{}`)
+// Whether one setting rules out another: they have one name, or one is a member of the other's
+// group, which is null or false. An empty group has nothing to add to a member either.
+pub spec fn replaces(own: Text, own_value: Value, name: Text, value: Value) -> Bool {
+  own == name
+    or (is_nested(own, name)
+      and (value.json == "null" or value.json == "false" or value.json == `{}`))
+    or (is_nested(name, own) and (own_value.json == "null" or own_value.json == "false"))
 }
 
-pub spec fn Settings.has_gap_at(self, name: Text) -> Bool {
-  every own, value in @values { not speaks_of(own, value, name) }
+pub spec fn Settings.has_gap_for(self, name: Text, value: Value) -> Bool {
+  every own, own_value in @values { not replaces(own, own_value, name, value) }
 }
 
-// Fills the gaps from `fallback`. A plain value and a group of the same name replace each other, so
-// `"schedule": null` doesn't pick up a fallback's schedule.decay. An empty group does.
+// Whether there's a gap, or nothing is in the way but an empty group of that name.
+pub spec fn Settings.has_room_for(self, name: Text, value: Value) -> Bool {
+  every own, own_value in @values {
+    not replaces(own, own_value, name, value) or (own == name and own_value.json == `{}`)
+  }
+}
+
+// Fills the gaps from `fallback`. Null or false and a group of the same name replace each other, so
+// `"schedule": null` doesn't pick up a fallback's schedule.decay. Any other value does.
 pub fn Settings.filled_from(self, fallback: Settings) -> Settings {
-  claim every name, value in @values { result.values.get(name) == value }
-  claim every name, value in result.values {
-    @values.has(name) or fallback.values.get(name) == value
+  claim every name, value in @values {
+    result.values.get(name) is some(kept)
+      and (kept == value or (value.json == `{}` and kept.is_separate()))
   }
 
-  claim every name: Text {
-    result.values.get(name)
-      == if @has_gap_at(name) { fallback.values.get(name) } else { @values.get(name) }
+  claim every name, value in fallback.values {
+    if @has_gap_for(name, value) { result.values.get(name) == value }
+  }
+
+  claim every name, value in result.values {
+    @values.get(name) == value
+      or (fallback.values.get(name) == value and @has_room_for(name, value))
   }
 
   own_groups = @groups()
   var filled = copy @values
   for name, value in fallback.values {
-    if @values.has(name) or own_groups.has(name) or @has_value_around(name) { continue }
-    filled[name] = value
+    is_gap = match @values.get(name) {
+      none => value.is_separate() or not own_groups.has(name)
+      // Once an empty group has members, it's as if it had been left out.
+      some(own) => own.is_empty_group()
+        and value.is_separate()
+        and (own_groups.has(name) or fallback.groups().has(name))
+    }
+
+    if is_gap and not @is_off_around(name) { filled[name] = value }
   }
 
   Settings { values: filled }
 }
 
-fn Settings.has_value_around(self, name: Str) -> Bool {
-  claim result == any own, value in @values { is_nested(name, own) and value.json != `{}` }
+fn Settings.is_off_around(self, name: Str) -> Bool {
+  claim result == any own, value in @values { is_nested(name, own) and value.is_off() }
 
-  groups_around(name).any(group => @values.get(group) is some(value) and not value.is_empty_group())
+  groups_around(name).any(group => @values.get(group) is some(value) and value.is_off())
 }
 
 // Drops each `{}` whose group has since been filled, as it no longer says anything.
@@ -110,8 +138,7 @@ pub fn Settings.without_filled_groups(self) -> Settings {
 
 // The names that have both a plain value and members, as n has beside n.iter.
 pub fn Settings.clashing_names(self) -> List<Text> {
-  groups = @groups()
-  @without_filled_groups().values.keys().filter(name => groups.has(name))
+  @groups().filter(name => @values.get(name) is some(value) and not value.is_empty_group()).keys()
 }
 
 fn Settings.groups(self) -> Set<Text> {

@@ -20,12 +20,20 @@ test "only gaps are filled" {
   expect filled == parsed(`{"a": {"b": 1, "c": 3}, "d": null}`)
 }
 
-test "a plain value and a group replace each other" {
-  plain = parsed(`{"schedule": null}`)
+test "null or false and a group replace each other" {
+  plain = parsed(each(`{"schedule": null}`, `{"schedule": false}`))
   group = parsed(`{"schedule": {"decay": 0.5}}`)
   expect plain.filled_from(group) == plain
   expect group.filled_from(plain) == group
   expect parsed(`{"schedule": {}}`).filled_from(group).values.has("schedule.decay")
+}
+
+test "an empty group keeps out a plain value of its name only while it's empty" {
+  empty = parsed(`{"n": {}}`)
+  both = parsed(`{"n": 50, "n.iter": 10}`)
+  expect empty.filled_from(parsed(`{"n": 50}`)) == empty
+  expect empty.filled_from(both) == both
+  expect parsed(`{"n": {}, "n.iter": 10}`).filled_from(parsed(`{"n": 50}`)) == both
 }
 
 expect is_within("log", "log") and is_within("log.dir", "log") and not is_within("logit", "log")

@@ -86,11 +86,17 @@ fn Study.ignores_part_of(self, group: Str) -> Bool {
   is_within(@seed, group) or @ignored.any(name => is_within(name, group))
 }
 
-pub spec fn Study.is_newest(self, change: Defaults, name: Text, started: Moment) -> Bool {
+pub spec fn Study.is_newest(
+  self,
+  change: Defaults,
+  name: Text,
+  value: Value,
+  started: Moment,
+) -> Bool {
   change.since <= started and every other in @defaults {
     identical(other, change)
       or not (change.since <= other.since <= started)
-      or other.settings.has_gap_at(name)
+      or other.settings.has_gap_for(name, value)
   }
 }
 
@@ -102,16 +108,20 @@ pub fn Study.defaults_at(self, started: Moment) -> Settings {
     }
   }
 
-  // A default holds from its date until a later one speaks of that setting.
+  // A default holds from its date until a later one replaces it. An empty group is exempt.
   claim every change in @defaults, name, value in change.settings.values {
-    if @is_newest(change, name, started) { result.values.get(name) == value }
+    if @is_newest(change, name, value, started) {
+      value.json == `{}` or result.values.get(name) == value
+    }
   }
 
   var current = Settings {}
   in_order = @defaults.sorted_by(change => change.since)
   for at, change in in_order {
     invariant every earlier in in_order[..at], name, value in earlier.settings.values {
-      if @is_newest(earlier, name, started) { current.values.get(name) == value }
+      if @is_newest(earlier, name, value, started) {
+        value.json == `{}` or current.values.get(name) == value
+      }
     }
 
     if change.since <= started { current = change.settings.filled_from(current) }

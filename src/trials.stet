@@ -16,12 +16,13 @@ pub data Trial {
   seeds: List<Value>,        // Every seed that it used, or empty if its first isn't known.
   stretches: List<Stretch>,  // Where its values come from, in the order of their steps.
   kept_defaults: List<KeptDefault>,
+  clashing_names: List<Text>,  // Those that are both a setting and a group in one of its runs.
   chain: Chain,
   by_run: ProofOnly<List<Settings>>,  // What each run of the chain ran with.
 }
 
 // A resumed run that inherited an old default, although a fresh run would have had a new one. If
-// the default changed between a plain value and a group, the new name isn't set, and `kept` is
+// the default changed between null or false and a group, the new name isn't set, and `kept` is
 // none.
 pub data KeptDefault { run: Text, name: Text, kept: Value?, newer: Value }
 
@@ -92,6 +93,7 @@ pub fn Trial.of(chain: Chain, study: Study) -> Trial? {
     seeds: seeds_used(study.seed, by_run[0], find_phases(chain, by_run)),
     stretches: used,
     kept_defaults: find_kept_defaults(legs, by_run, study),
+    clashing_names: Set.of(by_run.flat_map(filled => filled.clashing_names())).keys(),
     chain,
     by_run: proof_only(by_run),
   }
@@ -147,7 +149,7 @@ fn find_kept_defaults(legs: [Leg], by_run: [Settings], study: Study) -> List<Kep
     if leg.window.is_empty() { continue }
     as_if_fresh = recorded.filled_from(study.defaults_at(leg.run.started)).without_filled_groups()
     for name, newer in as_if_fresh.values {
-      if recorded.values.has(name) or not matters(name, newer, study) { continue }
+      if recorded.values.get(name) == newer or not matters(name, newer, study) { continue }
       kept: Value? = if by_run[at].values.get(name) is some(value) and matters(name, value, study) {
         value
       } else {

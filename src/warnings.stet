@@ -38,14 +38,15 @@ fn about_study(heap: Heap, study: Study) -> List<Text> {
   unknown.map(group => "the study names {group}, but no run has that setting")
 }
 
-// Names that are given together are separate settings, but filling gaps takes them for
-// alternatives.
 fn about_clashes(heap: Heap, study: Study) -> List<Text> {
   names = heap.runs.flat_map(run => run.settings.clashing_names())
     + study.defaults.flat_map(change => change.settings.clashing_names())
-  names.map(
-    name => "{name} is both a setting and a group, so giving one drops the other's default or inherited value"
-  )
+  names.map(about_clash)
+}
+
+// The two may have been meant as alternatives, or as separate settings.
+fn about_clash(name: Text) -> Text {
+  "{name} is both a setting and a group, so check its defaults"
 }
 
 fn about_trial(trial: Trial, study: Study) -> List<Text> {
@@ -65,5 +66,5 @@ fn about_trial(trial: Trial, study: Study) -> List<Text> {
     warnings.push("{trial.id} started with no value for {study.seed}")
   }
 
-  warnings
+  warnings + trial.clashing_names.map(about_clash)
 }
