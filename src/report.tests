@@ -84,6 +84,51 @@ test "a run that gave its trial nothing but settings is named" {
   expect reported(Heap { runs: heap }).ends_with("Warnings:\n  a logged no measurements\n")
 }
 
+test "a resume that logged nothing doesn't cost its parent's condition a repeat" {
+  heap = [
+    run("a", `{"dt": 1, "seed": 1}`, steps: [1, 2, 3]),
+    run("b", `{"dt": 2, "seed": 2}`, steps: [], from: ("a", 3), day: 1),
+    run("c", `{"dt": 1, "seed": 2}`, steps: [1, 2, 3]),
+  ]
+  expect reported(Heap { runs: heap }) == """
+    3 runs became 1 experiment, 1 condition and 2 trials.
+
+    Experiment: all runs
+      Conditions:
+        the only condition: 2 repeats (b, c)
+      Every combination was run.
+
+    Warnings:
+      b logged no measurements
+
+    """
+}
+
+test "a resume that only replayed a step doesn't hide a rerun of its parent's seed" {
+  heap = [
+    run("a", `{"dt": 1, "seed": 1}`, steps: [1, 2, 3, 4, 5]),
+    run("b", `{"dt": 2}`, steps: [3], from: ("a", 3), day: 1),
+    run("c", `{"dt": 1, "seed": 1}`, steps: [1, 2, 3, 4, 5]),
+  ]
+  expect reported(Heap { runs: heap }) == """
+    3 runs became 1 experiment, 1 condition and 1 trial.
+
+    Experiment: all runs
+      Conditions:
+        the only condition: 1 repeat (c)
+      Duplicate trials:
+        b shares seed 1 with c: a steps 1 to 3 (3 values)
+      Every combination was run.
+
+    Abandoned stretches:
+      a steps 4 to 5 (2 values): superseded by a resume from step 3
+
+    Replayed stretches:
+      b step 3 (1 value): not after its own checkpoint, so not used
+
+    """
+}
+
 test "every level is listed, and conditions are in the grid's order" {
   heap = [run("a", `{"x": 10, "y": 1}`), run("b", `{"x": 9, "y": 2}`), run("c", `{"x": 9, "y": 3}`)]
   expect reported(Heap { runs: heap }).contains("""

@@ -18,6 +18,15 @@ test "the import has each seed of a trial once" {
   expect written(heap).contains(`"seeds":[2,1]`)
 }
 
+test "a resume that logged nothing gives its trial an id, and no change or seed" {
+  heap = [
+    run("a", `{"dt": 1, "seed": 1}`, steps: [1, 2, 3]),
+    run("b", `{"dt": 2, "seed": 2}`, steps: [], from: ("a", 3), day: 1),
+    run("c", `{"dt": 1, "seed": 2}`, steps: [1, 2, 3]),
+  ]
+  expect written(heap).contains(`"settings":{"dt":1},"changes":[],"trials":[{"id":"b","seeds":[1],`)
+}
+
 test "the import has the stitched repeats, and not the duplicates" {
   heap = [
     run("a", `{"seed": 1, "dt": 1e-3, "n": "x"}`, steps: [1, 2]),
