@@ -30,13 +30,17 @@ test "the duplicate that got furthest counts, and then the newest" {
 test "branches of one run aren't independent, even with new seeds" {
   expect grouped([
     run("a", one),
-    run("b", two, from: ("a", 1)),
-    run("c", `{"seed": 3}`, from: ("a", 1)),
+    run("b", two, steps: [2], from: ("a", 1)),
+    run("c", `{"seed": 3}`, steps: [2], from: ("a", 1)),
   ]) == ["c b=c"]
 }
 
 test "a seed that's reused at a resume is still reused" {
-  expect grouped([run("a", one), run("b", two, from: ("a", 1)), run("c", two)]) == ["c b=c"]
+  expect grouped([
+    run("a", one),
+    run("b", two, steps: [2], from: ("a", 1)),
+    run("c", two, steps: [2]),
+  ]) == ["c b=c"]
 }
 
 test "a negative seed in quotes is still the same seed" {

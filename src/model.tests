@@ -41,6 +41,17 @@ pub fn Model.owner(self, at: Int, step: Int) -> Int {
   }
 }
 
+// The run whose settings a trial has at a step. A resume counts only if a value follows it.
+fn Model.in_charge(self, leaf: Int, step: Int) -> Int {
+  at = @owner(leaf, step)
+  checkpoint = @sketches[at].checkpoint
+  if @parent(at) is none or @spans(leaf).any(span => span.last_step > checkpoint) {
+    at
+  } else {
+    @in_charge(leaf, checkpoint)
+  }
+}
+
 pub fn Model.logged(self, at: Int, step: Int, metric: Metric) -> Int? {
   logged_value(at, try @sketches[at].rows.find_last_where(row => row.0 == step and row.1 == metric))
 }
@@ -125,7 +136,7 @@ pub data Timeline { name: Text, values: List<Text?> }
 pub fn Model.condition(self, leaf: Int) -> List<Timeline> {
   all_names.filter(name => not @plan.is_ignored(name)).map(name => Timeline {
     name,
-    values: all_steps.map(step => @meaningful(@filled(@owner(leaf, step)), name)),
+    values: all_steps.map(step => @meaningful(@filled(@in_charge(leaf, step)), name)),
   })
 }
 
@@ -145,7 +156,7 @@ pub fn label(timelines: [Timeline]) -> Text {
 }
 
 pub fn Model.seeds(self, leaf: Int) -> List<Int> {
-  by_step = all_steps.map(step => @filled(@owner(leaf, step)).seed)
+  by_step = all_steps.map(step => @filled(@in_charge(leaf, step)).seed)
   if by_step[0] is not some(:number(_)) { return [] }
   Set.of(by_step.filter_map(seed => if seed is some(:number(n)) { Int(n) } else { none })).keys()
 }

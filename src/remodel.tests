@@ -3,7 +3,7 @@ import json { Json, RawJson }
 import ./coverage { Coverage }
 import ./model { Model, Timeline, Values }
 import ./setups
-import ./sketches { Given, Sketch, Sketches, StudySketch, heap_json, with_long_chain }
+import ./sketches { Given, Sketch, Sketches, Small, StudySketch, heap_json, with_long_chain }
 import ./tracker
 
 data Import is Json { experiments: List<ImportedExperiment> }
@@ -140,6 +140,11 @@ test "a heap with a long chain matches the model" (sketches: Sketches, plan: Stu
   check_against_model(Model { sketches: with_long_chain(sketches), plan })
 }
 
+fn only_trial(chain: Sketches, plan: StudySketch) -> Trial {
+  heap = runs.parse(heap_json(chain, plan)).map(run => Frozen.of(run))
+  remodel(heap, study.parse(plan.json())).experiments[0].conditions[0].repeats[0]
+}
+
 // This states the harm alone: a change from nowhere would let a reused seed count again.
 test "a resume that records nothing, on its parent's day, changes nothing" (
   sketch: Sketch,
@@ -149,7 +154,26 @@ test "a resume that records nothing, on its parent's day, changes nothing" (
   first = Sketch { ..sketch, parent: none, month: 2, rows: [(1, :loss)] }
   resume = Sketch { ..first, parent: 0, checkpoint: 1, given: Given {}, rows: [(2, :loss)] }
   plan = StudySketch { defaults: Map.of_pairs([(1, january), (2, february)]) }
-  heap = runs.parse(heap_json([first, resume], plan)).map(run => Frozen.of(run))
-  setup = remodel(heap, study.parse(plan.json())).experiments[0].conditions[0].setup
+  setup = only_trial([first, resume], plan).setup
   expect setup.settings.all(setting => setting.schedule.changes.is_empty())
+}
+
+// This states the harm alone, and doesn't ask the model what the trial should be.
+test "a resume that leads to no value leaves its trial's settings and seeds as they were" (
+  first: Sketch,
+  second: Sketch,
+  dead: Sketch,
+  plan: StudySketch,
+) {
+  chain: Sketches = [
+    Sketch { ..first, parent: none, rows: [(0, :loss)] },
+    Sketch { ..second, parent: 0, checkpoint: 0, rows: [(1, :loss)] },
+  ]
+  checkpoint: Small = max(dead.checkpoint, 1)
+  rows = dead.rows.filter(row => row.0 <= checkpoint)
+  before = only_trial(chain, plan)
+  after = only_trial(chain + [Sketch { ..dead, parent: 1, checkpoint, rows }], plan)
+  expect after.id == "2"
+  expect after.setup == before.setup
+  expect after.seeds == before.seeds
 }
