@@ -8,6 +8,7 @@
 5. A default never replaces a setting that a run recorded, and never applies to a run from before its date.
 6. Nothing vanishes silently: what isn't in the import is in the report. Hidden files are the one exception.
 7. A combination is reported as never run only if no trial ran it.
+8. A resume that leads to no value after its checkpoint gives its trial no change and no seed.
 
 ## Other rules
 - The runs and the import are JSON of our own design, which README.md describes. Neither has been tried against the lab's tools.
@@ -19,15 +20,16 @@
 - A resume takes a setting that it doesn't record from its parent, and not from the defaults of its own day. There's a warning if a default had changed in between.
 - A resume that replaces null or false with a group takes that group's other defaults from its own day.
 - A date alone means its start, and a date or a time with no offset is in UTC.
-- A resume that changes a meaningful setting makes a condition of its own, such as "dt=1 then 2 after step 100". So does one that gets a default for a setting that its parent didn't have. To treat an extended run as a repeat, ignore the setting that holds its length.
+- A resume that changes a meaningful setting, and leads to a value, makes a condition of its own, such as "dt=1 then 2 after step 100". So does one that gets a default for a setting that its parent didn't have. To treat an extended run as a repeat, ignore the setting that holds its length.
 - What a resumed run logs at or before its checkpoint isn't used, and is reported as replayed.
 - A resume supersedes its parent even if it changed a setting, logged nothing, or stopped sooner than the parent did. So branching off a finished run abandons that run's later steps, and its combination may then be listed as never run.
+- A resume that leads to no value still gives its trial its id, and gets the same warnings. One that logged nothing does add its changes and its seed if a later run of the trial has a value after its checkpoint.
 - A resume gets no warning for starting before its parent, or for a checkpoint that's far past the parent's last step.
 - A run that was resumed twice makes two trials. They share its seed, so under one condition only one counts. Its steps are abandoned only after the later checkpoint.
 - Seeds are only compared within one condition, so every condition may use seeds 1, 2 and 3.
 - A seed can't be a group. Its members count as settings, and each trial is warned of as having no seed, unless the study names one member as the seed.
 - A seed of -1, 0 or false is a seed like any other. A list in quotes, `"[1, 2]"`, is a different seed from `[1, 2]`. Neither gets a warning.
-- A trial has every seed that its runs used. Two trials of a condition that share any seed are duplicates.
+- A trial has every seed that its runs used up to its last value. Two trials of a condition that share any seed are duplicates.
 - A resume that a later one wholly superseded adds no seed or change to the trial, except what the later one inherits from it.
 - A seed is unknown if it's missing, blank, null, NaN, `[]` or `{}`, even in quotes, or is "None", "nil", "nothing", "NA", "N/A" or "<NA>", in any case. A trial that started with an unknown seed counts only if it's its condition's only repeat. An unknown seed at a resume adds none, and gets no warning: the trial is judged by its known seeds.
 - Of duplicates, the one that counts has a known seed, then got furthest, then had its last run started latest, then has the id that sorts last.

@@ -47,7 +47,7 @@ A file has one of these, or a list of them.
 }
 ```
 
-- Leave out `resumed_from` for a fresh start. This trial has r1's values up to and including step 100, and r2's after it.
+- Leave out `resumed_from` for a fresh start. This trial has r1's values up to and including step 100, and r2's after it. If it has no value after step 100, r2's settings and seed don't count.
 - Nested settings get dotted names, such as `grid.size`.
 - Only `null` and `false` stand in for a group. Either one and a group of its name replace each other, so `"schedule": null` takes no default or inherited `schedule.decay`. Any other plain value is a separate setting, as `n` is from `n.iter`. So `"schedule": "none"` or `0` doesn't turn the group off, and still takes `schedule.decay`, with a warning. And `"n": false` hides `n.iter`, even if you meant two settings.
 - A step is a whole number. A value is a 64-bit float, which may be NaN or Infinity, or null if it wasn't measured.
@@ -81,7 +81,7 @@ It's one line of JSON, with this structure:
         changes: list of {setting, after_step, value}, made by resumes; no value means unset
         trials: list of
           id: the id of its last run
-          seeds: every seed that it used, or [] if it isn't known
+          seeds: every seed that it used up to its last value, or [] if it isn't known
           runs: list of {id, first_step, last_step}, where its values came from
           measurements: for each name, a list of [step, value]
 
@@ -93,8 +93,8 @@ The proofs begin once the runs and the study have been read, and end before the 
 - **Chains.** It's proved that each trial follows its runs' own `resumed_from`, from a fresh start to a run that nothing resumed, and that a run is only called an orphan if it doesn't lead back to a fresh start.
 - **Stitching.** It's proved that a trial has at most one value per measurement per step. It has exactly the values that come after their own run's checkpoint, and that no later run superseded.
 - **Defaults.** It's proved that a run keeps the settings that it recorded, and fills its gaps from its parent and then from the newest defaults of its day. A setting and a group of its name only close each other's gaps if that setting is null or false. It gets no value from anywhere else, and fills no gap from a default of a later date unless its parent had that value. When an empty group, `{}`, stays in a trial's settings, and when it keeps out a value of its own name, are only tested.
-- **Conditions.** It's proved that at every step, the runs behind two repeats of a condition agree on every meaningful setting, including after a resume. That trials with the same settings end up in one condition is only tested. In two, a reused seed would count twice.
-- **Seeds.** It's proved that two repeats of a condition never have a known seed in common, whether at the start or after a resume, and that a trial that started with an unknown seed only counts alone. A trial is only called a duplicate if it may share a seed with a repeat. Telling which seed a run's setting stands for, as with "7" and 7, is only tested, and so is which of two duplicates counts.
+- **Conditions.** It's proved that at every step, the runs behind two repeats of a condition agree on every meaningful setting, including after a resume. Past a trial's last value, it's proved to keep the settings that it had there. That trials with the same settings end up in one condition is only tested. In two, a reused seed would count twice.
+- **Seeds.** It's proved that two repeats of a condition never have a known seed in common, whether at the start or after a resume that led to a value, and that a trial that started with an unknown seed only counts alone. A resume that led to no value adds no seed. A trial is only called a duplicate if it may share a seed with a repeat. Telling which seed a run's setting stands for, as with "7" and 7, is only tested, and so is which of two duplicates counts.
 - **Nothing is lost.** It's proved that every run is in a repeat, a duplicate or a chain that has no values, or is an orphan. Every value is in a repeat's or a duplicate's stretches, in an abandoned or replayed stretch, or in an orphan. No value that a trial takes is in an abandoned or replayed stretch. That the import and the report then show all of these, with the right counts, is only tested.
 - **Never run.** It's proved that no condition of an experiment matches a combination that's listed as never run. The count, and that none is overlooked, are only tested.
 

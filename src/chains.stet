@@ -146,6 +146,24 @@ pub spec fn Chain.has_no_values(self) -> Bool {
   }
 }
 
+pub spec fn Chain.has_value_at(self, step: Int) -> Bool {
+  any at in 0..=@resumes.size { @takes(at, step) and @run_at(at).measurements.has_step(step) }
+}
+
+// Whether the trial's last value is at this step.
+pub spec fn Chain.ends_at(self, last_step: Int) -> Bool {
+  @has_value_at(last_step) and every at in 0..=@resumes.size, name: Text, point: Point {
+    if @takes(at, point.step) and @run_at(at).measurements.has(name, point) {
+      point.step <= last_step
+    }
+  }
+}
+
+// Whether the run at this position is the fresh start, or has its checkpoint before the step.
+pub spec fn Chain.begins_before(self, at: Int, step: Int) -> Bool {
+  0 <= at <= @resumes.size and (at == 0 or step > @resumes[at - 1].checkpoint)
+}
+
 // A value counts if its run logged it after its own checkpoint, and no later run superseded it.
 spec fn counts(root: Run, resumes: [Resume], name: Text, point: Point) -> Bool {
   (root.measurements.has(name, point) and not is_superseded(point.step, resumes))

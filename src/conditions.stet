@@ -38,14 +38,15 @@ pub proof fn repeats_differ_only_by_seed(condition: Condition, study: Study, one
   spec a = condition.repeats[one]
   spec b = condition.repeats[other]
 
-  // The runs that two repeats take a step from agree on every meaningful setting.
+  // The runs that two repeats take a step from agree on every meaningful setting. Past the end of
+  // a repeat, the run that gave its last value is the one that's compared.
   claim every in_a, of_a in a.by_run, in_b, of_b in b.by_run, step: Int, name: Text {
-    if a.chain.takes(in_a, step) and b.chain.takes(in_b, step) {
+    if a.chain.takes(in_a, min(step, a.last_step)) and b.chain.takes(in_b, min(step, b.last_step)) {
       study.meaningful_value(of_a, name) == study.meaningful_value(of_b, name)
     }
   }
 
-  // No seed was in use in both, at whatever steps.
+  // No seed was in use in both, at whatever steps up to their last values.
   claim every seed: Value { not (a.used_seed(seed, study) and b.used_seed(seed, study)) }
 }
 

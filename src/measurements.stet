@@ -51,6 +51,10 @@ pub spec fn Measurements.has(self, name: Text, point: Point) -> Bool {
   @by_name.get(name) is some(series) and series.points.has(point)
 }
 
+pub spec fn Measurements.has_step(self, step: Int) -> Bool {
+  any _, series in @by_name, point in series.points { point.step == step }
+}
+
 // Replaces everything after the checkpoint with the child's values, even where the child has none.
 pub fn Measurements.resume(edit self, checkpoint: Int, child: Measurements) {
   claim every name: Text, point: Point {
@@ -100,6 +104,7 @@ pub fn Measurements.extent(self, window: Window) -> Extent? {
   }
 
   claim if result is some(found) { window.has(found.first_step) and window.has(found.last_step) }
+  claim if result is some(found) { @has_step(found.last_step) }
 
   extents = @by_name.filter_map((_, series) => series.extent(window))
   Extent {
@@ -115,6 +120,9 @@ fn Series.extent(self, window: Window) -> Extent? {
   }
 
   claim if result is some(found) { window.has(found.first_step) and window.has(found.last_step) }
+  claim if result is some(found) {
+    any point in @points { point.step == found.last_step }
+  }
 
   start = window.after.map(step => @count_through(step)) else 0
   end = window.through.map(step => @count_through(step)) else @points.size

@@ -11,7 +11,7 @@ import ./study { Study }
 pub data Trial {
   id: Text,  // The id of its last run.
   last_started: Moment,
-  last_step: Int,
+  last_step: Int,  // The step of its last value.
   setup: Setup,
   seeds: List<Value>,        // Every seed that it used, or empty if its first isn't known.
   stretches: List<Stretch>,  // Where its values come from, in the order of their steps.
@@ -31,14 +31,16 @@ pub spec fn Trial.follows(self, study: Study) -> Bool {
   @id == @chain.last().id
     and @by_run.size == @chain.resumes.size + 1
     and filling.are_filled(@by_run, @chain, study)
+    and @chain.ends_at(@last_step)
     and @has_right_setup(study)
     and @has_right_seeds(study)
 }
 
 // At each step, it has just the meaningful settings of the run that it takes that step from.
+// Nothing changes after its last value.
 spec fn Trial.has_right_setup(self, study: Study) -> Bool {
   every at, filled in @by_run, step: Int, name: Text {
-    if @chain.takes(at, step) {
+    if @chain.takes(at, min(step, @last_step)) {
       @setup.value_at(name, step) == study.meaningful_value(filled, name)
     }
   }
@@ -46,7 +48,7 @@ spec fn Trial.has_right_setup(self, study: Study) -> Bool {
 
 pub spec fn Trial.used_seed(self, seed: Value, study: Study) -> Bool {
   any at, filled in @by_run, step: Int {
-    @chain.takes(at, step) and seed_in(filled, study.seed) == seed
+    step <= @last_step and @chain.takes(at, step) and seed_in(filled, study.seed) == seed
   }
 }
 
@@ -56,7 +58,9 @@ spec fn Trial.has_right_seeds(self, study: Study) -> Bool {
   @seeds.size > 0
     and (every seed: Value { not @used_seed(seed, study) or @seeds.has(seed) })
     and every seed in @seeds {
-      any filled in @by_run { seed_in(filled, study.seed) == seed }
+      any at, filled in @by_run {
+        @chain.begins_before(at, @last_step) and seed_in(filled, study.seed) == seed
+      }
     }
 }
 
@@ -81,16 +85,17 @@ pub fn Trial.of(chain: Chain, study: Study) -> Trial? {
   claim if result is some(trial) { trial.lists_its_values() } else { chain.has_no_values() }
 
   legs = chain.legs()
-  used = legs.filter_map(leg => Stretch.of(leg.run.value, leg.window))
-  last_step = try used.last()?.extent.last_step
+  used = find_stretches(chain)
+  last_step = try used.map(stretch => stretch.extent.last_step).max()
+  prove chain.ends_at(last_step)
   by_run = filling.settings_by_run(chain, study)
   last = legs[legs.size - 1].run
   Trial {
     id: last.id,
     last_started: last.started,
     last_step,
-    setup: find_setup(chain, by_run, study),
-    seeds: seeds_used(study.seed, by_run[0], find_phases(chain, by_run)),
+    setup: find_setup(chain, by_run, last_step, study),
+    seeds: find_seeds(chain, by_run, last_step, study),
     stretches: used,
     kept_defaults: find_kept_defaults(legs, by_run, study),
     clashing_names: Set.of(by_run.flat_map(filled => filled.clashing_names())).keys(),
@@ -99,28 +104,44 @@ pub fn Trial.of(chain: Chain, study: Study) -> Trial? {
   }
 }
 
-fn find_setup(chain: Chain, by_run: [Settings], study: Study) -> Setup {
+fn find_stretches(chain: Chain) -> List<Stretch> {
+  claim every at in 0..=chain.resumes.size, name: Text, point: Point {
+    if chain.takes(at, point.step) and chain.run_at(at).measurements.has(name, point) {
+      any stretch in result { stretch.has(chain.run_at(at).id, point.step) }
+    }
+  }
+
+  claim every stretch in result { chain.has_value_at(stretch.extent.last_step) }
+
+  chain.legs().filter_map(leg => Stretch.of(leg.run.value, leg.window))
+}
+
+fn find_setup(chain: Chain, by_run: [Settings], last_step: Int, study: Study) -> Setup {
   proved require by_run.size == chain.resumes.size + 1
   claim every at, filled in by_run, step: Int, name: Text {
-    if chain.takes(at, step) {
+    if chain.takes(at, min(step, last_step)) {
       result.value_at(name, step) == study.meaningful_value(filled, name)
     }
   }
 
   meaningful = by_run.map(filled => study.meaningful_part(filled))
-  Setup.of(meaningful[0], find_phases(chain, meaningful))
+  Setup.of(meaningful[0], find_phases(chain, meaningful, last_step))
 }
 
-// A resume that was wholly superseded has no phase.
-fn find_phases(chain: Chain, by_run: [Settings]) -> List<Phase> {
+// A resume that was wholly superseded has no phase, and nor has one that no value follows.
+fn find_phases(chain: Chain, by_run: [Settings], last_step: Int) -> List<Phase> {
   proved require by_run.size == chain.resumes.size + 1
   claim setups.are_in_order(result)
   claim every phase in result {
-    any filled in by_run { identical(phase.settings, filled) }
+    any at, filled in by_run {
+      chain.begins_before(at, last_step) and identical(phase.settings, filled)
+    }
   }
 
   claim every at, filled in by_run, step: Int {
-    if chain.takes(at, step) { identical(in_force(by_run[0], result, step), filled) }
+    if chain.takes(at, min(step, last_step)) {
+      identical(in_force(by_run[0], result, step), filled)
+    }
   }
 
   var phases = List<Phase>()
@@ -131,10 +152,12 @@ fn find_phases(chain: Chain, by_run: [Settings]) -> List<Phase> {
 
     // A later phase begins after every step that an earlier run still supplies.
     invariant every done in 0..at, step: Int {
-      if chain.takes(done, step) { identical(in_force(by_run[0], phases, step), by_run[done]) }
+      if chain.takes(done, min(step, last_step)) {
+        identical(in_force(by_run[0], phases, step), by_run[done])
+      }
     }
 
-    if leg.window.after is some(after) and not leg.window.is_empty() {
+    if leg.window.after is some(after) and after < last_step and not leg.window.is_empty() {
       phases.push(Phase { after, settings: by_run[at] })
     }
   }
@@ -167,6 +190,24 @@ fn find_kept_defaults(legs: [Leg], by_run: [Settings], study: Study) -> List<Kep
 
 fn matters(name: Str, value: Value, study: Study) -> Bool {
   name == study.seed or study.is_meaningful_as(name, value)
+}
+
+fn find_seeds(chain: Chain, by_run: [Settings], last_step: Int, study: Study) -> List<Value> {
+  proved require by_run.size == chain.resumes.size + 1
+  claim (result.size == 0) == (seed_in(by_run[0], study.seed) is none)
+  claim result.size == 0 or every at, filled in by_run, step: Int, seed: Value {
+    if step <= last_step and chain.takes(at, step) and seed_in(filled, study.seed) == seed {
+      result.has(seed)
+    }
+  }
+
+  claim every seed in result {
+    any at, filled in by_run {
+      chain.begins_before(at, last_step) and seed_in(filled, study.seed) == seed
+    }
+  }
+
+  seeds_used(study.seed, by_run[0], find_phases(chain, by_run, last_step))
 }
 
 fn seeds_used(name: Str, initial: Settings, phases: [Phase]) -> List<Value> {
