@@ -1,8 +1,8 @@
 import ./runs { Run }
 import ./samples { run }
 
-fn reported(found: Heap, plan: Study = Study {}) -> Text {
-  write(found, plan, remodel.remodel(found.runs, plan), 1)
+fn reported(found: Heap, plan: Study = Study {}, max_listed: Size = 1) -> Text {
+  write(found, plan, remodel.remodel(found.runs, plan), max_listed)
 }
 
 test "the report has abandoned stretches, duplicates and missing combinations" {
@@ -125,6 +125,61 @@ test "a resume that only replayed a step doesn't hide a rerun of its parent's se
 
     Replayed stretches:
       b step 3 (1 value): not after its own checkpoint, so not used
+
+    """
+}
+
+test "a combination that was never run to the end names the repeats that began with it" {
+  heap = [
+    run("a", `{"dt": 1, "g": 1, "seed": 1}`, steps: [1, 2, 3]),
+    run("b", `{"dt": 2}`, steps: [3], from: ("a", 2), day: 1),
+    run("c", `{"dt": 1, "g": 2, "seed": 1}`, steps: [1, 2, 3]),
+    run("d", `{"dt": 1, "g": 1, "seed": 2}`, steps: [1, 2]),
+    run("e", `{"dt": 2}`, steps: [3], from: ("d", 2), day: 1),
+  ]
+  expect reported(Heap { runs: heap }, max_listed: 50) == """
+    5 runs became 1 experiment, 2 conditions and 3 trials.
+
+    Experiment: all runs
+      Varied settings:
+        dt: 1 | 1 then 2 after step 2
+        g: 1 | 2
+      Conditions:
+        dt=1, g=2: 1 repeat (c)
+        dt=1 then 2 after step 2, g=1: 2 repeats (b, e)
+      Never run (2 of 4 combinations):
+        dt=1, g=1 (begun by b, e)
+        dt=1 then 2 after step 2, g=2
+
+    Abandoned stretches:
+      a step 3 (1 value): superseded by a resume from step 2
+
+    """
+}
+
+test "the list of what was never run ends by saying that an orphan may have run some" {
+  heap = [
+    run("a", `{"dt": 1, "g": 1, "seed": 1}`),
+    run("b", `{"dt": 2, "g": 2, "seed": 1}`),
+    run("c", `{"dt": 1, "g": 2, "seed": 1}`, steps: [6], from: ("lost", 5), day: 1),
+  ]
+  expect reported(Heap { runs: heap }) == """
+    3 runs became 1 experiment, 2 conditions and 2 trials.
+
+    Experiment: all runs
+      Varied settings:
+        dt: 1 | 2
+        g: 1 | 2
+      Conditions:
+        dt=1, g=1: 1 repeat (a)
+        dt=2, g=2: 1 repeat (b)
+      Never run (2 of 4 combinations):
+        dt=1, g=2
+        (raise --list-missing to see the rest)
+        (an orphaned resume may have run some of these)
+
+    Runs left out:
+      c resumes lost, which is missing
 
     """
 }
