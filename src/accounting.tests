@@ -5,7 +5,9 @@ import ./model { Model, Span, Values, all_steps }
 import ./remodel
 import ./report
 import ./runs
-import ./sketches { Given, Sketch, Sketches, StudySketch, heap_json, with_long_chain }
+import ./sketches {
+  Given, Sketch, Sketches, StudySketch, heap_json, with_branches, with_long_chain,
+}
 import ./study
 import ./tracker
 
@@ -170,12 +172,41 @@ fn check_experiments(plain: Model, output: Output) {
   }))
 
   expect output.below("Conditions") == conditions.sorted()
-  expect output.below("Never run").size
-    == all.sum(experiment => experiment.missing(plain.plan).size)
   expect output.report.starts_with(
     "{plain.sketches.size.with_noun("run")} became {all.size.with_noun("experiment")}, "
       + "{conditions.size.with_noun("condition")} and {plain.repeats().size.with_noun("trial")}."
   )
+}
+
+// The model doesn't put linked settings next to each other, so each line's settings are sorted.
+fn in_any_order(lines: [Text]) -> List<(List<Text>, Text?)> {
+  parts = lines.map(line => {
+    (combination, begun_by) = line.trim_start().cut_text(" (begun by ")
+    (
+      combination.split_text(", ").map(setting => "{setting}").sorted(),
+      begun_by.map(ids => "{ids}"),
+    )
+  })
+
+  parts.sorted_by(part => part.0.join(", "))
+}
+
+fn check_never_run(plain: Model, output: Output) {
+  sections = output.report.split_text("\n\n").filter(section => section.starts_with("Experiment: "))
+  for at, experiment in plain.experiments() {
+    expected = experiment.missing(plain.plan).map(combination => {
+      ids = experiment.begun_by(combination).map(leaf => "{leaf}")
+      model.label(combination) + if ids.is_empty() { "" } else { " (begun by {ids.join(", ")})" }
+    })
+
+    var listed =
+      (sections[at].cut_text(" combinations):\n").1 else "").lines().map(line => "{line}")
+    if expected.size > 0 and plain.runs().any(run => plain.is_orphan(run)) {
+      expect listed.pop() == "    (an orphaned resume may have run some of these)"
+    }
+
+    expect in_any_order(listed) == in_any_order(expected)
+  }
 }
 
 fn check_report(plain: Model) {
@@ -186,6 +217,7 @@ fn check_report(plain: Model) {
   check_duplicates(plain, output)
   check_warnings(plain, output)
   check_experiments(plain, output)
+  check_never_run(plain, output)
 }
 
 test "the report accounts for any heap" (sketches: Sketches, plan: StudySketch) {
@@ -228,4 +260,12 @@ test "the report accounts for a long chain and its branches" (
 ) {
   alike = sketches.map(sketch => sketch.with_one_condition())
   check_report(Model { sketches: with_long_chain(each(sketches, alike)), plan })
+}
+
+test "the report accounts for trials that start alike and then change" (
+  starts: [Sketch; 4],
+  branches: [Sketch; 5],
+  plan: StudySketch,
+) {
+  check_report(Model { sketches: with_branches(starts, branches), plan })
 }

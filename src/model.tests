@@ -260,7 +260,7 @@ pub fn Experiment.name_of(self, condition: [Timeline]) -> Text {
   if @repeats.size == 1 { "the only condition" } else { label(pick(condition, @factors())) }
 }
 
-pub fn Experiment.missing(self, plan: StudySketch) -> List<Text> {
+pub fn Experiment.missing(self, plan: StudySketch) -> List<List<Timeline>> {
   var all: List<List<Timeline>> = [[]], left = @factors()
   for link in plan.linked {
     linked = left.filter(factor => link.any(name => name.covers(factor)))
@@ -271,7 +271,18 @@ pub fn Experiment.missing(self, plan: StudySketch) -> List<Text> {
   for factor in left { all = crossed(all, @choices([factor])) }
   tried = @choices(@factors())
   in_order = all.map(combination => combination.sorted_by(timeline => timeline.name[..]))
-  in_order.filter(combination => not tried.has(combination)).map(label)
+  in_order.filter(combination => not tried.has(combination))
+}
+
+// The repeats whose first settings, if they had kept them, would have been this combination.
+pub fn Experiment.begun_by(self, combination: [Timeline]) -> List<Int> {
+  by_condition = @repeats.map((condition, leaves) => {
+    kept = pick(condition, @factors())
+      .map(timeline => Timeline { ..timeline, values: all_steps.map(_ => timeline.values[0]) })
+    if kept == combination { leaves } else { [] }
+  })
+
+  by_condition.join([]).sorted()
 }
 
 fn crossed(starts: [List<Timeline>], choices: [List<Timeline>]) -> List<List<Timeline>> {

@@ -87,7 +87,7 @@ fn check_leftovers(plain: Model, found: Leftovers) {
 
 fn check_coverage(plain: Model, plan: Study, found: [Experiment]) {
   for at, experiment in plain.experiments() {
-    missing = experiment.missing(plain.plan)
+    missing = experiment.missing(plain.plan).map(model.label)
     covered = Coverage.of(found[at], plan.linked, missing.size + 1)
     listed = covered.first_missing.map(
       combination => setups.label(combination.sorted_by(setting => setting.name[..]))

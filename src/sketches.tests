@@ -131,6 +131,24 @@ pub fn with_long_chain(sketches: Sketches) -> Sketches {
   })
 }
 
+// Generated trials seldom start alike and then part ways. Here four fresh starts and their branches
+// all supply a value, and dt and grid.x have two levels each.
+pub fn with_branches(starts: [Sketch; 4], branches: [Sketch; 5]) -> Sketches {
+  starts.map(sketch => Sketch { ..sketch.with_two_levels(), parent: none, rows: [(0, :loss)] })
+    + branches.map(sketch => Sketch {
+      ..sketch.with_two_levels(),
+      parent: sketch.parent else 0,
+      checkpoint: min(sketch.checkpoint, 1),
+      rows: [(2, :loss)],
+    })
+}
+
+fn Sketch.with_two_levels(self) -> Sketch {
+  dt: Level = if @given.dt is none { :one } else { :two }
+  x: Level? = if @is_respelled { :one } else { none }
+  Sketch { ..self, given: Given { dt, grid: :group(x, :one), seed: @given.seed } }
+}
+
 // Each value says which run and row it came from.
 pub fn logged_value(at: Int, row: Int) -> Int { row * 10 + at }
 
