@@ -7,7 +7,7 @@
 4. A reused seed never counts as another repeat.
 5. A default never replaces a setting that a run recorded, and never applies to a run from before its date.
 6. Nothing vanishes silently: what isn't in the import is in the report. Hidden files are the one exception.
-7. A combination is reported as never run only if no trial ran it.
+7. A combination is listed as never run only if no trial ran it throughout.
 8. A resume that leads to no value after its checkpoint gives its trial no change and no seed.
 
 ## Other rules
@@ -22,7 +22,7 @@
 - A date alone means its start, and a date or a time with no offset is in UTC.
 - A resume that changes a meaningful setting, and leads to a value, makes a condition of its own, such as "dt=1 then 2 after step 100". So does one that gets a default for a setting that its parent didn't have. To treat an extended run as a repeat, ignore the setting that holds its length.
 - What a resumed run logs at or before its checkpoint isn't used, and is reported as replayed.
-- A resume supersedes its parent even if it changed a setting, logged nothing, or stopped sooner than the parent did. So branching off a finished run abandons that run's later steps, and its combination may then be listed as never run.
+- A resume supersedes its parent even if it changed a setting, logged nothing, or stopped sooner than the parent did. So branching off a finished run abandons that run's later steps, and its combination may then be listed as never run, with the repeats that began it. Duplicates aren't named there.
 - A resume that leads to no value still gives its trial its id, and gets the same warnings. One that logged nothing does add its changes and its seed if a later run of the trial has a value after its checkpoint.
 - A resume gets no warning for starting before its parent, or for a checkpoint that's far past the parent's last step.
 - A run that was resumed twice makes two trials. They share its seed, so under one condition only one counts. Its steps are abandoned only after the later checkpoint.
@@ -34,7 +34,6 @@
 - A seed is unknown if it's missing, blank, null, NaN, `[]` or `{}`, even in quotes, or is "None", "nil", "nothing", "NA", "N/A" or "<NA>", in any case. A trial that started with an unknown seed counts only if it's its condition's only repeat. An unknown seed at a resume adds none, and gets no warning: the trial is judged by its known seeds.
 - Of duplicates, the one that counts has a known seed, then got furthest, then had its last run started latest, then has the id that sorts last.
 - A trial with no measurements is no repeat, and its combination doesn't count as run.
-- An orphan is no trial either, so its combination may be listed as never run.
 - "Never run" lists and counts mixes that can't exist, such as `schedule=null, schedule.decay=0.5`, unless the study links `schedule`.
 - A run with no measurements still passes its settings on to its resumes, and gets a warning.
 - If one run logs a measurement twice at a step, the later row wins, with a warning.

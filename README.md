@@ -27,6 +27,8 @@ That prints:
 
 `--out` only replaces an earlier import or an empty file. Name any number of files and folders. A folder is searched to any depth for .json files. `--study` is optional, and a first try without it shows which settings vary, and so which to ignore. Combinations that were never run are all counted, and the first 50 of each experiment are listed, or as many as `--list-missing N` says.
 
+A combination counts as run only if a trial ran it throughout. If repeats started with it and then changed a setting, its line names them, as in `dt=1, g=1 (begun by b, e)`. An orphan is a resume whose history is missing or circular. Its settings can't be known, so a combination that it ran may still be listed. Whenever there's an orphan, every such list ends with `(an orphaned resume may have run some of these)`.
+
 | Exit code | Meaning |
 |-|-|
 | 0 | The import was written. |
@@ -96,7 +98,7 @@ The proofs begin once the runs and the study have been read, and end before the 
 - **Conditions.** It's proved that at every step, the runs behind two repeats of a condition agree on every meaningful setting, including after a resume. Past a trial's last value, it's proved to keep the settings that it had there. That trials with the same settings end up in one condition is only tested. In two, a reused seed would count twice.
 - **Seeds.** It's proved that two repeats of a condition never have a known seed in common, whether at the start or after a resume that led to a value, and that a trial that started with an unknown seed only counts alone. A resume that led to no value adds no seed. A trial is only called a duplicate if it may share a seed with a repeat. Telling which seed a run's setting stands for, as with "7" and 7, is only tested, and so is which of two duplicates counts.
 - **Nothing is lost.** It's proved that every run is in a repeat, a duplicate or a chain that has no values, or is an orphan. Every value is in a repeat's or a duplicate's stretches, in an abandoned or replayed stretch, or in an orphan. No value that a trial takes is in an abandoned or replayed stretch. That the import and the report then show all of these, with the right counts, is only tested.
-- **Never run.** It's proved that no condition of an experiment matches a combination that's listed as never run. The count, and that none is overlooked, are only tested.
+- **Never run.** It's proved that no condition of an experiment matches a combination that's listed as never run. The count, that none is overlooked, which repeats began one, and the line about orphans are only tested.
 
 Reading the files, protecting them from `--out`, flattening and comparing JSON settings, splitting experiments, discovering varied settings, the warnings, and writing the import and the report are only tested.
 

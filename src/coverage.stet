@@ -2,7 +2,7 @@
 import big { Nat }
 import ./experiments { Experiment }
 import ./settings { is_within }
-import ./setups { Setting }
+import ./setups { Schedule, Setting }
 
 pub type Combination = List<Setting>
 
@@ -83,4 +83,26 @@ fn advance(edit position: [Int], axes: [Axis]) -> Bool {
   }
 
   false
+}
+
+// An experiment's repeats, by the combination that each would have run if it had changed nothing.
+pub type Starts { ids: Map<Combination, List<Text>> }
+
+pub fn Starts.of(experiment: Experiment) -> Starts {
+  names = experiment.factor_names().sorted()
+  var ids = Map<Combination, List<Text>>()
+  for condition in experiment.conditions {
+    start = condition.setup.pick(names).map(setting => {
+      Setting { ..setting, schedule: Schedule { initial: setting.schedule.initial } }
+    })
+
+    ids.get_or_insert(start, []).extend(condition.repeats.map(repeat => repeat.id))
+  }
+
+  Starts { ids }
+}
+
+// The ids of the repeats that started with just these values. A combination with a change has none.
+pub fn Starts.begun_by(self, combination: [Setting]) -> List<Text> {
+  (@ids.get(combination.sorted_by(setting => setting.name[..])) else []).sorted()
 }

@@ -37,6 +37,18 @@ test "a setting that's linked twice belongs to the first list" {
   expect covered(tried, [["a", "b"], ["b", "c"]]).labels() == ["a=1, b=1, c=2", "a=2, b=2, c=1"]
 }
 
+test "the repeats that began a combination are found when linking reorders its settings" {
+  heap = [
+    run("a", `{"a": 1, "b": 1, "c": 1}`),
+    run("b", `{"b": 2}`, steps: [2], from: ("a", 1)),
+    run("c", `{"a": 2, "b": 1, "c": 2}`),
+  ]
+  experiment = remodel.remodel(heap, Study {}).experiments[0]
+  coverage = Coverage.of(experiment, [["a", "c"]], 1)
+  expect coverage.labels() == ["a=1, c=1, b=1"]
+  expect Starts.of(experiment).begun_by(coverage.first_missing[0]) == ["b"]
+}
+
 test "a huge grid is counted exactly, and only its start is listed" {
   coverage = covered(List.filled_by(70, at => "\{\"switch{at}\": true}"), max_listed: 2)
   expect "{coverage.missing_count}" == "1180591620717411303354"  // That's 2^70 - 70.

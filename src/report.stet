@@ -2,7 +2,7 @@
 import printf
 import ./chains { Chain }
 import ./conditions { Condition, Duplicate }
-import ./coverage { Coverage }
+import ./coverage { Combination, Coverage, Starts }
 import ./experiments { Experiment }
 import ./heap { Heap }
 import ./remodel { Outcome }
@@ -16,8 +16,10 @@ type Report { text: Text = "" }
 pub fn write(heap: Heap, study: Study, outcome: Outcome, max_listed: Size) -> Text {
   var report = Report {}
   report.add_line(summary(heap, outcome))
+  has_orphans = not outcome.leftovers.orphans.is_empty()
   for experiment in outcome.experiments {
-    report.add_experiment(experiment, Coverage.of(experiment, study.linked, max_listed))
+    report.add_experiment(experiment)
+    report.add_coverage(experiment, Coverage.of(experiment, study.linked, max_listed), has_orphans)
   }
 
   report.add_section("Abandoned stretches", outcome.leftovers.abandoned.map(tail => {
@@ -58,7 +60,7 @@ fn summary(heap: Heap, outcome: Outcome) -> Text {
     + "{condition_count.with_noun("condition")} and {trial_count.with_noun("trial")}."
 }
 
-fn Report.add_experiment(edit self, experiment: Experiment, coverage: Coverage) {
+fn Report.add_experiment(edit self, experiment: Experiment) {
   @add_line("")
   @add_line("Experiment: {experiment.name}")
   @add_list("  ", "Varied settings", experiment.factors.map(factor => {
@@ -75,16 +77,26 @@ fn Report.add_experiment(edit self, experiment: Experiment, coverage: Coverage) 
   })
 
   @add_list("  ", "Duplicate trials", duplicates.sorted())
-  @add_coverage(coverage)
 }
 
-fn Report.add_coverage(edit self, coverage: Coverage) {
+fn Report.add_coverage(edit self, experiment: Experiment, coverage: Coverage, has_orphans: Bool) {
   if coverage.missing_count.is_zero() { return @add_line("  Every combination was run.") }
   @add_line("  Never run ({coverage.missing_count} of {coverage.possible_count} combinations):")
-  for combination in coverage.first_missing { @add_line("    {setups.label(combination)}") }
+  starts = Starts.of(experiment)
+  for combination in coverage.first_missing { @add_line("    {missing_line(starts, combination)}") }
+
   if coverage.missing_count.to_u64() != u64(coverage.first_missing.size) {
     @add_line("    (raise --list-missing to see the rest)")
   }
+
+  if has_orphans {
+    @add_line("    (an orphaned resume may have run some of these)")
+  }
+}
+
+fn missing_line(starts: Starts, combination: Combination) -> Text {
+  ids = starts.begun_by(combination)
+  setups.label(combination) + if ids.is_empty() { "" } else { " (begun by {ids.join(", ")})" }
 }
 
 fn duplicate_line(condition: Condition, duplicate: Duplicate) -> Text {

@@ -184,6 +184,32 @@ test "the list of what was never run ends by saying that an orphan may have run 
     """
 }
 
+test "a combination is begun by repeats of any condition, and not by their duplicates" {
+  heap = [
+    run("a", `{"dt": 1, "seed": 1}`),
+    run("z", `{"dt": 2}`, steps: [2], from: ("a", 1)),
+    run("y", `{"dt": 2}`, steps: [2], from: ("a", 1)),
+    run("x", `{"dt": 3}`, steps: [2], from: ("a", 1)),
+    run("b", `{"dt": 1, "g": 2, "seed": 1}`),
+  ]
+  expect reported(Heap { runs: heap }, max_listed: 50)
+    .contains("\n    dt=1, g=(unset) (begun by x, z)\n")
+}
+
+test "an orphan gets its line under every experiment's list, and only under a list" {
+  tried: List<Text> = [
+    `{"m": 1, "x": 1, "y": 1}`,
+    `{"m": 1, "x": 2, "y": 2}`,
+    `{"m": 2, "x": 1, "y": 1}`,
+    `{"m": 2, "x": 2, "y": 2}`,
+    `{"m": 3}`,
+  ]
+  heap = List.filled_by(tried.size, at => run("r{at}", tried[at])) + [run("s", from: ("s", 1))]
+  printed = reported(Heap { runs: heap }, Study { split_by: ["m"] }, each(0, 50))
+  expect printed.count("\n    (an orphaned resume may have run some of these)\n\nExperiment") == 2
+  expect printed.contains("  Every combination was run.\n\nRuns left out")
+}
+
 test "every level is listed, and conditions are in the grid's order" {
   heap = [run("a", `{"x": 10, "y": 1}`), run("b", `{"x": 9, "y": 2}`), run("c", `{"x": 9, "y": 3}`)]
   expect reported(Heap { runs: heap }).contains("""
