@@ -140,6 +140,38 @@ test "no file of the user's is changed, whichever is named as the import" (noise
   })
 }
 
+test "a file of the user's that begins much like an import isn't replaced" with scenarios {
+  with_tool(() => {
+    plan = `{"experiment": "dt sweep"}` + "\n"
+    write_file("plan.json", plan)
+    expect run_command("runs/a.json --out plan.json")
+      == refusal("--out would replace plan.json, which isn't an earlier import")
+    expect read_file("plan.json") == plan
+  })
+}
+
+// The opening is written out here, so that shortening tracker.opening is caught too.
+test "a file isn't replaced if any byte of the import's opening differs or is missing"
+    with scenarios {
+  with_tool(() => {
+    empty_import = `{"experiments":[]}`
+    for at in 0..`{"experiments":`.size {
+      (before, after) = (empty_import[..at], empty_import[at + 1..])
+
+      // The first is never empty, as an empty file may be replaced.
+      for contents in [
+        "{empty_import[..max(at, 1)]}",
+        "{before}?{after}",
+        "{before} {empty_import[at..]}",
+      ] {
+        write_file("out", contents)
+        expect run_command("runs -o out").exit_code == 2
+        expect read_file("out") == contents
+      }
+    }
+  })
+}
+
 test "an earlier import or an empty file is replaced" with scenarios {
   with_tool(() => {
     write_file("out", "")
