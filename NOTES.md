@@ -16,7 +16,7 @@
 - A number in a setting is written in one way, so 1.0 becomes 1. A whole number that's too long for a float, such as a 128-bit seed, keeps its digits.
 - Only for a seed is a number in quotes the same as the number, so "007" and "7.0" are 7, and "1e+05" is 100000. An exponent needs its sign, as "12e34" may be a hash.
 - A name that's both a setting and a group, as with `n` and `n.iter`, gets a warning if one record or one set of defaults has both, or if a run of a trial has both once its gaps are filled.
-- An empty group, `{}`, differs from an unset one, unless the seed or an ignored setting belongs in it. `"n": {}` overrides a default or inherited `"n": 50` while it stays empty, and is as if it were left out once it gets a member.
+- An empty group, `{}`, differs from an unset one, unless the seed or an ignored setting belongs in it. `"n": {}` overrides a default or inherited `"n": 50`, unless the group already has a member, or gets one along with the 50.
 - A resume takes a setting that it doesn't record from its parent, and not from the defaults of its own day. There's a warning if a default had changed in between.
 - A resume that replaces null or false with a group takes that group's other defaults from its own day.
 - A date alone means its start, and a date or a time with no offset is in UTC.
