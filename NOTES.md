@@ -7,8 +7,10 @@
 4. A reused seed never counts as another repeat.
 5. A default never replaces a setting that a run recorded, and never applies to a run from before its date.
 6. Nothing vanishes silently: what isn't in the import is in the report. Hidden files are the one exception.
-7. A combination is listed as never run only if no trial ran it throughout.
+7. A combination is listed as never run only if no trial in the whole heap ran it throughout, with the experiment's other settings.
 8. A resume that leads to no value after its checkpoint gives its trial no change and no seed.
+9. Two conditions of a sweep differ only in settings that it names.
+10. Sweeps never change which trials are repeats or duplicates, and every condition is in some experiment.
 
 ## Other rules
 - The runs and the import are JSON of our own design, which README.md describes. Neither has been tried against the lab's tools.
@@ -40,5 +42,12 @@
 - A run that was exported twice is used once, with a warning. Two different runs with one id are refused.
 - An unknown member in a run or in the study is refused, as it may be a typo. So are two sets of defaults with one date.
 - A setting that's in several of the study's `linked` lists belongs to the first.
+- A sweep's baseline is a trial, so `around` can't name a run that was resumed, an orphan or a run with no measurements.
+- A name in a sweep's `values` is one setting, and doesn't cover its group. So it gets the warning if runs only have members of it, and `"schedule": [null]` only takes a condition that lacks the baseline's `schedule.decay` if `vary` covers that.
+- A sweep that varies `grid.size` doesn't name `grid`, so `"grid": {}` or `"grid": null` is a difference that keeps a condition out.
+- `{}` may be listed in `values`. It stands for unset if the seed or an ignored setting belongs in that group, as it does in a run.
+- A sweep may be called "other runs", or have a name that `split_by` could give, so long as no such experiment is left over.
+- A sweep's `repeats` and `until` may be written as 3.0, and `until` may be 0 or negative, like any step. An optional member that's null is left out.
+- "Begun by" looks through the whole heap only in a sweep. In any experiment, a combination that has a change was begun by nobody.
 - In a folder, names that begin with a dot are passed over without a warning. Links to folders aren't followed, and a link to a .json file outside the folder is refused.
 - The import can't be an input, or be inside an input folder. It only replaces an empty file or an older import that still begins as it was written, and does so completely or not at all.
