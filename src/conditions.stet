@@ -62,6 +62,10 @@ pub spec fn Condition.holds(self, trial: Trial) -> Bool {
     or any duplicate in @duplicates { identical(duplicate.trial, trial) }
 }
 
+pub fn Condition.has_trial(self, id: Str) -> Bool {
+  @repeats.any(repeat => repeat.id == id) or @duplicates.any(duplicate => duplicate.trial.id == id)
+}
+
 fn Condition.add(edit self, trial: Trial) {
   proved require trial.setup == @setup
   claim @setup == old @setup

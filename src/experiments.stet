@@ -1,6 +1,8 @@
 // Groups conditions into experiments, and discovers which settings each one varied.
 import ./conditions { Condition }
 import ./setups { Schedule, Setting, Setup }
+import ./study { Study }
+import ./sweeps { BadSweep, Sweep }
 
 // A setting that was varied, and the values that it took.
 pub data Factor { name: Text, levels: List<Schedule> }
@@ -11,7 +13,39 @@ pub spec fn Experiment.has(self, condition: Condition) -> Bool {
   any member in @conditions { identical(member, condition) }
 }
 
-pub fn group(all: [Condition], split_by: [Text]) -> List<Experiment> {
+// The sweeps come first, and then the conditions that none of them takes.
+pub fn group(all: [Condition], study: Study) -> List<Experiment> {
+  claim if succeeds {
+    every condition in all {
+      any experiment in result { experiment.has(condition) }
+    }
+  }
+
+  claim if succeeds {
+    every experiment in result, member in experiment.conditions {
+      any condition in all { identical(condition, member) }
+    }
+  }
+
+  swept = study.sweeps.map(sweep => Experiment.of_sweep(sweep, all))
+  taken = Set.of(swept.flat_map(experiment => experiment.conditions.map(member => member.setup)))
+  experiments = swept + split(all.filter(condition => not taken.has(condition.setup)), study)
+  for sweep in study.sweeps {
+    if experiments.count(experiment => experiment.name == sweep.name) > 1 {
+      fail BadSweep { name: sweep.name, reason: "another experiment has that name" }
+    }
+  }
+
+  experiments
+}
+
+fn Experiment.of_sweep(sweep: Sweep, all: [Condition]) -> Experiment {
+  baseline = all.first_where(condition => condition.has_trial(sweep.around))
+    else fail BadSweep { name: sweep.name, reason: "no trial has the id {sweep.around}" }
+  Experiment.of(sweep.name, all.filter(condition => sweep.takes(condition.setup, baseline.setup)))
+}
+
+fn split(all: [Condition], study: Study) -> List<Experiment> {
   claim every condition in all {
     any experiment in result { experiment.has(condition) }
   }
@@ -20,12 +54,12 @@ pub fn group(all: [Condition], split_by: [Text]) -> List<Experiment> {
     any condition in all { identical(condition, member) }
   }
 
-  groups = all.group_by(condition => condition.setup.select(split_by))
+  groups = all.group_by(condition => condition.setup.select(study.split_by))
   prove every _, members in groups, member in members {
     any condition in all { identical(condition, member) }
   }
 
-  experiments = groups.map((shared, members) => Experiment.of(name_for(shared, split_by), members))
+  experiments = groups.map((shared, members) => Experiment.of(name_for(shared, study), members))
   prove every experiment in experiments, member in experiment.conditions {
     any condition in all { identical(condition, member) }
   }
@@ -33,8 +67,8 @@ pub fn group(all: [Condition], split_by: [Text]) -> List<Experiment> {
   experiments.sorted_by(experiment => experiment.name[..])
 }
 
-fn name_for(shared: [Setting], split_by: [Text]) -> Text {
-  if split_by.is_empty() { return "all runs" }
+fn name_for(shared: [Setting], study: Study) -> Text {
+  if study.split_by.is_empty() and study.sweeps.is_empty() { return "all runs" }
   if shared.is_empty() { "other runs" } else { setups.label(shared) }
 }
 

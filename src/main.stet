@@ -6,6 +6,7 @@ import ./heap { BadInput }
 import ./remodel
 import ./report
 import ./study { Study }
+import ./sweeps { BadSweep }
 import ./tracker
 
 // Remodels loose simulation runs as experiments, conditions and repeats.
@@ -82,6 +83,7 @@ fn main() -> u8 {
   exit = run(options) catch e {
     match e {
       BadInput(bad) => for problem in bad.problems { complain(problem) }
+      BadSweep(bad) => complain("{sweeps.title(bad.name)}: {bad.reason}")
       io.Error(error) => complain("{error.unquoted()}")
     }
 

@@ -99,6 +99,61 @@ test "a bad study or command line is refused, and nothing is written" with scena
   })
 }
 
+fn check_sweeps_refused(listed: Str, message: Str) {
+  write_file("study", `{"ignore": ["log"], "sweeps": [` + listed + `]}`)
+  expect run_command("runs -s study -o out") == refusal(message)
+  expect read_file("out") is none
+}
+
+test "a sweep isn't around a resumed run, an orphan or a run with no measurements" with scenarios {
+  with_tool(() => {
+    write_file("runs/c.json", second.replace(`"b"`, `"c"`).replace(`"a"`, `"gone"`))
+    write_file(
+      "runs/d.json",
+      `{"id": "d", "started": "2026-03-01", "settings": {}, "measurements": []}`,
+    )
+    for id in ["a", "c", "d", "gone"] {
+      check_sweeps_refused(
+        `{"name": "quench", "around": "` + id + `", "vary": ["dt"]}`,
+        `sweep "quench": no trial has the id ` + id,
+      )
+    }
+  })
+}
+
+test "a sweep can't have another experiment's name, or none" with scenarios {
+  with_tool(() => {
+    write_file("runs/c.json", first.replace(`"a"`, `"c"`).replace(`"n": 4`, `"n": 8`))
+    check_sweeps_refused(
+      `{"name": "other runs", "around": "b"}`,
+      `sweep "other runs": another experiment has that name`,
+    )
+    check_sweeps_refused(
+      `{"name": "s", "around": "b"}, {"name": "s", "around": "c"}`,
+      `sweep "s": another experiment has that name`,
+    )
+    check_sweeps_refused(
+      `{"name": "", "around": "b"}`,
+      "study: sweeps[0].name: must be 1 or more characters",
+    )
+  })
+}
+
+test "an unclear sweep is refused by name" with scenarios {
+  with_tool(() => {
+    for (member, problem) in [
+      (`"varied": []`, "varied: isn't allowed here"),
+      (`"vary": ["seed"]`, "vary: can't name the seed or an ignored setting"),
+      (`"vary": ["dt", "log.dir"]`, "vary: can't name the seed or an ignored setting"),
+    ] {
+      check_sweeps_refused(
+        `{"name": "step", "around": "b", ` + member + `}`,
+        `study: sweep "step": sweeps[0].` + problem,
+      )
+    }
+  })
+}
+
 test "the import never replaces an input" with scenarios {
   with_tool(() => {
     write_file("study", `{}`)

@@ -21,29 +21,40 @@ spec fn Outcome.has_trial(self, trial: Trial) -> Bool {
 pub fn remodel(heap: [Frozen<Run>], study: Study) -> Outcome {
   proved require heap.all_distinct(run => run.id)
 
+  // Only a sweep can be refused.
+  claim succeeds or study.sweeps.size > 0
+
   // Each repeat is made from the heap's own runs, and is true to their records.
-  claim every experiment in result.experiments, condition in experiment.conditions, repeat in condition.repeats {
-    repeat.follows(study) and repeat.chain.is_drawn_from(heap) and not is_resumed(heap, repeat.id)
+  claim if succeeds {
+    every experiment in result.experiments, condition in experiment.conditions, repeat in condition.repeats {
+      repeat.follows(study) and repeat.chain.is_drawn_from(heap) and not is_resumed(heap, repeat.id)
+    }
   }
 
   // No run is lost: it's in a trial, in a chain that measured nothing, or an orphan.
-  claim every run in heap {
-    (any trial: Trial { result.has_trial(trial) and trial.chain.has(run.id) })
-      or is_chained(result.unmeasured, run.id)
-      or result.leftovers.has_orphan(run.id)
+  claim if succeeds {
+    every run in heap {
+      (any trial: Trial { result.has_trial(trial) and trial.chain.has(run.id) })
+        or is_chained(result.unmeasured, run.id)
+        or result.leftovers.has_orphan(run.id)
+    }
   }
 
   // No run is called an orphan if it leads back to a fresh start.
-  claim every history: Chain {
-    if history.is_drawn_from(heap) { not result.leftovers.has_orphan(history.last().id) }
+  claim if succeeds {
+    every history: Chain {
+      if history.is_drawn_from(heap) { not result.leftovers.has_orphan(history.last().id) }
+    }
   }
 
   // No value is lost: it's in a trial, in a leftover stretch, or an orphan's.
-  claim every run in heap, name: Text, point: Point {
-    if run.measurements.has(name, point) {
-      (any trial: Trial { result.has_trial(trial) and trial.takes(run.id, point.step) })
-        or result.leftovers.has_step(run.id, point.step)
-        or result.leftovers.has_orphan(run.id)
+  claim if succeeds {
+    every run in heap, name: Text, point: Point {
+      if run.measurements.has(name, point) {
+        (any trial: Trial { result.has_trial(trial) and trial.takes(run.id, point.step) })
+          or result.leftovers.has_step(run.id, point.step)
+          or result.leftovers.has_orphan(run.id)
+      }
     }
   }
 
@@ -85,13 +96,17 @@ spec fn is_kept(chain: Chain, measured: [Trial], unmeasured: [Chain]) -> Bool {
 }
 
 fn arrange(measured: [Trial], study: Study) -> List<Experiment> {
-  claim every trial in measured {
-    any experiment in result, condition in experiment.conditions { condition.holds(trial) }
+  claim if succeeds {
+    every trial in measured {
+      any experiment in result, condition in experiment.conditions { condition.holds(trial) }
+    }
   }
 
-  claim every experiment in result, condition in experiment.conditions, repeat in condition.repeats {
-    any trial in measured { identical(trial, repeat) }
+  claim if succeeds {
+    every experiment in result, condition in experiment.conditions, repeat in condition.repeats {
+      any trial in measured { identical(trial, repeat) }
+    }
   }
 
-  experiments.group(conditions.group(measured).values(), study.split_by)
+  experiments.group(conditions.group(measured).values(), study)
 }

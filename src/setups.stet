@@ -119,6 +119,14 @@ pub fn Setup.schedule(self, name: Str) -> Schedule {
   }
 }
 
+// Whether the two have the same settings and changes, apart from those that may differ.
+pub fn Setup.differs_only_in(self, other: Setup, may_differ: fn(Text) -> Bool) -> Bool {
+  @settings.all(setting => other.has(setting) or may_differ(setting.name))
+    and other.settings.all(setting => @has(setting) or may_differ(setting.name))
+}
+
+pub fn Setup.has(self, setting: Setting) -> Bool { @schedule(setting.name) == setting.schedule }
+
 // The settings with exactly these names, whether they're set or not.
 pub fn Setup.pick(self, names: [Text]) -> List<Setting> {
   names.map(name => Setting { name, schedule: @schedule(name) })

@@ -2,6 +2,7 @@
 import json
 import ./dates
 import ./settings { Settings, Value, is_nested, is_within }
+import ./sweeps { Sweep }
 
 // A change to the defaults. Those that it doesn't name stay as they were.
 pub data Defaults { since: Moment, settings: Settings }
@@ -12,11 +13,12 @@ pub data Study {
   split_by: List<Text> = [],      // Settings whose values separate one experiment from another.
   linked: List<List<Text>> = [],  // Sets of settings that were never meant to be crossed.
   defaults: List<Defaults> = [],
+  sweeps: List<Sweep> = [],
 }
 
 pub fn parse(source: [u8]) -> Study {
   document = json.parse(json.make_strict(source, :text))
-  document.deny_unknown_names(["seed", "ignore", "split_by", "linked", "defaults"])
+  document.deny_unknown_names(["seed", "ignore", "split_by", "linked", "defaults", "sweeps"])
   study = Study {
     seed: document.at("seed").opt_text(min: 1) else Study {}.seed,
     ignored: read_names(document.at("ignore")),
@@ -25,14 +27,20 @@ pub fn parse(source: [u8]) -> Study {
     defaults: read_defaults(document.at("defaults")),
   }
 
-  if not study.split_by.all(name => study.is_meaningful(name)) {
-    fail document.at("split_by").error("can't name the seed or an ignored setting")
-  }
-
-  study
+  study.check_meaningful(study.split_by, document.at("split_by"))
+  listed = document.at("sweeps").opt_list(f: node => sweeps.read(node, study)) else []
+  Study { ..study, sweeps: listed }
 }
 
-fn read_names(node: json.Node) -> List<Text> { node.opt_list(f: name => name.text(min: 1)) else [] }
+pub fn Study.check_meaningful(self, names: [Text], node: json.Node) {
+  if not names.all(name => @is_meaningful(name)) {
+    fail node.error("can't name the seed or an ignored setting")
+  }
+}
+
+pub fn read_names(node: json.Node) -> List<Text> {
+  node.opt_list(f: name => name.text(min: 1)) else []
+}
 
 fn read_defaults(node: json.Node) -> List<Defaults> {
   if not node.has_value() { return [] }

@@ -33,7 +33,10 @@ fn about_study(heap: Heap, study: Study) -> List<Text> {
   var known = Set<Text>()
   for run in heap.runs { known.extend(run.settings.values.keys()) }
   for change in study.defaults { known.extend(change.settings.values.keys()) }
-  named = study.ignored + study.split_by + study.linked.join([])
+  named = study.ignored
+    + study.split_by
+    + study.linked.join([])
+    + study.sweeps.flat_map(sweep => sweep.vary)
   unknown = named.filter(group => not known.any(name => is_within(name, group)))
   unknown.map(group => "the study names {group}, but no run has that setting")
 }

@@ -1,0 +1,72 @@
+import ./heap { Heap }
+import ./remodel
+import ./report
+import ./runs { Run }
+import ./samples { run }
+
+fn reported(heap: List<Frozen<Run>>, source: Str) -> Text {
+  plan = study.parse(source)
+  report.write(Heap { runs: heap }, plan, remodel.remodel(heap, plan), 50)
+}
+
+// Each experiment's name, and the ids of its repeats.
+fn members(heap: [Frozen<Run>], source: Str) -> List<Text> {
+  remodel.remodel(heap, study.parse(source)).experiments.map(experiment => {
+    repeats = experiment.conditions.flat_map(condition => condition.repeats)
+    "{experiment.name}: {repeats.map(repeat => repeat.id).sorted().join(" ")}"
+  })
+}
+
+// A study with one sweep, s, around the trial a.
+fn around_a(more: Str) -> Text { `{"sweeps": [{"name": "s", "around": "a", ` + more + `}]}` }
+
+test "a name in vary covers its group, and every other setting must be the baseline's" {
+  heap = [
+    run("a", `{"grid": {"n": 1}, "dt": 1, "seed": 1}`),
+    run("b", `{"grid": {"n": 2, "k": 3}, "dt": 1.0, "seed": 2}`),
+    run("c", `{"grid": null, "dt": 1}`),
+    run("d", `{"grid": {"n": 2}, "dt": 2}`),
+    run("e", `{"grid": {"n": 2}}`),
+    run("f", `{"grid": {"n": 2}, "dt": 1, "gridded": true}`),
+  ]
+  expect members(heap, around_a(`"vary": ["grid"]`)) == ["s: a b c", "other runs: d e f"]
+  expect members(heap, around_a(`"vary": ["grid.n", "grid.k"]`))
+    == ["s: a b", "other runs: c d e f"]
+}
+
+test "a sweep only takes a condition that has the baseline's changes" {
+  heap = [
+    run("a0", `{"n": 1, "bath": true}`),
+    run("a", `{"bath": false}`, steps: [2], from: ("a0", 1)),
+    run("b0", `{"n": 2, "bath": true}`),
+    run("b", `{"n": 3, "bath": false}`, steps: [2], from: ("b0", 1)),
+    run("c0", `{"n": 2, "bath": true}`),
+    run("c", `{"bath": false}`, steps: [3], from: ("c0", 2)),
+    run("d", `{"n": 2, "bath": true}`),
+  ]
+  expect members(heap, around_a(`"vary": ["n"]`)) == ["s: a b", "other runs: c d"]
+}
+
+test "sweeps come first in the study's order, and the rest are split as ever" {
+  heap = [run("a", `{"m": 1}`), run("b", `{"m": 2}`), run("c", `{"m": 3}`), run("d")]
+  listed = `"sweeps": [{"name": "z", "around": "a"}, {"name": "m=1", "around": "b"}]`
+  expect members(heap, "\{{listed}}") == ["z: a", "m=1: b", "other runs: c d"]
+  expect members(heap, "\{{listed}, \"split_by\": [\"m\"]}")
+    == ["z: a", "m=1: b", "m=3: c", "other runs: d"]
+  expect members(heap, `{"sweeps": []}`) == ["all runs: a b c d"]
+}
+
+test "a duplicate may be the baseline" {
+  heap = [run("a", `{"seed": 1}`), run("b", `{"seed": 1}`, steps: [1, 2])]
+  expect members(heap, around_a(`"vary": []`)) == ["s: b"]
+}
+
+test "a sweep may be called other runs if there are none" {
+  expect members([run("a")], `{"sweeps": [{"name": "other runs", "around": "a"}]}`)
+    == ["other runs: a"]
+}
+
+test "a name in vary that no run has gets a warning" {
+  expect reported([run("a", `{"grid.n": 1, "seed": 1}`)], around_a(`"vary": ["grid", "typo"]`))
+    .ends_with("Warnings:\n  the study names typo, but no run has that setting\n")
+}
