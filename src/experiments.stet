@@ -7,7 +7,12 @@ import ./sweeps { BadSweep, Sweep }
 // A setting that was varied, and the values that it took.
 pub data Factor { name: Text, levels: List<Schedule> }
 
-pub data Experiment { name: Text, factors: List<Factor>, conditions: List<Condition> }
+pub data Experiment {
+  name: Text,
+  factors: List<Factor>,
+  conditions: List<Condition>,
+  also_in: Map<Setup, List<Text>> = Map(),  // The other sweeps that take a condition, if any do.
+}
 
 pub spec fn Experiment.has(self, condition: Condition) -> Bool {
   any member in @conditions { identical(member, condition) }
@@ -28,8 +33,9 @@ pub fn group(all: [Condition], study: Study) -> List<Experiment> {
   }
 
   swept = study.sweeps.map(sweep => Experiment.of_sweep(sweep, all))
-  taken = Set.of(swept.flat_map(experiment => experiment.conditions.map(member => member.setup)))
-  experiments = swept + split(all.filter(condition => not taken.has(condition.setup)), study)
+  takers = names_by_setup(swept)
+  experiments = swept.map(experiment => experiment.with_also_in(takers))
+    + split(all.filter(condition => not takers.has(condition.setup)), study)
   for sweep in study.sweeps {
     if experiments.count(experiment => experiment.name == sweep.name) > 1 {
       fail BadSweep { name: sweep.name, reason: "another experiment has that name" }
@@ -43,6 +49,26 @@ fn Experiment.of_sweep(sweep: Sweep, all: [Condition]) -> Experiment {
   baseline = all.first_where(condition => condition.has_trial(sweep.around))
     else fail BadSweep { name: sweep.name, reason: "no trial has the id {sweep.around}" }
   Experiment.of(sweep.name, all.filter(condition => sweep.takes(condition.setup, baseline.setup)))
+}
+
+fn names_by_setup(experiments: [Experiment]) -> Map<Setup, List<Text>> {
+  var names = Map<Setup, List<Text>>()
+  for experiment in experiments {
+    for member in experiment.conditions {
+      names.get_or_insert(member.setup, []).push(experiment.name)
+    }
+  }
+
+  names
+}
+
+fn Experiment.with_also_in(self, takers: Map<Setup, List<Text>>) -> Experiment {
+  shared = @conditions.filter_map(member => {
+    others = takers[member.setup].filter(name => name != @name)
+    if others.is_empty() { none } else { (member.setup, others) }
+  })
+
+  Experiment { ..self, also_in: Map.of_pairs(shared) }
 }
 
 fn split(all: [Condition], study: Study) -> List<Experiment> {

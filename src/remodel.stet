@@ -1,6 +1,6 @@
 // The whole job, from runs to experiments, with no input or output.
 import ./chains { Chain, is_resumed }
-import ./conditions
+import ./conditions { Condition }
 import ./experiments { Experiment }
 import ./measurements { Point }
 import ./runs { Run }
@@ -10,6 +10,7 @@ import ./trials { Trial }
 
 pub data Outcome {
   experiments: List<Experiment>,
+  conditions: List<Condition>,  // Each is here once, however many sweeps take it.
   leftovers: Leftovers,
   unmeasured: List<Chain>,  // Those that have no values, and so are no trials.
 }
@@ -60,8 +61,10 @@ pub fn remodel(heap: [Frozen<Run>], study: Study) -> Outcome {
 
   all_chains = chains.find_all(heap)
   (measured, unmeasured) = make_trials(all_chains, study)
+  (all_conditions, arranged) = arrange(measured, study)
   outcome = Outcome {
-    experiments: arrange(measured, study),
+    experiments: arranged,
+    conditions: all_conditions,
     leftovers: stretches.leftovers(heap, all_chains),
     unmeasured,
   }
@@ -95,18 +98,20 @@ spec fn is_kept(chain: Chain, measured: [Trial], unmeasured: [Chain]) -> Bool {
     or (chain.has_no_values() and any other in unmeasured { identical(other, chain) })
 }
 
-fn arrange(measured: [Trial], study: Study) -> List<Experiment> {
+fn arrange(measured: [Trial], study: Study) -> (List<Condition>, List<Experiment>) {
   claim if succeeds {
     every trial in measured {
-      any experiment in result, condition in experiment.conditions { condition.holds(trial) }
+      any experiment in result.1, condition in experiment.conditions { condition.holds(trial) }
     }
   }
 
   claim if succeeds {
-    every experiment in result, condition in experiment.conditions, repeat in condition.repeats {
+    every experiment in result.1, condition in experiment.conditions, repeat in condition.repeats {
       any trial in measured { identical(trial, repeat) }
     }
   }
 
-  experiments.group(conditions.group(measured).values(), study)
+  all = conditions.group(measured).values()
+  arranged = experiments.group(all, study)
+  (all, arranged)
 }

@@ -52,12 +52,9 @@ fn Report.add_section(edit self, title: Str, items: [Text]) {
 }
 
 fn summary(heap: Heap, outcome: Outcome) -> Text {
-  all = outcome.experiments
-  condition_count = all.sum(experiment => experiment.conditions.size)
-  trial_count =
-    all.sum(experiment => experiment.conditions.sum(condition => condition.repeats.size))
-  "{heap.runs.size.with_noun("run")} became {all.size.with_noun("experiment")}, "
-    + "{condition_count.with_noun("condition")} and {trial_count.with_noun("trial")}."
+  trial_count = outcome.conditions.sum(condition => condition.repeats.size)
+  "{heap.runs.size.with_noun("run")} became {outcome.experiments.size.with_noun("experiment")}, "
+    + "{outcome.conditions.size.with_noun("condition")} and {trial_count.with_noun("trial")}."
 }
 
 fn Report.add_experiment(edit self, experiment: Experiment) {
@@ -69,7 +66,8 @@ fn Report.add_experiment(edit self, experiment: Experiment) {
 
   @add_list("  ", "Conditions", experiment.conditions.map(condition => {
     ids = condition.repeats.map(repeat => repeat.id).sorted()
-    "{experiment.name_of(condition)}: {ids.size.with_noun("repeat")} ({ids.join(", ")})"
+    also = experiment.also_in.get(condition.setup).map(names => ", also in {names.join(", ")}")
+    "{experiment.name_of(condition)}: {ids.size.with_noun("repeat")} ({ids.join(", ")}){also else ""}"
   }))
 
   duplicates = experiment.conditions.flat_map(condition => {

@@ -70,3 +70,55 @@ test "a name in vary that no run has gets a warning" {
   expect reported([run("a", `{"grid.n": 1, "seed": 1}`)], around_a(`"vary": ["grid", "typo"]`))
     .ends_with("Warnings:\n  the study names typo, but no run has that setting\n")
 }
+
+test "a condition that several sweeps take is reported in each, and counted once" {
+  heap = [
+    run("a", `{"dt": 1, "g": 1, "n": 8, "seed": 1}`, steps: [1, 2]),
+    run("b", `{"dt": 1, "g": 1, "n": 8, "seed": 1}`),
+    run("c", `{"dt": 2, "g": 1, "n": 8, "seed": 1}`),
+    run("d", `{"dt": 1, "g": 2, "n": 8, "seed": 1}`),
+    run("e", `{"dt": 1, "g": 1, "n": 16, "seed": 1}`),
+    run("f", `{"dt": 2, "g": 1, "n": 16, "seed": 1}`),
+  ]
+  plan = `{"sweeps": [{"name": "step", "around": "a", "vary": ["dt", "g"]},`
+    + ` {"name": "size", "around": "b", "vary": ["n"]}, {"name": "base", "around": "a"}]}`
+  expect reported(heap, plan) == """
+    6 runs became 4 experiments, 5 conditions and 5 trials.
+
+    Experiment: step
+      Varied settings:
+        dt: 1 | 2
+        g: 1 | 2
+      Conditions:
+        dt=1, g=1: 1 repeat (a), also in size, base
+        dt=1, g=2: 1 repeat (d)
+        dt=2, g=1: 1 repeat (c)
+      Duplicate trials:
+        b shares seed 1 with a: b step 1 (1 value)
+      Never run (1 of 4 combinations):
+        dt=2, g=2
+
+    Experiment: size
+      Varied settings:
+        n: 8 | 16
+      Conditions:
+        n=8: 1 repeat (a), also in step, base
+        n=16: 1 repeat (e)
+      Duplicate trials:
+        b shares seed 1 with a: b step 1 (1 value)
+      Every combination was run.
+
+    Experiment: base
+      Conditions:
+        the only condition: 1 repeat (a), also in step, size
+      Duplicate trials:
+        b shares seed 1 with a: b step 1 (1 value)
+      Every combination was run.
+
+    Experiment: other runs
+      Conditions:
+        the only condition: 1 repeat (f)
+      Every combination was run.
+
+    """
+}

@@ -19,7 +19,7 @@ pub fn write<E>(experiments: [Experiment], add: fn([u8]) fails E) {
   for experiment in experiments {
     open_experiment(edit out, experiment)
     for condition in experiment.conditions {
-      open_condition(edit out, experiment.name_of(condition), condition)
+      open_condition(edit out, experiment, condition)
       for trial in condition.repeats.sorted_by(trial => trial.id[..]) {
         add_trial(edit out, trial)
         add(out.take_written())
@@ -62,9 +62,13 @@ fn open_experiment(edit out: Encoder, experiment: Experiment) {
   open_list(edit out, "conditions")
 }
 
-fn open_condition(edit out: Encoder, name: Text, condition: Condition) {
+fn open_condition(edit out: Encoder, experiment: Experiment, condition: Condition) {
   out.open_object()
-  add_member(edit out, "name", name)
+  add_member(edit out, "name", experiment.name_of(condition))
+  if experiment.also_in.get(condition.setup) is some(names) {
+    add_member(edit out, "also_in", names)
+  }
+
   add_settings(edit out, condition.setup)
   add_changes(edit out, condition.setup)
   open_list(edit out, "trials")

@@ -3,9 +3,9 @@ import ./runs { Run }
 import ./samples { run }
 import ./study { Study }
 
-fn written(heap: [Frozen<Run>]) -> Text {
+fn written(heap: [Frozen<Run>], plan: Study = Study {}) -> Text {
   var bytes = List<u8>()
-  write(remodel.remodel(heap, Study {}).experiments, piece => bytes.extend(piece))
+  write(remodel.remodel(heap, plan).experiments, piece => bytes.extend(piece))
   bytes.into_text() else panic("JSON is UTF-8")
 }
 
@@ -65,4 +65,23 @@ test "a whole number that's too long for a float keeps its digits, wherever it i
   expect imported.contains("\"seeds\":[{number}]")
   expect imported.contains("\"settings\":\{\"n\":{number}}")
   expect imported.contains("\"value\":{nested}}")
+}
+
+test "a condition that several sweeps take is imported whole in each, and only it has also_in" {
+  heap = [run("a", `{"dt": 1, "seed": 1}`), run("b", `{"dt": 2, "seed": 1}`, loss: 2.0)]
+  plan = study.parse(
+    `{"sweeps": [{"name": "step", "around": "a", "vary": ["dt"]}, {"name": "base", "around": "a"}]}`
+  )
+  rest_of_a = `"settings":{"dt":1},"changes":[],"trials":[{"id":"a","seeds":[1],`
+    + `"runs":[{"id":"a","first_step":1,"last_step":1}],"measurements":{"loss":[[1,1]]}}]}`
+  expect written(heap, plan)
+    == `{"experiments":[{"name":"step","factors":["dt"],"conditions":[`
+      + `{"name":"dt=1","also_in":["base"],`
+      + rest_of_a
+      + `,{"name":"dt=2","settings":{"dt":2},"changes":[],"trials":[{"id":"b","seeds":[1],`
+      + `"runs":[{"id":"b","first_step":1,"last_step":1}],"measurements":{"loss":[[1,2]]}}]}]},`
+      + `{"name":"base","factors":[],"conditions":[`
+      + `{"name":"the only condition","also_in":["step"],`
+      + rest_of_a
+      + "]}]}\n"
 }
