@@ -39,17 +39,27 @@ spec fn is_missing(experiment: Experiment, combination: [Setting]) -> Bool {
 data Axis { choices: List<Combination> }
 
 fn find_axes(experiment: Experiment, linked: [List<Text>]) -> List<Axis> {
-  experiment.factor_names().group_by(name => axis_key(name, linked)).map((_, names) => {
-    choices = Set.of(experiment.conditions.map(condition => condition.setup.pick(names))).keys()
-    Axis {
-      choices: choices.sorted_by(choice => choice.map(setting => setting.schedule.sort_key())),
-    }
-  })
+  experiment.factors
+    .group_by(factor => axis_key(factor.name, experiment, linked))
+    .map((_, factors) => {
+      if factors is [factor] {
+        return Axis {
+          choices: factor.levels.map(schedule => [Setting { name: factor.name, schedule }]),
+        }
+      }
+
+      names = factors.map(factor => factor.name)
+      choices = Set.of(experiment.conditions.map(condition => condition.setup.pick(names))).keys()
+      Axis {
+        choices: choices.sorted_by(choice => choice.map(setting => setting.schedule.sort_key())),
+      }
+    })
 }
 
 type AxisKey = link(Int) | alone(Text)
 
-fn axis_key(name: Str, linked: [List<Text>]) -> AxisKey {
+fn axis_key(name: Str, experiment: Experiment, linked: [List<Text>]) -> AxisKey {
+  if experiment.sweep is some(sweep) and sweep.values.has(name) { return :alone(name) }
   at = linked.find_where(link => link.any(group => is_within(name, group))) else return :alone(name)
   :link(at)
 }

@@ -11,6 +11,7 @@ pub data Experiment {
   name: Text,
   factors: List<Factor>,
   conditions: List<Condition>,
+  sweep: Sweep?,
   also_in: Map<Setup, List<Text>> = Map(),  // The other sweeps that take a condition, if any do.
 }
 
@@ -48,7 +49,11 @@ pub fn group(all: [Condition], study: Study) -> List<Experiment> {
 fn Experiment.of_sweep(sweep: Sweep, all: [Condition]) -> Experiment {
   baseline = all.first_where(condition => condition.has_trial(sweep.around))
     else fail BadSweep { name: sweep.name, reason: "no trial has the id {sweep.around}" }
-  Experiment.of(sweep.name, all.filter(condition => sweep.takes(condition.setup, baseline.setup)))
+  Experiment.of(
+    sweep.name,
+    all.filter(condition => sweep.takes(condition.setup, baseline.setup)),
+    sweep,
+  )
 }
 
 fn names_by_setup(experiments: [Experiment]) -> Map<Setup, List<Text>> {
@@ -98,23 +103,25 @@ fn name_for(shared: [Setting], study: Study) -> Text {
   if shared.is_empty() { "other runs" } else { setups.label(shared) }
 }
 
-fn Experiment.of(name: Str, members: [Condition]) -> Experiment {
+fn Experiment.of(name: Str, members: [Condition], sweep: Sweep? = none) -> Experiment {
   claim every condition: Condition {
     result.has(condition) == any member in members { identical(member, condition) }
   }
 
-  factors = find_factors(members.map(condition => condition.setup))
+  factors = find_factors(members.map(condition => condition.setup), sweep?.values else Map())
   Experiment {
     name,
     factors,
     conditions: members.sorted_by(condition => grid_position(factors, condition.setup)),
+    sweep,
   }
 }
 
-fn find_factors(members: [Setup]) -> List<Factor> {
-  names = Set.of(members.flat_map(setup => setup.settings.map(setting => setting.name)))
+fn find_factors(members: [Setup], listed: Map<Text, List<Schedule>>) -> List<Factor> {
+  names =
+    Set.of(members.flat_map(setup => setup.settings.map(setting => setting.name)) + listed.keys())
   names.keys().sorted().filter_map(name => {
-    levels = Set.of(members.map(setup => setup.schedule(name))).keys()
+    levels = Set.of(members.map(setup => setup.schedule(name)) + (listed.get(name) else [])).keys()
     if levels.size == 1 { return none }
     Factor { name, levels: levels.sorted_by(level => level.sort_key()) }
   })

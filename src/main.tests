@@ -143,6 +143,14 @@ test "an unclear sweep is refused by name" with scenarios {
   with_tool(() => {
     for (member, problem) in [
       (`"varied": []`, "varied: isn't allowed here"),
+      (`"values": {"seed": [1]}`, "values.seed: can't name the seed or an ignored setting"),
+      (`"values": {"log.dir": [1]}`, "values.log.dir: can't name the seed or an ignored setting"),
+      (`"values": {"dt": []}`, "values.dt: must have 1 or more items"),
+      (`"values": {"grid": {"n": [1]}}`, "values.grid: must be a list"),
+      (
+        `"values": {"grid": [1, {"n": 1}]}`,
+        "values.grid[1]: can't be a group, so list each member's values by its dotted name",
+      ),
       (`"vary": ["seed"]`, "vary: can't name the seed or an ignored setting"),
       (`"vary": ["dt", "log.dir"]`, "vary: can't name the seed or an ignored setting"),
     ] {

@@ -16,8 +16,8 @@ pub fn Settings.read(node: json.Node) -> Settings {
 fn Settings.add_members(edit self, prefix: Str, node: json.Node) {
   for member in node.entries() {
     name = "{prefix}{member.name}"
-    value = Value { json: spelling.normalize(member.value.json()) }
-    if member.value.value() is :object(_) and not value.is_empty_group() {
+    value = Value.read(member.value)
+    if value.is_group_with_members() {
       @add_members("{name}.", member.value)
     } else if @values.has(name) {
       fail member.value.error("is given twice, once nested and once by a dotted name")
@@ -27,7 +27,13 @@ fn Settings.add_members(edit self, prefix: Str, node: json.Node) {
   }
 }
 
+pub fn Value.read(node: json.Node) -> Value { Value { json: spelling.normalize(node.json()) } }
+
 pub fn Value.is_empty_group(self) -> Bool { @json == `{}` }
+
+pub fn Value.is_group_with_members(self) -> Bool {
+  @json.starts_with(`{`) and not @is_empty_group()
+}
 
 // Whether it stands in for a whole group, as in `"schedule": null`.
 fn Value.is_off(self) -> Bool { @json == "null" or @json == "false" }

@@ -1,13 +1,14 @@
 // A sweep is an experiment that the study asks for: a baseline, and the settings varied around it.
 import json
-import ./settings { is_within }
-import ./setups { Setup }
+import ./settings { Value, is_within }
+import ./setups { Schedule, Setup }
 import ./study { Study, read_names }
 
 pub data Sweep {
   name: Text,
-  around: Text,           // The id of the trial that's its baseline.
-  vary: List<Text> = [],  // Settings and groups that may be anything.
+  around: Text,                               // The id of the trial that's its baseline.
+  vary: List<Text> = [],                      // Settings and groups that may be anything.
+  values: Map<Text, List<Schedule>> = Map(),  // The levels that are listed for a setting.
 }
 
 // A sweep that reads well, but doesn't fit the heap.
@@ -25,12 +26,42 @@ pub fn read(node: json.Node, study: Study) -> Sweep {
 pub fn title(name: Str) -> Text { "sweep {json.quote(name)}" }
 
 fn read_members(name: Text, node: json.Node, study: Study) -> Sweep {
-  node.deny_unknown_names(["name", "around", "vary"])
+  node.deny_unknown_names(["name", "around", "vary", "values"])
   vary = read_names(node.at("vary"))
   study.check_meaningful(vary, node.at("vary"))
-  Sweep { name, around: node.at("around").text(min: 1), vary }
+  Sweep {
+    name,
+    around: node.at("around").text(min: 1),
+    vary,
+    values: read_values(node.at("values"), study),
+  }
+}
+
+fn read_values(node: json.Node, study: Study) -> Map<Text, List<Schedule>> {
+  var values = Map<Text, List<Schedule>>()
+  if not node.has_value() { return values }
+  for member in node.entries() {
+    study.check_meaningful([member.name], member.value)
+    values[member.name] =
+      member.value.list(min_items: 1, f: item => read_level(member.name, item, study))
+  }
+
+  values
+}
+
+// As in a run, an empty group is unset if the seed or an ignored setting belongs in it.
+fn read_level(name: Str, node: json.Node, study: Study) -> Schedule {
+  value = Value.read(node)
+  if value.is_group_with_members() {
+    fail node.error("can't be a group, so list each member's values by its dotted name")
+  }
+
+  if study.is_meaningful_as(name, value) { Schedule { initial: value } } else { Schedule {} }
 }
 
 pub fn Sweep.takes(self, setup: Setup, baseline: Setup) -> Bool {
-  setup.differs_only_in(baseline, name => @vary.any(group => is_within(name, group)))
+  setup.differs_only_in(baseline, name => match @values.get(name) {
+    some(levels) => levels.has(setup.schedule(name))
+    none => @vary.any(group => is_within(name, group))
+  })
 }

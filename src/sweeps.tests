@@ -122,3 +122,75 @@ test "a condition that several sweeps take is reported in each, and counted once
 
     """
 }
+
+test "each listed value is a level, and its setting isn't linked" {
+  heap = [
+    run("a", `{"dt": 0.01, "g": 1, "seed": 1}`),
+    run("b", `{"dt": 0.02, "g": 2, "seed": 1}`),
+    run("c", `{"dt": 0.5, "g": 1, "seed": 1}`),
+  ]
+  plan = `{"linked": [["dt", "g"]],`
+    + ` "sweeps": [{"name": "step", "around": "a", "vary": ["dt", "g"], "values": {"dt": [0.04, 2e-2]}}]}`
+  expect reported(heap, plan) == """
+    3 runs became 2 experiments, 3 conditions and 3 trials.
+
+    Experiment: step
+      Varied settings:
+        dt: 0.01 | 0.02 | 0.04
+        g: 1 | 2
+      Conditions:
+        dt=0.01, g=1: 1 repeat (a)
+        dt=0.02, g=2: 1 repeat (b)
+      Never run (4 of 6 combinations):
+        dt=0.01, g=2
+        dt=0.02, g=1
+        dt=0.04, g=1
+        dt=0.04, g=2
+
+    Experiment: other runs
+      Conditions:
+        the only condition: 1 repeat (c)
+      Every combination was run.
+
+    """
+}
+
+test "a listed setting has a listed value throughout, or is as the baseline has it" {
+  heap = [
+    run("a0", `{"dt": 1, "n": 1}`),
+    run("a", `{"dt": 2}`, steps: [2], from: ("a0", 1)),
+    run("b0", `{"dt": 1, "n": 2}`),
+    run("b", `{"dt": 2}`, steps: [2], from: ("b0", 1)),
+    run("c0", `{"dt": 2, "n": 1}`),
+    run("c", `{"dt": 1}`, steps: [2], from: ("c0", 1)),
+    run("d", `{"dt": 2, "n": 1}`),
+    run("e", `{"dt": "2", "n": 1}`),
+    run("f", `{"n": 1}`),
+    run("g", `{"dt": null, "n": 1}`),
+  ]
+  expect members(heap, around_a(`"vary": ["dt", "n"], "values": {"dt": [1, 2.0, null]}`))
+    == ["s: a b d g", "other runs: c e f"]
+}
+
+test "a setting that only lists the baseline's value isn't varied" {
+  expect reported([run("a", `{"dt": 1, "seed": 1}`)], around_a(`"values": {"dt": [1, 1.0]}`))
+    .ends_with(
+      "s\n  Conditions:\n    the only condition: 1 repeat (a)\n  Every combination was run.\n"
+    )
+}
+
+test "a name in values doesn't cover its group, and has its levels even if no run has it" {
+  heap = [run("a", `{"grid.n": 1, "seed": 1}`), run("b", `{"grid.n": 2, "seed": 1}`)]
+  plan = around_a(`"values": {"grid": [[8], {}]}`)
+  expect members(heap, plan) == ["s: a", "other runs: b"]
+  expect reported(heap, plan).contains("(2 of 3 combinations):\n    grid=[8]\n    grid=\{}\n")
+  expect reported(heap, plan).ends_with("the study names grid, but no run has that setting\n")
+}
+
+test "a listed empty group was run by a run that has it, even if it's as good as unset" {
+  heap = [run("a", `{"log": false, "seed": 1}`), run("b", `{"log": {}, "seed": 1}`)]
+  plan =
+    `{"ignore": ["log.dir"], "sweeps": [{"name": "s", "around": "a", "values": {"log": [{}]}}]}`
+  expect members(heap, plan) == ["s: a b"]
+  expect not reported(heap, plan).contains("Never run")
+}

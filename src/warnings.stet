@@ -37,7 +37,9 @@ fn about_study(heap: Heap, study: Study) -> List<Text> {
     + study.split_by
     + study.linked.join([])
     + study.sweeps.flat_map(sweep => sweep.vary)
+  listed = study.sweeps.flat_map(sweep => sweep.values.keys())  // These don't cover their groups.
   unknown = named.filter(group => not known.any(name => is_within(name, group)))
+    + listed.filter(name => not known.has(name))
   unknown.map(group => "the study names {group}, but no run has that setting")
 }
 
