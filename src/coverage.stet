@@ -1,15 +1,22 @@
 // Finds the combinations of an experiment's levels that were never run.
 import big { Nat }
+import ./conditions { Condition }
 import ./experiments { Experiment }
 import ./settings { is_within }
-import ./setups { Schedule, Setting }
+import ./setups { Schedule, Setting, Setup }
 
 pub type Combination = List<Setting>
 
 // The counts aren't Ints, since 64 switches that were tried one at a time would overflow one.
 pub data Coverage { possible_count: Nat, missing_count: Nat, first_missing: List<Combination> }
 
-pub fn Coverage.of(experiment: Experiment, linked: [List<Text>], max_listed: Size) -> Coverage {
+// A condition from `elsewhere` counts as well, if it has the experiment's other settings.
+pub fn Coverage.of(
+  experiment: Experiment,
+  linked: [List<Text>],
+  max_listed: Size,
+  elsewhere: [Condition] = [],
+) -> Coverage {
   // Each listed combination differs from every condition that was run.
   claim every combination in result.first_missing { is_missing(experiment, combination) }
 
@@ -19,13 +26,16 @@ pub fn Coverage.of(experiment: Experiment, linked: [List<Text>], max_listed: Siz
     possible_count = possible_count.mul(Nat.from_u64(u64(axis.choices.size)))
   }
 
-  missing_count = possible_count.checked_sub(Nat.from_u64(u64(experiment.conditions.size)))
+  others = find_others(experiment, elsewhere)
+  run_count =
+    experiment.conditions.size + others.count(other => axes.all(axis => axis.has(other.setup)))
+  missing_count = possible_count.checked_sub(Nat.from_u64(u64(run_count)))
     else panic("each condition is a different combination")
 
   Coverage {
     possible_count,
     missing_count,
-    first_missing: list_missing(experiment, axes, max_listed),
+    first_missing: list_missing(experiment, others, axes, max_listed),
   }
 }
 
@@ -35,8 +45,18 @@ spec fn is_missing(experiment: Experiment, combination: [Setting]) -> Bool {
   }
 }
 
+// The conditions that aren't the experiment's, but differ from its own only in its factors.
+fn find_others(experiment: Experiment, elsewhere: [Condition]) -> List<Condition> {
+  elsewhere.filter(other => {
+    other.setup.differs_only_in(experiment.conditions[0].setup, name => experiment.varies(name))
+      and not experiment.conditions.any(own => own.setup == other.setup)
+  })
+}
+
 // One factor or several linked ones, and the ways that they were set.
 data Axis { choices: List<Combination> }
+
+fn Axis.has(self, setup: Setup) -> Bool { @choices.any(choice => setup.has_all(choice)) }
 
 fn find_axes(experiment: Experiment, linked: [List<Text>]) -> List<Axis> {
   experiment.factors
@@ -64,24 +84,30 @@ fn axis_key(name: Str, experiment: Experiment, linked: [List<Text>]) -> AxisKey 
   :link(at)
 }
 
-fn list_missing(experiment: Experiment, axes: [Axis], max_listed: Size) -> List<Combination> {
+fn list_missing(
+  experiment: Experiment,
+  others: [Condition],
+  axes: [Axis],
+  max_listed: Size,
+) -> List<Combination> {
   claim every combination in result { is_missing(experiment, combination) }
 
   var missing = List<Combination>(), position = List.filled(axes.size, 0)
   while missing.size < max_listed {
     var combination = List<Setting>()
     for at, axis in axes { combination.extend(axis.choices[position[at]]) }
-    if not was_run(experiment, combination) { missing.push(combination) }
+    if not was_run(experiment.conditions, combination) and not was_run(others, combination) {
+      missing.push(combination)
+    }
+
     if not advance(edit position, axes) { break }
   }
 
   missing
 }
 
-fn was_run(experiment: Experiment, combination: [Setting]) -> Bool {
-  experiment.conditions.any(condition => {
-    combination.all(setting => condition.setup.schedule(setting.name) == setting.schedule)
-  })
+fn was_run(by: [Condition], combination: [Setting]) -> Bool {
+  by.any(condition => condition.setup.has_all(combination))
 }
 
 // Counts up like an odometer, and returns false after the last position.

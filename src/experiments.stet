@@ -140,3 +140,5 @@ pub fn Experiment.name_of(self, condition: Condition) -> Text {
 }
 
 pub fn Experiment.factor_names(self) -> List<Text> { @factors.map(factor => factor.name) }
+
+pub fn Experiment.varies(self, name: Str) -> Bool { @factors.any(factor => factor.name == name) }

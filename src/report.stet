@@ -17,9 +17,14 @@ pub fn write(heap: Heap, study: Study, outcome: Outcome, max_listed: Size) -> Te
   var report = Report {}
   report.add_line(summary(heap, outcome))
   has_orphans = not outcome.leftovers.orphans.is_empty()
+
+  // Experiments that were only split differ in a setting that they don't vary, so none of them
+  // can have run another's combination.
+  elsewhere: [Condition] = if study.sweeps.is_empty() { [] } else { outcome.conditions }
   for experiment in outcome.experiments {
     report.add_experiment(experiment)
-    report.add_coverage(experiment, Coverage.of(experiment, study.linked, max_listed), has_orphans)
+    covered = Coverage.of(experiment, study.linked, max_listed, elsewhere)
+    report.add_coverage(experiment, covered, has_orphans)
   }
 
   report.add_section("Abandoned stretches", outcome.leftovers.abandoned.map(tail => {

@@ -125,7 +125,9 @@ pub fn Setup.differs_only_in(self, other: Setup, may_differ: fn(Text) -> Bool) -
     and other.settings.all(setting => @has(setting) or may_differ(setting.name))
 }
 
-pub fn Setup.has(self, setting: Setting) -> Bool { @schedule(setting.name) == setting.schedule }
+fn Setup.has(self, setting: Setting) -> Bool { @schedule(setting.name) == setting.schedule }
+
+pub fn Setup.has_all(self, chosen: [Setting]) -> Bool { chosen.all(setting => @has(setting)) }
 
 // The settings with exactly these names, whether they're set or not.
 pub fn Setup.pick(self, names: [Text]) -> List<Setting> {

@@ -194,3 +194,50 @@ test "a listed empty group was run by a run that has it, even if it's as good as
   expect members(heap, plan) == ["s: a b"]
   expect not reported(heap, plan).contains("Never run")
 }
+
+test "a combination counts as run if a sweep ran it with the experiment's other settings" {
+  heap = [
+    run("a", `{"dt": 1, "g": 1, "m": "x", "seed": 1}`),
+    run("b", `{"dt": 1, "g": 2, "m": "x", "seed": 1}`),
+    run("c", `{"dt": 2, "g": 1, "m": "x", "seed": 1}`),
+    run("d", `{"dt": 2, "g": 2, "m": "y", "seed": 1}`),
+  ]
+  plan = `{"sweeps": [{"name": "first", "around": "a"}, {"name": "last", "around": "d"}]}`
+  expect reported(heap, plan) == """
+    4 runs became 3 experiments, 4 conditions and 4 trials.
+
+    Experiment: first
+      Conditions:
+        the only condition: 1 repeat (a)
+      Every combination was run.
+
+    Experiment: last
+      Conditions:
+        the only condition: 1 repeat (d)
+      Every combination was run.
+
+    Experiment: other runs
+      Varied settings:
+        dt: 1 | 2
+        g: 1 | 2
+      Conditions:
+        dt=1, g=2: 1 repeat (b)
+        dt=2, g=1: 1 repeat (c)
+      Never run (1 of 4 combinations):
+        dt=2, g=2
+
+    """
+}
+
+test "a sweep's condition fills one hole, however many take it, and none if it's off the grid" {
+  heap = [
+    run("a", `{"x": 1, "y": 1, "z": 2, "seed": 1}`),
+    run("b", `{"x": 1, "y": 1, "z": 3, "seed": 1}`),  // Only the sweeps have this level.
+    run("c", `{"x": 1, "y": 2, "z": 1, "seed": 1}`),  // Only a sweep has this linked pair.
+    run("d", `{"x": 1, "y": 1, "z": 1, "seed": 1}`),
+    run("e", `{"x": 2, "y": 2, "z": 2, "seed": 1}`),
+  ]
+  plan = `{"linked": [["x", "y"]], "sweeps": [{"name": "s", "around": "a", "values": {"z": [3]}},`
+    + ` {"name": "t", "around": "a"}, {"name": "u", "around": "c"}]}`
+  expect reported(heap, plan).ends_with("Never run (1 of 4 combinations):\n    x=2, y=2, z=1\n")
+}
