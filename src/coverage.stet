@@ -121,13 +121,17 @@ fn advance(edit position: [Int], axes: [Axis]) -> Bool {
   false
 }
 
-// An experiment's repeats, by the combination that each would have run if it had changed nothing.
+// Repeats, by the combination that each would have run if it had changed nothing.
 pub type Starts { ids: Map<Combination, List<Text>> }
 
-pub fn Starts.of(experiment: Experiment) -> Starts {
+// A sweep looks through all of the heap's conditions, and any other experiment through its own.
+pub fn Starts.of(experiment: Experiment, all: [Condition]) -> Starts {
   names = experiment.factor_names().sorted()
+  is_sweep = experiment.sweep is not none
+  candidates: [Condition] = if is_sweep { all } else { experiment.conditions }
   var ids = Map<Combination, List<Text>>()
-  for condition in experiment.conditions {
+  for condition in candidates {
+    if is_sweep and not starts_alike(experiment, condition.setup) { continue }
     start = condition.setup.pick(names).map(setting => {
       Setting { ..setting, schedule: Schedule { initial: setting.schedule.initial } }
     })
@@ -136,6 +140,14 @@ pub fn Starts.of(experiment: Experiment) -> Starts {
   }
 
   Starts { ids }
+}
+
+// Whether it starts with the experiment's values for the settings that aren't varied.
+fn starts_alike(experiment: Experiment, setup: Setup) -> Bool {
+  own = experiment.conditions[0].setup
+  setup.differs_only_in(own, name => {
+    experiment.varies(name) or setup.schedule(name).initial == own.schedule(name).initial
+  })
 }
 
 // The ids of the repeats that started with just these values. A combination with a change has none.

@@ -43,10 +43,11 @@ test "the repeats that began a combination are found when linking reorders its s
     run("b", `{"b": 2}`, steps: [2], from: ("a", 1)),
     run("c", `{"a": 2, "b": 1, "c": 2}`),
   ]
-  experiment = remodel.remodel(heap, Study {}).experiments[0]
+  outcome = remodel.remodel(heap, Study {})
+  experiment = outcome.experiments[0]
   coverage = Coverage.of(experiment, [["a", "c"]], 1)
   expect coverage.labels() == ["a=1, c=1, b=1"]
-  expect Starts.of(experiment).begun_by(coverage.first_missing[0]) == ["b"]
+  expect Starts.of(experiment, outcome.conditions).begun_by(coverage.first_missing[0]) == ["b"]
 }
 
 test "a huge grid is counted exactly, and only its start is listed" {

@@ -16,7 +16,6 @@ type Report { text: Text = "" }
 pub fn write(heap: Heap, study: Study, outcome: Outcome, max_listed: Size) -> Text {
   var report = Report {}
   report.add_line(summary(heap, outcome))
-  has_orphans = not outcome.leftovers.orphans.is_empty()
 
   // Experiments that were only split differ in a setting that they don't vary, so none of them
   // can have run another's combination.
@@ -24,7 +23,7 @@ pub fn write(heap: Heap, study: Study, outcome: Outcome, max_listed: Size) -> Te
   for experiment in outcome.experiments {
     report.add_experiment(experiment)
     covered = Coverage.of(experiment, study.linked, max_listed, elsewhere)
-    report.add_coverage(experiment, covered, has_orphans)
+    report.add_coverage(experiment, covered, outcome)
   }
 
   report.add_section("Abandoned stretches", outcome.leftovers.abandoned.map(tail => {
@@ -82,17 +81,17 @@ fn Report.add_experiment(edit self, experiment: Experiment) {
   @add_list("  ", "Duplicate trials", duplicates.sorted())
 }
 
-fn Report.add_coverage(edit self, experiment: Experiment, coverage: Coverage, has_orphans: Bool) {
+fn Report.add_coverage(edit self, experiment: Experiment, coverage: Coverage, outcome: Outcome) {
   if coverage.missing_count.is_zero() { return @add_line("  Every combination was run.") }
   @add_line("  Never run ({coverage.missing_count} of {coverage.possible_count} combinations):")
-  starts = Starts.of(experiment)
+  starts = Starts.of(experiment, outcome.conditions)
   for combination in coverage.first_missing { @add_line("    {missing_line(starts, combination)}") }
 
   if coverage.missing_count.to_u64() != u64(coverage.first_missing.size) {
     @add_line("    (raise --list-missing to see the rest)")
   }
 
-  if has_orphans {
+  if not outcome.leftovers.orphans.is_empty() {
     @add_line("    (an orphaned resume may have run some of these)")
   }
 }

@@ -241,3 +241,91 @@ test "a sweep's condition fills one hole, however many take it, and none if it's
     + ` {"name": "t", "around": "a"}, {"name": "u", "around": "c"}]}`
   expect reported(heap, plan).ends_with("Never run (1 of 4 combinations):\n    x=2, y=2, z=1\n")
 }
+
+test "a sweep's combination is begun by a repeat that left the sweep" {
+  heap = [
+    run("a", `{"dt": 1, "seed": 1}`, steps: [1, 2]),
+    run("b", `{"dt": 2, "seed": 1}`, steps: [1, 2]),
+    run("c", `{"length": 4}`, steps: [3, 4], from: ("b", 2)),
+    run("d", `{"dt": 4, "seed": 1}`, steps: [1, 2], day: 90),
+    run("o", `{}`, steps: [5], from: ("gone", 4)),
+  ]
+  plan = `{"defaults": [{"since": "1970-01-01", "settings": {"length": 2, "tol": 0.1}},`
+    + ` {"since": "1970-03-01", "settings": {"tol": 0.01}}],`
+    + ` "sweeps": [{"name": "step", "around": "a", "values": {"dt": [1, 2, 4]}}]}`
+  expect reported(heap, plan) == """
+    5 runs became 2 experiments, 3 conditions and 3 trials.
+
+    Experiment: step
+      Varied settings:
+        dt: 1 | 2 | 4
+      Conditions:
+        dt=1: 1 repeat (a)
+      Never run (2 of 3 combinations):
+        dt=2 (begun by c)
+        dt=4
+        (an orphaned resume may have run some of these)
+
+    Experiment: other runs
+      Varied settings:
+        dt: 2 | 4
+        length: 2 | 2 then 4 after step 2
+        tol: 0.01 | 0.1
+      Conditions:
+        dt=2, length=2 then 4 after step 2, tol=0.1: 1 repeat (c)
+        dt=4, length=2, tol=0.01: 1 repeat (d)
+      Never run (6 of 8 combinations):
+        dt=2, length=2, tol=0.01
+        dt=2, length=2, tol=0.1 (begun by c)
+        dt=2, length=2 then 4 after step 2, tol=0.01
+        dt=4, length=2, tol=0.1
+        dt=4, length=2 then 4 after step 2, tol=0.01
+        dt=4, length=2 then 4 after step 2, tol=0.1
+        (an orphaned resume may have run some of these)
+
+    Runs left out:
+      o resumes gone, which is missing
+
+    """
+}
+
+test "it's begun by a repeat that has the sweep's starting values, but not its changes" {
+  heap = [
+    run("a", `{"grid": {"n": 1}, "bath": true, "m": "x", "seed": 1}`),
+    run("a2", `{"bath": false}`, steps: [2], from: ("a", 1)),
+    run("b", `{"grid": {"n": 2, "k": 3}, "bath": true, "m": "x", "seed": 1}`),
+    run("b2", `{"bath": false}`, steps: [2], from: ("b", 1)),
+    run("c", `{"grid": {"n": 2}, "bath": true, "m": "x", "seed": 1}`, steps: [1, 2]),
+    run("d", `{"grid": {"n": 1}, "bath": true, "m": "y", "seed": 1}`, steps: [1, 2]),
+  ]
+  plan = `{"split_by": ["m"],`
+    + ` "sweeps": [{"name": "quench", "around": "a2", "vary": ["grid", "typo"]}]}`
+  expect reported(heap, plan) == """
+    6 runs became 3 experiments, 4 conditions and 4 trials.
+
+    Experiment: quench
+      Varied settings:
+        grid.k: 3 | (unset)
+        grid.n: 1 | 2
+      Conditions:
+        grid.k=3, grid.n=2: 1 repeat (b2)
+        grid.k=(unset), grid.n=1: 1 repeat (a2)
+      Never run (2 of 4 combinations):
+        grid.k=3, grid.n=1
+        grid.k=(unset), grid.n=2 (begun by c)
+
+    Experiment: m="x"
+      Conditions:
+        the only condition: 1 repeat (c)
+      Every combination was run.
+
+    Experiment: m="y"
+      Conditions:
+        the only condition: 1 repeat (d)
+      Every combination was run.
+
+    Warnings:
+      the study names typo, but no run has that setting
+
+    """
+}
