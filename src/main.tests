@@ -151,6 +151,11 @@ test "an unclear sweep is refused by name" with scenarios {
         `"values": {"grid": [1, {"n": 1}]}`,
         "values.grid[1]: can't be a group, so list each member's values by its dotted name",
       ),
+      (`"repeats": 0`, "repeats: must be a whole number, 1 or more"),
+      (`"repeats": 2.5`, "repeats: must be a whole number, 1 or more"),
+      (`"repeats": "3"`, "repeats: must be a number"),
+      (`"until": 99.5`, "until: must be a whole number"),
+      (`"until": true`, "until: must be a number"),
       (`"vary": ["seed"]`, "vary: can't name the seed or an ignored setting"),
       (`"vary": ["dt", "log.dir"]`, "vary: can't name the seed or an ignored setting"),
     ] {
@@ -159,6 +164,16 @@ test "an unclear sweep is refused by name" with scenarios {
         `study: sweep "step": sweeps[0].` + problem,
       )
     }
+  })
+}
+
+test "an unfinished repeat is still imported, with exit code 0" with scenarios {
+  with_tool(() => {
+    write_file("study", `{"sweeps": [{"name": "s", "around": "b", "repeats": 2.0, "until": 1e2}]}`)
+    ended = run_command("runs -s study -o out")
+    expect ended.exit_code == 0
+    expect ended.stdout.contains("the only condition: needs 2 more (b stopped at step 2)\n")
+    expect imported().contains(`"loss":[[1,0.5],[2,0.25]]`)
   })
 }
 

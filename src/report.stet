@@ -9,6 +9,7 @@ import ./remodel { Outcome }
 import ./setups
 import ./stretches { Orphan, Stretch }
 import ./study { Study }
+import ./sweeps { Sweep }
 import ./warnings
 
 type Report { text: Text = "" }
@@ -79,6 +80,21 @@ fn Report.add_experiment(edit self, experiment: Experiment) {
   })
 
   @add_list("  ", "Duplicate trials", duplicates.sorted())
+  if experiment.sweep is some(sweep) {
+    @add_list("  ", "Short of repeats", experiment.conditions.filter_map(condition => {
+      "{experiment.name_of(condition)}: {try describe_shortfall(sweep, condition)}"
+    }))
+  }
+}
+
+fn describe_shortfall(sweep: Sweep, condition: Condition) -> Text? {
+  needed = sweep.shortfall(condition)
+  if needed == 0 { return none }
+  stops = condition.repeats
+    .filter(repeat => not sweep.is_finished(repeat))
+    .sorted_by(repeat => repeat.id[..])
+    .map(repeat => "{repeat.id} stopped at step {repeat.last_step}")
+  "needs {needed} more" + if stops.is_empty() { "" } else { " ({stops.join(", ")})" }
 }
 
 fn Report.add_coverage(edit self, experiment: Experiment, coverage: Coverage, outcome: Outcome) {

@@ -51,7 +51,9 @@ fn read_checkpoint(node: json.Node) -> Checkpoint? {
 }
 
 // Data frames often write a whole number as 100.0, which `int` would refuse.
-fn read_step(node: json.Node) -> Int { node.decimal(Int.min_value(), Int.max_value(), places: 0) }
+pub fn read_step(node: json.Node) -> Int {
+  node.decimal(Int.min_value(), Int.max_value(), places: 0)
+}
 
 fn read_log(rows: json.Node) -> Map<Text, List<Point>> {
   var log = Map<Text, List<Point>>()

@@ -1,14 +1,21 @@
 // A sweep is an experiment that the study asks for: a baseline, and the settings varied around it.
 import json
+import ./conditions { Condition }
+import ./runs
 import ./settings { Value, is_within }
 import ./setups { Schedule, Setup }
 import ./study { Study, read_names }
+import ./trials { Trial }
+
+type Wanted = Int where it >= 1
 
 pub data Sweep {
   name: Text,
-  around: Text,                               // The id of the trial that's its baseline.
-  vary: List<Text> = [],                      // Settings and groups that may be anything.
+  around: Text,  // The id of the trial that's its baseline.
+  vary: List<Text> = [],  // Settings and groups that may be anything.
   values: Map<Text, List<Schedule>> = Map(),  // The levels that are listed for a setting.
+  repeats: Wanted = 1,  // How many finished repeats each condition should have.
+  until: Int? = none,  // The step that a finished repeat reaches.
 }
 
 // A sweep that reads well, but doesn't fit the heap.
@@ -26,14 +33,17 @@ pub fn read(node: json.Node, study: Study) -> Sweep {
 pub fn title(name: Str) -> Text { "sweep {json.quote(name)}" }
 
 fn read_members(name: Text, node: json.Node, study: Study) -> Sweep {
-  node.deny_unknown_names(["name", "around", "vary", "values"])
+  node.deny_unknown_names(["name", "around", "vary", "values", "repeats", "until"])
   vary = read_names(node.at("vary"))
   study.check_meaningful(vary, node.at("vary"))
+  (repeats, until) = (node.at("repeats"), node.at("until"))
   Sweep {
     name,
     around: node.at("around").text(min: 1),
     vary,
     values: read_values(node.at("values"), study),
+    repeats: if repeats.has_value() { repeats.decimal(1, Int.max_value(), places: 0) } else { 1 },
+    until: if until.has_value() { runs.read_step(until) } else { none },
   }
 }
 
@@ -64,4 +74,17 @@ pub fn Sweep.takes(self, setup: Setup, baseline: Setup) -> Bool {
     some(levels) => levels.has(setup.schedule(name))
     none => @vary.any(group => is_within(name, group))
   })
+}
+
+pub fn Sweep.is_finished(self, trial: Trial) -> Bool {
+  not (@until is some(step) and trial.last_step < step)
+}
+
+// How many more repeats the condition needs. If several are wanted, one with an unknown seed
+// doesn't count, since the next trial would displace it.
+pub fn Sweep.shortfall(self, condition: Condition) -> Int {
+  counted = condition.repeats.count(
+    repeat => @is_finished(repeat) and (@repeats == 1 or repeat.seeds.size > 0)
+  )
+  max(@repeats - counted, 0)
 }

@@ -329,3 +329,72 @@ test "it's begun by a repeat that has the sweep's starting values, but not its c
 
     """
 }
+
+test "a sweep lists the conditions that are short of finished repeats" {
+  heap = [
+    run("a", `{"dt": 1, "seed": 1}`, steps: [10]),
+    run("b", `{"dt": 1, "seed": 2}`, steps: [5]),
+    run("c", `{}`, steps: [10], from: ("b", 5)),
+    run("d", `{"dt": 2, "seed": 1}`, steps: [9]),
+    run("e", `{"dt": 2, "seed": 2}`, steps: [2]),
+    run("f", `{"dt": 2, "seed": 3}`, steps: [10]),
+    run("g", `{"dt": 3, "seed": 1}`, steps: [10]),
+    run("h", `{"dt": 3, "seed": 1}`, steps: [10]),
+    run("i", `{"dt": 4}`, steps: [10]),
+  ]
+  plan = `{"sweeps": [{"name": "step", "around": "c", "vary": ["dt"], "repeats": 2, "until": 10},`
+    + ` {"name": "pilot", "around": "i", "values": {"dt": [2]}, "until": 11}]}`
+  expect reported(heap, plan) == """
+    9 runs became 2 experiments, 4 conditions and 7 trials.
+
+    Experiment: step
+      Varied settings:
+        dt: 1 | 2 | 3 | 4
+      Conditions:
+        dt=1: 2 repeats (a, c)
+        dt=2: 3 repeats (d, e, f), also in pilot
+        dt=3: 1 repeat (h)
+        dt=4: 1 repeat (i), also in pilot
+      Duplicate trials:
+        g shares seed 1 with h: g step 10 (1 value)
+      Short of repeats:
+        dt=2: needs 1 more (d stopped at step 9, e stopped at step 2)
+        dt=3: needs 1 more
+        dt=4: needs 2 more
+      Every combination was run.
+
+    Experiment: pilot
+      Varied settings:
+        dt: 2 | 4
+      Conditions:
+        dt=2: 3 repeats (d, e, f), also in step
+        dt=4: 1 repeat (i), also in step
+      Short of repeats:
+        dt=2: needs 1 more (d stopped at step 9, e stopped at step 2, f stopped at step 10)
+        dt=4: needs 1 more (i stopped at step 10)
+      Every combination was run.
+
+    Warnings:
+      i started with no value for seed
+
+    """
+}
+
+test "a condition isn't short if it has enough finished repeats, whatever its others did" {
+  heap = [
+    run("a", `{"seed": 1}`, steps: [5]),
+    run("b", `{"seed": 2}`, steps: [6]),
+    run("c", `{"seed": 3}`, steps: [4]),
+  ]
+  plan = around_a(each(`"until": 5`, `"until": 5, "repeats": 2`, `"until": -1, "repeats": 3`))
+  expect not reported(heap, plan).contains("Short of repeats")
+}
+
+test "a repeat with an unknown seed counts if only one is wanted" {
+  expect not reported([run("a")], around_a(`"repeats": 1, "until": 1`)).contains("Short of repeats")
+}
+
+test "a resume that logged nothing doesn't finish a repeat" {
+  heap = [run("a0", `{"seed": 1}`, steps: [2, 9]), run("a", steps: [], from: ("a0", 5))]
+  expect reported(heap, around_a(`"until": 5`)).contains("needs 1 more (a stopped at step 2)\n")
+}
