@@ -6,7 +6,8 @@ import ./remodel
 import ./report
 import ./runs
 import ./sketches {
-  Given, Sketch, Sketches, StudySketch, heap_json, with_branches, with_long_chain,
+  Given, Sketch, Sketches, StudySketch, SweepSketches, heap_json, with_branches, with_long_chain,
+  with_third_setting,
 }
 import ./study
 import ./tracker
@@ -23,7 +24,7 @@ fn Output.of(plain: Model) -> Output {
     runs: runs.parse(heap_json(plain.sketches, plain.plan)).map(run => Frozen.of(run)),
   }
 
-  plan = study.parse(plain.plan.json())
+  plan = study.parse(plain.plan.json(plain.sweeps))
   outcome = remodel.remodel(found.runs, plan)
   var written = List<u8>()
   tracker.write(outcome.experiments, piece => written.extend(piece))
@@ -131,7 +132,12 @@ fn check_left_out(plain: Model, output: Output) {
 
 fn check_duplicates(plain: Model, output: Output) {
   repeats = plain.repeats()
-  duplicates = plain.trials().filter(leaf => not repeats.has(leaf))
+
+  // A duplicate is listed in each experiment that has its condition.
+  duplicates = plain.trials().filter(leaf => not repeats.has(leaf)).flat_map(leaf => {
+    List.filled(max(plain.takers(plain.condition(leaf)).size, 1), leaf)
+  })
+
   lines = output.below("Duplicate trials")
   expect lines.size == duplicates.size
   for at, leaf in duplicates {
@@ -168,14 +174,26 @@ fn check_experiments(plain: Model, output: Output) {
   all = plain.experiments()
   conditions = all.flat_map(experiment => experiment.repeats.map((timelines, leaves) => {
     ids = leaves.map(leaf => "{leaf}").join(", ")
+    others = plain.takers(timelines).filter(name => name != experiment.name)
     "{experiment.name_of(timelines)}: {leaves.size.with_noun("repeat")} ({ids})"
+      + if others.is_empty() { "" } else { ", also in {others.join(", ")}" }
   }))
 
   expect output.below("Conditions") == conditions.sorted()
   expect output.report.starts_with(
     "{plain.sketches.size.with_noun("run")} became {all.size.with_noun("experiment")}, "
-      + "{conditions.size.with_noun("condition")} and {plain.repeats().size.with_noun("trial")}."
+      + "{plain.conditions().size.with_noun("condition")} and {plain.repeats().size.with_noun("trial")}."
   )
+}
+
+fn check_short_of_repeats(plain: Model, output: Output) {
+  expected = plain.experiments().flat_map(experiment => {
+    experiment.repeats.filter_map((timelines, leaves) => {
+      "{experiment.name_of(timelines)}: {try plain.shortfall(try experiment.sweep, leaves)}"
+    })
+  })
+
+  expect output.below("Short of repeats") == expected.sorted()
 }
 
 // The model doesn't put linked settings next to each other, so each line's settings are sorted.
@@ -193,9 +211,10 @@ fn in_any_order(lines: [Text]) -> List<(List<Text>, Text?)> {
 
 fn check_never_run(plain: Model, output: Output) {
   sections = output.report.split_text("\n\n").filter(section => section.starts_with("Experiment: "))
+  in_heap = plain.conditions()
   for at, experiment in plain.experiments() {
-    expected = experiment.missing(plain.plan).map(combination => {
-      ids = experiment.begun_by(combination).map(leaf => "{leaf}")
+    expected = plain.missing(experiment).map(combination => {
+      ids = experiment.begun_by(combination, in_heap).map(leaf => "{leaf}")
       model.label(combination) + if ids.is_empty() { "" } else { " (begun by {ids.join(", ")})" }
     })
 
@@ -217,6 +236,7 @@ fn check_report(plain: Model) {
   check_duplicates(plain, output)
   check_warnings(plain, output)
   check_experiments(plain, output)
+  check_short_of_repeats(plain, output)
   check_never_run(plain, output)
 }
 
@@ -268,4 +288,23 @@ test "the report accounts for trials that start alike and then change" (
   plan: StudySketch,
 ) {
   check_report(Model { sketches: with_branches(starts, branches), plan })
+}
+
+test "the report accounts for any heap with sweeps" (
+  sketches: Sketches,
+  plan: StudySketch,
+  sweeps: SweepSketches,
+) {
+  alike = sketches.map(sketch => sketch.with_one_condition())
+  check_report(Model { sketches: each(sketches, alike), plan }.with_sweeps(sweeps))
+}
+
+test "the report accounts for sweeps through a crowded grid" (
+  starts: [Sketch; 4],
+  branches: [Sketch; 5],
+  plan: StudySketch,
+  sweeps: SweepSketches,
+) {
+  sketches = with_third_setting(with_branches(starts, branches))
+  check_report(Model { sketches, plan }.with_sweeps(sweeps))
 }

@@ -1,13 +1,30 @@
 // A slow model of the whole job, which asks about one step at a time. It keeps settings nested, and
 // calls none of the program's code.
-import ./sketches { Given, Grid, Level, Metric, Month, Sketches, StudySketch, logged_value }
+import ./sketches {
+  Given, Grid, Level, Metric, Month, Sketches, StudySketch, SweepSketch, SweepSketches,
+  logged_value, sweep_names,
+}
 
 // These reach to before the first checkpoint and after the last.
 pub const all_steps = [0, 1, 2, 3, 4]
 
 const all_names: List<Text> = ["dt", "grid", "grid.x", "grid.y"]
 
-pub data Model { sketches: Sketches, plan: StudySketch }
+pub data Model { sketches: Sketches, plan: StudySketch, sweeps: SweepSketches = [] }
+
+// A sweep that's around no trial or names an ignored setting is refused, which main.tests tries.
+pub fn Model.with_sweeps(self, drawn: SweepSketches) -> Model {
+  trials = @trials()
+  if trials.is_empty() { return self }
+  var sweeps = copy drawn
+  for edit sweep in sweeps {
+    sweep.around = trials[sweep.around % trials.size]
+    sweep.vary = sweep.vary.filter(name => not @plan.is_ignored(name.text))
+    sweep.values.retain((name, _) => not @plan.is_ignored(name.text))
+  }
+
+  Model { ..self, sweeps }
+}
 
 pub fn Model.runs(self) -> List<Int> { List.filled_by(@sketches.size, at => at) }
 
@@ -224,17 +241,57 @@ pub fn Model.last_step_carried_on(self, at: Int) -> Int {
 }
 
 // Each condition, and the last run of each of its repeats.
-pub data Experiment { name: Text, repeats: Map<List<Timeline>, List<Int>> }
+pub type Repeats = Map<List<Timeline>, List<Int>>
+
+pub data Experiment { name: Text, repeats: Repeats, sweep: SweepSketch? = none }
+
+pub fn Model.conditions(self) -> Repeats { @repeats().sorted().group_by(leaf => @condition(leaf)) }
+
+fn steady(name: Str, value: Text?) -> Timeline {
+  Timeline { name, values: all_steps.map(_ => value) }
+}
+
+fn listed(sweep: SweepSketch, name: Str) -> List<Timeline> {
+  sweep.values
+    .map((setting, levels) => {
+      if setting.text == name { levels.map(level => steady(name, "{level.json}")) } else { [] }
+    })
+    .join([])
+}
+
+fn Model.takes(self, sweep: SweepSketch, condition: [Timeline]) -> Bool {
+  baseline = @condition(sweep.around)
+  condition.all(timeline => {
+    allowed = listed(sweep, timeline.name)
+    is_free = allowed.is_empty() and sweep.vary.any(name => name.covers(timeline.name))
+    is_free or allowed.has(timeline) or baseline.has(timeline)
+  })
+}
+
+// The names of the sweeps that take a condition.
+pub fn Model.takers(self, condition: [Timeline]) -> List<Text> {
+  List
+    .filled_by(@sweeps.size, at => at)
+    .filter(at => @takes(@sweeps[at], condition))
+    .map(at => sweep_names[at])
+}
 
 pub fn Model.experiments(self) -> List<Experiment> {
-  by_name = @repeats().sorted().group_by(leaf => @experiment_name(leaf))
-  by_name.keys()
+  swept = List.filled_by(@sweeps.size, at => {
+    var repeats = @conditions()
+    repeats.retain((condition, _) => @takes(@sweeps[at], condition))
+    Experiment { name: sweep_names[at], repeats, sweep: @sweeps[at] }
+  })
+
+  left = @repeats().sorted().filter(leaf => @takers(@condition(leaf)).is_empty())
+  by_name = left.group_by(leaf => @experiment_name(leaf))
+  swept + by_name.keys()
     .sorted()
     .map(name => Experiment { name, repeats: by_name[name].group_by(leaf => @condition(leaf)) })
 }
 
 fn Model.experiment_name(self, leaf: Int) -> Text {
-  if @plan.splits().is_empty() { return "all runs" }
+  if @plan.splits().is_empty() and @sweeps.is_empty() { return "all runs" }
   splitting = @condition(leaf).filter(timeline => {
     @plan.splits().any(name => name.covers(timeline.name))
       and timeline.values.any(value => value is not none)
@@ -243,8 +300,20 @@ fn Model.experiment_name(self, leaf: Int) -> Text {
   if splitting.is_empty() { "other runs" } else { label(splitting) }
 }
 
-pub fn Experiment.factors(self) -> List<Text> {
-  all_names.filter(name => @choices([name]).size > 1)
+pub fn Experiment.factors(self) -> List<Text> { all_names.filter(name => @levels(name).size > 1) }
+
+fn Experiment.listed(self, name: Str) -> List<Timeline> {
+  @sweep.map(sweep => listed(sweep, name)) else []
+}
+
+fn Experiment.levels(self, name: Text) -> List<List<Timeline>> {
+  Set.of(@choices([name]) + @listed(name).map(timeline => [timeline])).keys()
+}
+
+// The settings of a condition that the experiment doesn't vary.
+fn Experiment.others_in(self, condition: [Timeline]) -> List<Timeline> {
+  factors = @factors()
+  condition.filter(timeline => not factors.has(timeline.name))
 }
 
 // The ways that these settings were set together.
@@ -257,32 +326,62 @@ fn pick(condition: [Timeline], names: [Text]) -> List<Timeline> {
 }
 
 pub fn Experiment.name_of(self, condition: [Timeline]) -> Text {
-  if @repeats.size == 1 { "the only condition" } else { label(pick(condition, @factors())) }
+  if @factors().is_empty() { "the only condition" } else { label(pick(condition, @factors())) }
 }
 
-pub fn Experiment.missing(self, plan: StudySketch) -> List<List<Timeline>> {
+pub fn Experiment.combinations(self, plan: StudySketch) -> List<List<Timeline>> {
   var all: List<List<Timeline>> = [[]], left = @factors()
   for link in plan.linked {
-    linked = left.filter(factor => link.any(name => name.covers(factor)))
+    linked =
+      left.filter(factor => link.any(name => name.covers(factor)) and @listed(factor).is_empty())
     all = crossed(all, @choices(linked))
     left.retain(factor => not linked.has(factor))
   }
 
-  for factor in left { all = crossed(all, @choices([factor])) }
-  tried = @choices(@factors())
-  in_order = all.map(combination => combination.sorted_by(timeline => timeline.name[..]))
-  in_order.filter(combination => not tried.has(combination))
+  for factor in left { all = crossed(all, @levels(factor)) }
+  all.map(combination => combination.sorted_by(timeline => timeline.name[..]))
+}
+
+// The combinations that no trial in the heap ran with the experiment's other settings.
+pub fn Model.missing(self, experiment: Experiment) -> List<List<Timeline>> {
+  others = experiment.others_in(experiment.repeats.keys()[0])
+  tried = @trials()
+    .map(leaf => @condition(leaf))
+    .filter(condition => experiment.others_in(condition) == others)
+    .map(condition => pick(condition, experiment.factors()))
+  experiment.combinations(@plan).filter(combination => not tried.has(combination))
+}
+
+fn unchanged(timelines: [Timeline]) -> List<Timeline> {
+  timelines.map(timeline => steady(timeline.name, timeline.values[0]))
 }
 
 // The repeats whose first settings, if they had kept them, would have been this combination.
-pub fn Experiment.begun_by(self, combination: [Timeline]) -> List<Int> {
-  by_condition = @repeats.map((condition, leaves) => {
-    kept = pick(condition, @factors())
-      .map(timeline => Timeline { ..timeline, values: all_steps.map(_ => timeline.values[0]) })
-    if kept == combination { leaves } else { [] }
+pub fn Experiment.begun_by(self, combination: [Timeline], in_heap: Repeats) -> List<Int> {
+  others = unchanged(@others_in(@repeats.keys()[0]))
+  by_condition = (if @sweep is none { @repeats } else { in_heap }).map((condition, leaves) => {
+    kept = unchanged(condition)
+    if pick(kept, @factors()) == combination and @others_in(kept) == others { leaves } else { [] }
   })
 
   by_condition.join([]).sorted()
+}
+
+// What "Short of repeats" says of a condition with these repeats, if anything.
+pub fn Model.shortfall(self, sweep: SweepSketch, leaves: [Int]) -> Text? {
+  wanted = sweep.repeats else 1
+  var needed = Int(wanted), stops = List<Text>()
+  for leaf in leaves {
+    last = @spans(leaf).last()?.last_step else panic("a trial has a value")
+    if last < (sweep.until else 0) {
+      stops.push("{leaf} stopped at step {last}")
+    } else if wanted == 1 or not @seeds(leaf).is_empty() {
+      needed -= 1
+    }
+  }
+
+  if needed < 1 { return none }
+  if stops.is_empty() { "needs {needed} more" } else { "needs {needed} more ({stops.join(", ")})" }
 }
 
 fn crossed(starts: [List<Timeline>], choices: [List<Timeline>]) -> List<List<Timeline>> {

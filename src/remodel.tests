@@ -3,7 +3,10 @@ import json { Json, RawJson }
 import ./coverage { Coverage }
 import ./model { Model, Timeline, Values }
 import ./setups
-import ./sketches { Given, Sketch, Sketches, Small, StudySketch, heap_json, with_long_chain }
+import ./sketches {
+  Given, Sketch, Sketches, Small, StudySketch, SweepSketches, heap_json, with_branches,
+  with_long_chain, with_third_setting,
+}
 import ./tracker
 
 data Import is Json { experiments: List<ImportedExperiment> }
@@ -11,6 +14,7 @@ data ImportedExperiment { name: Text, factors: List<Text>, conditions: List<Impo
 
 data ImportedCondition {
   name: Text,
+  also_in: List<Text>?,
   settings: Map<Text, RawJson>,
   changes: List<ImportedChange>,
   trials: List<ImportedTrial>,
@@ -24,12 +28,14 @@ fn raw(value: Text?) -> RawJson? { RawJson.read_json(try value) }
 
 fn expected_condition(
   plain: Model,
-  name: Text,
+  experiment: model.Experiment,
   timelines: [Timeline],
   leaves: [Int],
 ) -> ImportedCondition {
+  others = plain.takers(timelines).filter(name => name != experiment.name)
   ImportedCondition {
-    name,
+    name: experiment.name_of(timelines),
+    also_in: if others.is_empty() { none } else { others },
     settings: Map.of_pairs(timelines.filter_map(line => (line.name, try raw(line.values[0])))),
     changes: timelines.flat_map(line => line.turns().map(step => ImportedChange {
       setting: line.name,
@@ -54,14 +60,7 @@ fn check_import(plain: Model, written: [u8]) {
     name: experiment.name,
     factors: experiment.factors(),
     conditions: experiment.repeats
-      .map(
-        (timelines, leaves) => expected_condition(
-          plain,
-          experiment.name_of(timelines),
-          timelines,
-          leaves,
-        )
-      )
+      .map((timelines, leaves) => expected_condition(plain, experiment, timelines, leaves))
       .sorted_by(condition => condition.name[..]),
   })
 
@@ -85,28 +84,28 @@ fn check_leftovers(plain: Model, found: Leftovers) {
   }
 }
 
-fn check_coverage(plain: Model, plan: Study, found: [Experiment]) {
+fn check_coverage(plain: Model, plan: Study, found: Outcome) {
   for at, experiment in plain.experiments() {
-    missing = experiment.missing(plain.plan).map(model.label)
-    covered = Coverage.of(found[at], plan.linked, missing.size + 1)
+    missing = plain.missing(experiment).map(model.label)
+    covered = Coverage.of(found.experiments[at], plan.linked, missing.size + 1, found.conditions)
     listed = covered.first_missing.map(
       combination => setups.label(combination.sorted_by(setting => setting.name[..]))
     )
     expect listed.sorted() == missing.sorted()
     expect covered.missing_count.to_u64() == u64(missing.size)
-    expect covered.possible_count.to_u64() == u64(missing.size + experiment.repeats.size)
+    expect covered.possible_count.to_u64() == u64(experiment.combinations(plain.plan).size)
   }
 }
 
 fn check_against_model(plain: Model) {
   heap = runs.parse(heap_json(plain.sketches, plain.plan)).map(run => Frozen.of(run))
-  plan = study.parse(plain.plan.json())
+  plan = study.parse(plain.plan.json(plain.sweeps))
   outcome = remodel(heap, plan)
   written = import_of(outcome)
   expect written == import_of(remodel(heap.reversed(), plan))
   check_import(plain, written)
   check_leftovers(plain, outcome.leftovers)
-  check_coverage(plain, plan, outcome.experiments)
+  check_coverage(plain, plan, outcome)
 }
 
 fn import_of(outcome: Outcome) -> List<u8> {
@@ -138,6 +137,51 @@ test "a heap with one condition, where seeds often collide, matches the model" (
 
 test "a heap with a long chain matches the model" (sketches: Sketches, plan: StudySketch) {
   check_against_model(Model { sketches: with_long_chain(sketches), plan })
+}
+
+test "any heap with sweeps matches the model" (
+  sketches: Sketches,
+  plan: StudySketch,
+  sweeps: SweepSketches,
+) {
+  check_against_model(Model { sketches, plan }.with_sweeps(sweeps))
+}
+
+test "sweeps through a crowded grid match the model" (
+  starts: [Sketch; 4],
+  branches: [Sketch; 5],
+  plan: StudySketch,
+  sweeps: SweepSketches,
+) {
+  sketches = with_third_setting(with_branches(starts, branches))
+  check_against_model(Model { sketches, plan }.with_sweeps(sweeps))
+}
+
+// For each condition in some experiment, the ids of its repeats and of its duplicates.
+fn verdicts(plain: Model) -> Set<(List<Text>, List<Text>)> {
+  heap = runs.parse(heap_json(plain.sketches, plain.plan)).map(run => Frozen.of(run))
+  found = remodel(heap, study.parse(plain.plan.json(plain.sweeps))).experiments
+  Set.of(
+    found
+      .flat_map(experiment => experiment.conditions)
+      .map(
+        condition => (
+          condition.repeats.map(repeat => repeat.id),
+          condition.duplicates.map(duplicate => duplicate.trial.id),
+        )
+      )
+  )
+}
+
+// This states the harm alone, and doesn't ask the model what a sweep takes.
+test "sweeps lose no condition, and don't change which trials are repeats or duplicates" (
+  sketches: Sketches,
+  plan: StudySketch,
+  sweeps: SweepSketches,
+) {
+  alike = sketches.map(sketch => sketch.with_one_condition())
+  plain = Model { sketches: each(sketches, alike), plan }
+  expect verdicts(plain.with_sweeps(sweeps)) == verdicts(plain)
 }
 
 fn only_trial(chain: Sketches, plan: StudySketch) -> Trial {

@@ -60,6 +60,39 @@ pub fn Name.covers(self, setting: Str) -> Bool {
 pub type Names = List<Name> where it.size <= 2
 pub type Links = List<Names> where it.size <= 2
 
+pub type Levels = List<Level> where 1 <= it.size <= 2
+pub type Position = Int where 0 <= it <= 9
+pub type Wanted = Int where 1 <= it <= 3
+
+pub data SweepSketch {
+  around: Position,
+  vary: Names,
+  values: Map<Name, Levels>,
+  repeats: Wanted?,
+  until: Small?,
+}
+
+pub type SweepSketches = List<SweepSketch> where it.size <= 3
+
+// The study's order isn't the alphabet's.
+pub const sweep_names: List<Text> = ["step", "size", "base"]
+
+fn SweepSketch.json(self, name: Str) -> Text {
+  var values = json.object()
+  for setting, levels in @values {
+    values = values.raw_list(setting.text, levels.map(level => "{level.respelled}"))
+  }
+
+  json.object()
+    .put("name", name)
+    .put("around", "{@around}")
+    .put("vary", texts(@vary))
+    .object("values", values)
+    .put("repeats", @repeats)
+    .put("until", @until)
+    .finish()
+}
+
 pub data StudySketch {
   defaults: Map<Month, Given> = Map(),
   ignored: Name? = none,
@@ -81,7 +114,7 @@ pub fn StudySketch.seed_name(self) -> Str {
   if @is_seed_nested { "rng.seed" } else { "seed" }
 }
 
-pub fn StudySketch.json(self) -> Text {
+pub fn StudySketch.json(self, sweeps: SweepSketches = []) -> Text {
   defaults = @defaults.map((month, given) => {
     json.object()
       .put("since", "2026-0{month}-01")
@@ -95,6 +128,7 @@ pub fn StudySketch.json(self) -> Text {
     .put("split_by", texts(@splits()))
     .put("linked", @linked.map(link => texts(link)))
     .raw_list("defaults", defaults)
+    .raw_list("sweeps", List.filled_by(sweeps.size, at => sweeps[at].json(sweep_names[at])))
     .finish()
 }
 
@@ -147,6 +181,15 @@ fn Sketch.with_two_levels(self) -> Sketch {
   dt: Level = if @given.dt is none { :one } else { :two }
   x: Level? = if @is_respelled { :one } else { none }
   Sketch { ..self, given: Given { dt, grid: :group(x, :one), seed: @given.seed } }
+}
+
+// The same with two levels of grid.y too, so that a sweep leaves a grid of other runs.
+pub fn with_third_setting(sketches: Sketches) -> Sketches {
+  sketches.map(sketch => {
+    some(:group(x, _)) = sketch.given.grid else return sketch
+    y: Level = if sketch.month == 2 { :two } else { :one }
+    Sketch { ..sketch, given: Given { ..sketch.given, grid: :group(x, y) } }
+  })
 }
 
 // Each value says which run and row it came from.
