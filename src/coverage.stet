@@ -47,9 +47,11 @@ spec fn is_missing(experiment: Experiment, combination: [Setting]) -> Bool {
 
 // The conditions that aren't the experiment's, but differ from its own only in its factors.
 fn find_others(experiment: Experiment, elsewhere: [Condition]) -> List<Condition> {
+  if elsewhere.is_empty() { return [] }
+  own = Set.of(experiment.conditions.map(condition => condition.setup))
   elsewhere.filter(other => {
     other.setup.differs_only_in(experiment.conditions[0].setup, name => experiment.varies(name))
-      and not experiment.conditions.any(own => own.setup == other.setup)
+      and not own.has(other.setup)
   })
 }
 

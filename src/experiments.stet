@@ -33,6 +33,7 @@ pub fn group(all: [Condition], study: Study) -> List<Experiment> {
     }
   }
 
+  if study.sweeps.is_empty() { return split(all, study) }
   swept = study.sweeps.map(sweep => Experiment.of_sweep(sweep, all))
   takers = names_by_setup(swept)
   experiments = swept.map(experiment => experiment.with_also_in(takers))

@@ -121,8 +121,17 @@ pub fn Setup.schedule(self, name: Str) -> Schedule {
 
 // Whether the two have the same settings and changes, apart from those that may differ.
 pub fn Setup.differs_only_in(self, other: Setup, may_differ: fn(Text) -> Bool) -> Bool {
-  @settings.all(setting => other.has(setting) or may_differ(setting.name))
-    and other.settings.all(setting => @has(setting) or may_differ(setting.name))
+  @is_matched_by(other, may_differ) and other.is_matched_by(self, may_differ)
+}
+
+fn Setup.is_matched_by(self, other: Setup, may_differ: fn(Text) -> Bool) -> Bool {
+  for at, setting in @settings {
+    // Most setups have the same names, so this usually saves a search.
+    if at < other.settings.size and other.settings[at] == setting { continue }
+    if not other.has(setting) and not may_differ(setting.name) { return false }
+  }
+
+  true
 }
 
 fn Setup.has(self, setting: Setting) -> Bool { @schedule(setting.name) == setting.schedule }
