@@ -20,6 +20,11 @@ pub fn Coverage.of(
   // Each listed combination differs from every condition that was run.
   claim every combination in result.first_missing { is_missing(experiment, combination) }
 
+  // And from every condition elsewhere, unless that differs in a setting that isn't varied.
+  claim every combination in result.first_missing, other in elsewhere {
+    differs_from(other, combination) or not has_other_settings(other, experiment)
+  }
+
   axes = find_axes(experiment, linked)
   var possible_count = Nat.from_u64(1)
   for axis in axes {
@@ -40,13 +45,30 @@ pub fn Coverage.of(
 }
 
 spec fn is_missing(experiment: Experiment, combination: [Setting]) -> Bool {
-  every condition in experiment.conditions {
-    any setting in combination { condition.setup.schedule(setting.name) != setting.schedule }
+  every condition in experiment.conditions { differs_from(condition, combination) }
+}
+
+spec fn differs_from(condition: Condition, combination: [Setting]) -> Bool {
+  any setting in combination { condition.setup.schedule(setting.name) != setting.schedule }
+}
+
+// Whether it agrees with all of the experiment's conditions on each setting that isn't a factor.
+spec fn has_other_settings(other: Condition, experiment: Experiment) -> Bool {
+  every own in experiment.conditions, name: Text {
+    other.setup.schedule(name) == own.setup.schedule(name)
+      or any factor in experiment.factors { factor.name == name }
   }
 }
 
 // The conditions that aren't the experiment's, but differ from its own only in its factors.
 fn find_others(experiment: Experiment, elsewhere: [Condition]) -> List<Condition> {
+  claim every other in elsewhere {
+    if has_other_settings(other, experiment) {
+      (any found in result { identical(found, other) })
+        or any own in experiment.conditions { own.setup == other.setup }
+    }
+  }
+
   if elsewhere.is_empty() { return [] }
   own = Set.of(experiment.conditions.map(condition => condition.setup))
   elsewhere.filter(other => {
@@ -93,6 +115,7 @@ fn list_missing(
   max_listed: Size,
 ) -> List<Combination> {
   claim every combination in result { is_missing(experiment, combination) }
+  claim every combination in result, other in others { differs_from(other, combination) }
 
   var missing = List<Combination>(), position = List.filled(axes.size, 0)
   while missing.size < max_listed {

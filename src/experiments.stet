@@ -19,25 +19,67 @@ pub spec fn Experiment.has(self, condition: Condition) -> Bool {
   any member in @conditions { identical(member, condition) }
 }
 
-// The sweeps come first, and then the conditions that none of them takes.
-pub fn group(all: [Condition], study: Study) -> List<Experiment> {
-  claim if succeeds {
-    every condition in all {
-      any experiment in result { experiment.has(condition) }
-    }
-  }
-
-  claim if succeeds {
-    every experiment in result, member in experiment.conditions {
+// Whether each of the conditions is in some experiment, and the experiments have no others.
+pub spec fn have_just(experiments: [Experiment], all: [Condition]) -> Bool {
+  (every condition in all {
+    any experiment in experiments { experiment.has(condition) }
+  })
+    and every experiment in experiments, member in experiment.conditions {
       any condition in all { identical(condition, member) }
     }
+}
+
+// Whether it's this sweep's, and has just those of the conditions that the sweep admits.
+pub spec fn Experiment.is_of(self, sweep: Sweep, all: [Condition]) -> Bool {
+  @name == sweep.name and any baseline in all {
+    baseline.has_trial(sweep.around)
+      and (every member in @conditions { sweep.admits(member.setup, baseline.setup) })
+      and every condition in all {
+        if sweep.admits(condition.setup, baseline.setup) { @has(condition) }
+      }
+  }
+}
+
+// The sweeps come first, and then the conditions that none of them takes.
+pub fn group(all: [Condition], study: Study) -> List<Experiment> {
+  claim succeeds or study.sweeps.size > 0
+  claim if succeeds { have_just(result, all) }
+  claim if succeeds {
+    every at, sweep in study.sweeps { at < result.size and result[at].is_of(sweep, all) }
   }
 
   if study.sweeps.is_empty() { return split(all, study) }
   swept = study.sweeps.map(sweep => Experiment.of_sweep(sweep, all))
   takers = names_by_setup(swept)
-  experiments = swept.map(experiment => experiment.with_also_in(takers))
-    + split(all.filter(condition => not takers.has(condition.setup)), study)
+  prove every condition in all {
+    if takers.has(condition.setup) {
+      any experiment in swept { experiment.has(condition) }
+    }
+  }
+
+  noted = swept.map(experiment => experiment.with_also_in(takers))
+  prove every at, experiment in swept { identical(experiment.conditions, noted[at].conditions) }
+  prove every condition in all {
+    if takers.has(condition.setup) {
+      any experiment in noted { experiment.has(condition) }
+    }
+  }
+
+  prove every experiment in noted, member in experiment.conditions {
+    any condition in all { identical(condition, member) }
+  }
+
+  rest = split(all.filter(condition => not takers.has(condition.setup)), study)
+  prove every condition in all {
+    takers.has(condition.setup) or any experiment in rest { experiment.has(condition) }
+  }
+
+  prove every experiment in rest, member in experiment.conditions {
+    any condition in all { identical(condition, member) }
+  }
+
+  experiments = noted + rest
+  prove have_just(experiments, all)
   for sweep in study.sweeps {
     if experiments.count(experiment => experiment.name == sweep.name) > 1 {
       fail BadSweep { name: sweep.name, reason: "another experiment has that name" }
@@ -48,6 +90,13 @@ pub fn group(all: [Condition], study: Study) -> List<Experiment> {
 }
 
 fn Experiment.of_sweep(sweep: Sweep, all: [Condition]) -> Experiment {
+  claim if succeeds { result.is_of(sweep, all) }
+  claim if succeeds {
+    every member in result.conditions {
+      any condition in all { identical(condition, member) }
+    }
+  }
+
   baseline = all.first_where(condition => condition.has_trial(sweep.around))
     else fail BadSweep { name: sweep.name, reason: "no trial has the id {sweep.around}" }
   Experiment.of(
@@ -58,6 +107,10 @@ fn Experiment.of_sweep(sweep: Sweep, all: [Condition]) -> Experiment {
 }
 
 fn names_by_setup(experiments: [Experiment]) -> Map<Setup, List<Text>> {
+  claim every setup, _ in result {
+    any experiment in experiments, member in experiment.conditions { member.setup == setup }
+  }
+
   var names = Map<Setup, List<Text>>()
   for experiment in experiments {
     for member in experiment.conditions {
@@ -69,6 +122,8 @@ fn names_by_setup(experiments: [Experiment]) -> Map<Setup, List<Text>> {
 }
 
 fn Experiment.with_also_in(self, takers: Map<Setup, List<Text>>) -> Experiment {
+  claim result.name == @name and identical(result.conditions, @conditions)
+
   shared = @conditions.filter_map(member => {
     others = takers[member.setup].filter(name => name != @name)
     if others.is_empty() { none } else { (member.setup, others) }
@@ -78,13 +133,7 @@ fn Experiment.with_also_in(self, takers: Map<Setup, List<Text>>) -> Experiment {
 }
 
 fn split(all: [Condition], study: Study) -> List<Experiment> {
-  claim every condition in all {
-    any experiment in result { experiment.has(condition) }
-  }
-
-  claim every experiment in result, member in experiment.conditions {
-    any condition in all { identical(condition, member) }
-  }
+  claim have_just(result, all)
 
   groups = all.group_by(condition => condition.setup.select(study.split_by))
   prove every _, members in groups, member in members {

@@ -59,6 +59,23 @@ pub fn remodel(heap: [Frozen<Run>], study: Study) -> Outcome {
     }
   }
 
+  // Each sweep is an experiment, in the study's order, of just the conditions that it admits.
+  claim if succeeds {
+    every at, sweep in study.sweeps {
+      at < result.experiments.size and result.experiments[at].is_of(sweep, result.conditions)
+    }
+  }
+
+  // Two conditions of a sweep differ only in settings that it names.
+  claim if succeeds {
+    every at, sweep in study.sweeps, a in result.experiments[at].conditions, b in result.experiments[at].conditions, name: Text {
+      sweep.names(name) or a.setup.schedule(name) == b.setup.schedule(name)
+    }
+  }
+
+  // The experiments have the heap's conditions as they are, and each is in at least one.
+  claim if succeeds { experiments.have_just(result.experiments, result.conditions) }
+
   all_chains = chains.find_all(heap)
   (measured, unmeasured) = make_trials(all_chains, study)
   (all_conditions, arranged) = arrange(measured, study)
@@ -109,6 +126,12 @@ fn arrange(measured: [Trial], study: Study) -> (List<Condition>, List<Experiment
     every experiment in result.1, condition in experiment.conditions, repeat in condition.repeats {
       any trial in measured { identical(trial, repeat) }
     }
+  }
+
+  claim succeeds or study.sweeps.size > 0
+  claim if succeeds { experiments.have_just(result.1, result.0) }
+  claim if succeeds {
+    every at, sweep in study.sweeps { at < result.1.size and result.1[at].is_of(sweep, result.0) }
   }
 
   all = conditions.group(measured).values()

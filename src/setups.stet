@@ -121,10 +121,16 @@ pub fn Setup.schedule(self, name: Str) -> Schedule {
 
 // Whether the two have the same settings and changes, apart from those that may differ.
 pub fn Setup.differs_only_in(self, other: Setup, may_differ: fn(Text) -> Bool) -> Bool {
+  claim result == every name: Text { @schedule(name) == other.schedule(name) or may_differ(name) }
+
   @is_matched_by(other, may_differ) and other.is_matched_by(self, may_differ)
 }
 
 fn Setup.is_matched_by(self, other: Setup, may_differ: fn(Text) -> Bool) -> Bool {
+  claim result == every setting in @settings {
+    other.schedule(setting.name) == setting.schedule or may_differ(setting.name)
+  }
+
   for at, setting in @settings {
     // Most setups have the same names, so this usually saves a search.
     if at < other.settings.size and other.settings[at] == setting { continue }

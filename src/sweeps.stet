@@ -2,7 +2,7 @@
 import json
 import ./conditions { Condition }
 import ./runs
-import ./settings { Value, is_within }
+import ./settings { Value, is_nested, is_within }
 import ./setups { Schedule, Setup }
 import ./study { Study, read_names }
 import ./trials { Trial }
@@ -69,7 +69,22 @@ fn read_level(name: Str, node: json.Node, study: Study) -> Schedule {
   if study.is_meaningful_as(name, value) { Schedule { initial: value } } else { Schedule {} }
 }
 
+pub spec fn Sweep.names(self, name: Text) -> Bool {
+  @values.has(name) or any group in @vary { name == group or is_nested(name, group) }
+}
+
+// Each setting is as the baseline has it, or else is named, with a listed level if it has a list.
+pub spec fn Sweep.admits(self, setup: Setup, baseline: Setup) -> Bool {
+  every name: Text {
+    setup.schedule(name) == baseline.schedule(name)
+      or (@names(name)
+        and if @values.get(name) is some(levels) { levels.has(setup.schedule(name)) })
+  }
+}
+
 pub fn Sweep.takes(self, setup: Setup, baseline: Setup) -> Bool {
+  claim result == @admits(setup, baseline)
+
   setup.differs_only_in(baseline, name => match @values.get(name) {
     some(levels) => levels.has(setup.schedule(name))
     none => @vary.any(group => is_within(name, group))
