@@ -5,7 +5,7 @@ import ./settings { Settings, Value, replaces }
 import ./study { Study }
 
 // What a run recorded comes first, then its parent's settings, and then its day's defaults. An
-// empty group is exempt, as it's dropped once it has members.
+// empty group only gives way if it has a member.
 pub spec fn is_filled(filled: Settings, run: Run, parent: Settings, study: Study) -> Bool {
   keeps_recorded(filled, run)
     and inherits(filled, run, parent)
@@ -14,16 +14,12 @@ pub spec fn is_filled(filled: Settings, run: Run, parent: Settings, study: Study
 }
 
 spec fn keeps_recorded(filled: Settings, run: Run) -> Bool {
-  every name, value in run.settings.values {
-    value.json == `{}` or filled.values.get(name) == value
-  }
+  every name, value in run.settings.values { filled.keeps(name, value) }
 }
 
 spec fn inherits(filled: Settings, run: Run, parent: Settings) -> Bool {
   every name, value in parent.values {
-    if run.settings.has_gap_for(name, value) {
-      value.json == `{}` or filled.values.get(name) == value
-    }
+    if run.settings.has_gap_for(name, value) { filled.keeps(name, value) }
   }
 }
 
@@ -34,11 +30,18 @@ spec fn needs_default(name: Text, value: Value, run: Run, parent: Settings) -> B
   }
 }
 
-// A default may also take the place of an empty group.
-spec fn allows_default(name: Text, value: Value, run: Run, parent: Settings) -> Bool {
-  run.settings.has_room_for(name, value) and every other, inherited in parent.values {
+// A default may also take the place of an empty group that has a member. Defaults are filled in
+// last, so any member was there already or came along with them.
+spec fn allows_default(
+  name: Text,
+  value: Value,
+  run: Run,
+  parent: Settings,
+  filled: Settings,
+) -> Bool {
+  run.settings.has_room_for(name, value, filled) and every other, inherited in parent.values {
     not (run.settings.has_gap_for(other, inherited) and replaces(other, inherited, name, value))
-      or (other == name and inherited.json == `{}`)
+      or (other == name and inherited.json == `{}` and filled.has_member_of(name))
   }
 }
 
@@ -54,8 +57,8 @@ spec fn takes_defaults(filled: Settings, run: Run, parent: Settings, study: Stud
 spec fn invents_nothing(filled: Settings, run: Run, parent: Settings, study: Study) -> Bool {
   every name, value in filled.values {
     run.settings.values.get(name) == value
-      or (run.settings.has_room_for(name, value) and parent.values.get(name) == value)
-      or (allows_default(name, value, run, parent) and any change in study.defaults {
+      or (run.settings.has_room_for(name, value, parent) and parent.values.get(name) == value)
+      or (allows_default(name, value, run, parent, filled) and any change in study.defaults {
         change.since <= run.started and change.settings.values.get(name) == value
       })
   }
@@ -64,10 +67,24 @@ spec fn invents_nothing(filled: Settings, run: Run, parent: Settings, study: Stu
 fn fill(run: Run, parent: Settings, study: Study) -> Settings {
   claim is_filled(result, run, parent, study)
 
-  run.settings
-    .filled_from(parent)
-    .filled_from(study.defaults_at(run.started))
-    .without_filled_groups()
+  inherited = run.settings.filled_from(parent)
+  prove every name: Text, value: Value {
+    if needs_default(name, value, run, parent) { inherited.has_gap_for(name, value) }
+  }
+
+  filled = inherited.filled_from(study.defaults_at(run.started))
+  prove takes_defaults(filled, run, parent, study)
+  prove every name, value in filled.values {
+    if inherited.values.get(name) != value { inherited.has_room_for(name, value, filled) }
+  }
+
+  prove every name, value in filled.values {
+    if inherited.values.get(name) != value { allows_default(name, value, run, parent, filled) }
+  }
+
+  prove invents_nothing(filled, run, parent, study)
+  prove keeps_recorded(filled, run) and inherits(filled, run, parent)
+  filled.without_filled_groups()
 }
 
 pub spec fn are_filled(by_run: [Settings], chain: Chain, study: Study) -> Bool {

@@ -1,4 +1,6 @@
 // A run's settings, with nested objects flattened to dotted names such as optimizer.rate.
+part proofs/settings
+
 import json
 import ./spelling
 
@@ -81,10 +83,23 @@ pub spec fn Settings.has_gap_for(self, name: Text, value: Value) -> Bool {
   every own, own_value in @values { not replaces(own, own_value, name, value) }
 }
 
-// Whether there's a gap, or nothing is in the way but an empty group of that name.
-pub spec fn Settings.has_room_for(self, name: Text, value: Value) -> Bool {
+pub spec fn Settings.has_member_of(self, group: Text) -> Bool {
+  any name, _ in @values { is_nested(name, group) }
+}
+
+// Whether it still has the value. Only an empty group may be gone, and only if it now has a member.
+pub spec fn Settings.keeps(self, name: Text, value: Value) -> Bool {
+  @values.get(name) == value or (value.json == `{}` and @has_member_of(name))
+}
+
+// Whether there's a gap, or nothing is in the way but an empty group of that name. That gives way
+// if the group already has a member, or there's one in the settings that the value comes from.
+pub spec fn Settings.has_room_for(self, name: Text, value: Value, from: Settings) -> Bool {
   every own, own_value in @values {
-    not replaces(own, own_value, name, value) or (own == name and own_value.json == `{}`)
+    not replaces(own, own_value, name, value)
+      or (own == name
+        and own_value.json == `{}`
+        and (@has_member_of(name) or from.has_member_of(name)))
   }
 }
 
@@ -96,13 +111,18 @@ pub fn Settings.filled_from(self, fallback: Settings) -> Settings {
       and (kept == value or (value.json == `{}` and kept.is_separate()))
   }
 
+  claim every name, value in @values { result.keeps(name, value) }
   claim every name, value in fallback.values {
     if @has_gap_for(name, value) { result.values.get(name) == value }
   }
 
+  claim every name: Text, value: Value {
+    if fallback.keeps(name, value) and @has_gap_for(name, value) { result.keeps(name, value) }
+  }
+
   claim every name, value in result.values {
     @values.get(name) == value
-      or (fallback.values.get(name) == value and @has_room_for(name, value))
+      or (fallback.values.get(name) == value and @has_room_for(name, value, fallback))
   }
 
   own_groups = @groups()
@@ -119,7 +139,32 @@ pub fn Settings.filled_from(self, fallback: Settings) -> Settings {
     if is_gap and not @is_off_around(name) { filled[name] = value }
   }
 
-  Settings { values: filled }
+  merged = Settings { values: filled }
+  prove every name, value in fallback.values {
+    if @has_gap_for(name, value) { merged.values.get(name) == value }
+  }
+
+  prove every name, _ in @values { merged.values.has(name) }
+  prove every name, value in @values {
+    merged.values.get(name) == value
+      or (value.json == `{}`
+        and not @is_off_around(name)
+        and (@has_member_of(name) or fallback.has_member_of(name)))
+  }
+
+  prove every name, value in @values { merged.keeps(name, value) } by {
+    if merged.values.get(name) != value and not @has_member_of(name) {
+      open_group_takes_members(self, name)
+    }
+  }
+
+  prove every name: Text, value: Value {
+    if fallback.keeps(name, value) and @has_gap_for(name, value) { merged.keeps(name, value) }
+  } by {
+    if value.json == `{}` { open_group_takes_members(self, name) }
+  }
+
+  merged
 }
 
 fn Settings.is_off_around(self, name: Str) -> Bool {
@@ -136,10 +181,19 @@ pub fn Settings.without_filled_groups(self) -> Settings {
       == (value.json != `{}` or not any member, _ in @values { is_nested(member, name) })
   }
 
+  claim every group: Text { result.has_member_of(group) == @has_member_of(group) }
+
   groups = @groups()
   var values = copy @values
   values.retain((name, value) => not (value.is_empty_group() and groups.has(name)))
-  Settings { values }
+  kept = Settings { values }
+  prove every group: Text {
+    if @has_member_of(group) { kept.has_member_of(group) }
+  } by {
+    has_innermost_member(self, group)
+  }
+
+  kept
 }
 
 // The names that have both a plain value and members, as n has beside n.iter.

@@ -116,20 +116,16 @@ pub fn Study.defaults_at(self, started: Moment) -> Settings {
     }
   }
 
-  // A default holds from its date until a later one replaces it. An empty group is exempt.
+  // A default holds from its date until a later one replaces it.
   claim every change in @defaults, name, value in change.settings.values {
-    if @is_newest(change, name, value, started) {
-      value.json == `{}` or result.values.get(name) == value
-    }
+    if @is_newest(change, name, value, started) { result.keeps(name, value) }
   }
 
   var current = Settings {}
   in_order = @defaults.sorted_by(change => change.since)
   for at, change in in_order {
     invariant every earlier in in_order[..at], name, value in earlier.settings.values {
-      if @is_newest(earlier, name, value, started) {
-        value.json == `{}` or current.values.get(name) == value
-      }
+      if @is_newest(earlier, name, value, started) { current.keeps(name, value) }
     }
 
     if change.since <= started { current = change.settings.filled_from(current) }
