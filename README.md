@@ -27,7 +27,7 @@ That prints:
 
 `--out` only replaces an earlier import or an empty file. Any file that begins with `{"experiments":` is taken for an import. Name any number of files and folders. A folder is searched to any depth for .json files. `--study` is optional, and a first try without it shows which settings vary, and so which to ignore. Combinations that were never run are all counted, and the first 50 of each experiment are listed, or as many as `--list-missing N` says.
 
-A combination counts as run only if a trial ran it throughout. If repeats started with it and then changed a setting, its line names them, as in `dt=1, g=1 (begun by b, e)`. An orphan is a resume whose history is missing or circular. Its settings can't be known, so a combination that it ran may still be listed. Whenever there's an orphan, every such list ends with `(an orphaned resume may have run some of these)`.
+A combination counts as run only if a trial ran it throughout, with the experiment's other settings. That trial may be in a sweep. If repeats started with it and then changed a setting, its line names them, as in `dt=1, g=1 (begun by b, e)`. An orphan is a resume whose history is missing or circular. Its settings can't be known, so a combination that it ran may still be listed. Whenever there's an orphan, every such list ends with `(an orphaned resume may have run some of these)`.
 
 | Exit code | Meaning |
 |-|-|
@@ -62,14 +62,72 @@ Each member is optional, and [example/study.json](example/study.json) shows two.
 | `defaults` | `[{"since": "2026-03-01", "settings": {"dt": 0.005}}]` | Values for settings that a run doesn't record. Each holds for runs started from its date on, until a later entry changes it. |
 | `ignore` | `["out_dir", "host"]` | Settings that mean nothing. All others but the seed are meaningful. |
 | `seed` | `"rng.seed"` | The setting that holds the random seed, if it isn't `seed`. |
-| `split_by` | `["model"]` | Settings whose values separate experiments. Without it, there's one experiment. |
+| `split_by` | `["model"]` | Settings whose values separate experiments. Without it, the conditions that no sweep takes are one experiment. |
 | `linked` | `[["optimizer", "momentum"]]` | Settings that weren't meant to be crossed, so that their untried mixes aren't reported as never run. |
+| `sweeps` | `[{"name": "size", "around": "r4", "vary": ["grid"]}]` | Experiments around a baseline, as described below. |
 
 If the seed is a group, such as `"seed": {"numpy": 1, "torch": 1}`, the study must name one member as the seed and ignore the group. Otherwise its members count as varied settings, and no trial has a seed.
 
 ```json
 {"seed": "seed.numpy", "ignore": ["seed"]}
 ```
+
+## Sweeps
+`split_by` can't separate sweeps that share a baseline, so list them in the study. [example/sweeps.json](example/sweeps.json) has two:
+
+```json
+"sweeps": [
+  {"name": "step", "around": "r4", "values": {"dt": [0.0025, 0.01]}, "repeats": 2},
+  {"name": "size", "around": "r4", "vary": ["grid"], "until": 400}
+]
+```
+
+With `--study example/sweeps.json`, the example prints:
+
+    6 runs became 2 experiments, 3 conditions and 4 trials.
+
+    Experiment: step
+      Varied settings:
+        dt: 0.0025 | 0.005 | 0.01
+      Conditions:
+        dt=0.005: 1 repeat (r4), also in size
+        dt=0.01: 2 repeats (r2, r3)
+      Short of repeats:
+        dt=0.005: needs 1 more
+      Never run (1 of 3 combinations):
+        dt=0.0025
+
+    Experiment: size
+      Varied settings:
+        grid.size: 32 | 64
+      Conditions:
+        grid.size=32: 1 repeat (r4), also in step
+        grid.size=64: 1 repeat (r6)
+      Duplicate trials:
+        r5 shares seed 1 with r6: r5 steps 0 to 100 (2 values)
+      Short of repeats:
+        grid.size=32: needs 1 more (r4 stopped at step 300)
+        grid.size=64: needs 1 more (r6 stopped at step 300)
+      Every combination was run.
+
+    Abandoned stretches:
+      r1 step 200 (1 value): superseded by a resume from step 100
+
+A sweep takes every condition whose meaningful settings, with their changes, are the baseline's, apart from those in `vary` and `values`. Only `name` and `around` are required.
+
+| Member | Meaning |
+|-|-|
+| `name` | The experiment's name, which no other experiment may have. |
+| `around` | The baseline: the id of a trial, whether repeat or duplicate. A trial has the id of its last run. |
+| `vary` | Settings that may be anything. A name covers its group. |
+| `values` | Settings, by their dotted names, that must have a listed value throughout or be as the baseline has them, even if `vary` covers them. Each listed value is a level, even if nothing ran it, and the setting isn't linked in this sweep. |
+| `repeats` | How many finished repeats each condition should have, if it isn't 1. Where it's more than 1, a repeat with an unknown seed doesn't count. |
+| `until` | A repeat is unfinished if its last value is before this step. It's still imported, and doesn't change the exit code. |
+
+- Sweeps come first, in the study's order. The conditions that none takes follow, split by `split_by` or else as "other runs".
+- A condition that several sweeps take is reported and imported whole in each. The report's first line counts it once.
+- In a sweep, "begun by" names every repeat in the heap that started with the combination and the sweep's other starting values.
+- A sweep is refused if it names the seed or an ignored setting, or lists no values for a setting, or a group with members as a value.
 
 ## The import
 It's one line of JSON, with this structure:
@@ -79,6 +137,7 @@ It's one line of JSON, with this structure:
       factors: the names of the varied settings
       conditions: list of
         name
+        also_in: the other sweeps that take it, only if there are any
         settings: every meaningful setting at the start, by its dotted name
         changes: list of {setting, after_step, value}, made by resumes; no value means unset
         trials: list of
@@ -94,12 +153,13 @@ The proofs begin once the runs and the study have been read, and end before the 
 
 - **Chains.** It's proved that each trial follows its runs' own `resumed_from`, from a fresh start to a run that nothing resumed, and that a run is only called an orphan if it doesn't lead back to a fresh start.
 - **Stitching.** It's proved that a trial has at most one value per measurement per step. It has exactly the values that come after their own run's checkpoint, and that no later run superseded.
-- **Defaults.** It's proved that a run keeps the settings that it recorded, and fills its gaps from its parent and then from the newest defaults of its day. A setting and a group of its name only close each other's gaps if that setting is null or false. It gets no value from anywhere else, and fills no gap from a default of a later date unless its parent had that value. When an empty group, `{}`, stays in a trial's settings, and when it keeps out a value of its own name, are only tested.
+- **Defaults.** It's proved that a run keeps the settings that it recorded, and fills its gaps from its parent and then from the newest defaults of its day. A setting and a group of its name only close each other's gaps if that setting is null or false. It gets no value from anywhere else, and fills no gap from a default of a later date unless its parent had that value. An empty group, `{}`, that it recorded or inherited stays unless the group has a member. No plain value replaces it unless the group already had a member, or got one from the same parent or day's defaults as that value. What takes its place then, and that a run takes a default's `{}`, are only tested.
 - **Conditions.** It's proved that at every step, the runs behind two repeats of a condition agree on every meaningful setting, including after a resume. Past a trial's last value, it's proved to keep the settings that it had there. That trials with the same settings end up in one condition is only tested. In two, a reused seed would count twice.
 - **Seeds.** It's proved that two repeats of a condition never have a known seed in common, whether at the start or after a resume that led to a value, and that a trial that started with an unknown seed only counts alone. A resume that led to no value adds no seed. A trial is only called a duplicate if it may share a seed with a repeat. Telling which seed a run's setting stands for, as with "7" and 7, is only tested, and so is which of two duplicates counts.
 - **Nothing is lost.** It's proved that every run is in a repeat, a duplicate or a chain that has no values, or is an orphan. Every value is in a repeat's or a duplicate's stretches, in an abandoned or replayed stretch, or in an orphan. No value that a trial takes is in an abandoned or replayed stretch. That the import and the report then show all of these, with the right counts, is only tested.
-- **Never run.** It's proved that no condition of an experiment matches a combination that's listed as never run. The count, that none is overlooked, which repeats began one, and the line about orphans are only tested.
+- **Sweeps.** It's proved that each sweep is an experiment, in the study's order, with exactly the conditions that its baseline, `vary` and `values` admit, so two of them differ only in settings that it names. Every condition is in some experiment, with the repeats and duplicates that it had before any sweep took it. The refusals, `also_in`, "Short of repeats", and that "other runs" has nothing that a sweep took are only tested.
+- **Never run.** It's proved that no condition of an experiment matches a combination that's listed as never run, and nor does any other condition that it's compared with and that has the experiment's other settings. With sweeps, it's compared with the whole heap, and without them no other experiment can have those settings, both of which are only tested. The count, that none is overlooked, which repeats began one, and the line about orphans are only tested.
 
 Reading the files, protecting them from `--out`, flattening and comparing JSON settings, splitting experiments, discovering varied settings, the warnings, and writing the import and the report are only tested.
 
-The tests generate heaps and studies, with nested, null and respelled settings, quoted seeds, missing and circular parents, `split_by` and `linked`. They compare every member of the import with a slow model, and look for every logged value in the import or the printed report. They also save the import through simulated crashes, and run the built program on 720 runs.
+The tests generate heaps and studies, with nested, null and respelled settings, quoted seeds, missing and circular parents, `split_by`, `linked` and sweeps. They compare every member of the import with a slow model, and look for every logged value in the import or the printed report. They also save the import through simulated crashes, and run the built program on 720 runs, with and without sweeps.

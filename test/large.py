@@ -55,3 +55,29 @@ expected = {
 for condition in experiment["conditions"]:
     assert [trial["seeds"] for trial in condition["trials"]] == [[1], [2], [3]]
     assert all(trial["measurements"] == expected for trial in condition["trials"])
+
+# Each row and each column of the grid is a sweep, so every condition is in two.
+sweeps = [
+    {"name": f"{varied} {n}", "around": around, "values": {varied: list(range(10))},
+     "repeats": 4, "until": STEPS - 1}
+    for n in range(10)
+    for varied, around in [("rate", f"{n}-{9 - n}-0-resumed"), ("size", f"{9 - n}-{n}-2-resumed")]
+]
+with open("study.json", "w") as file:
+    json.dump({"sweeps": sweeps}, file)
+
+report = subprocess.check_output(command + ["--study", "study.json"], text=True)
+assert report.startswith("720 runs became 20 experiments, 90 conditions and 270 trials.")
+assert report.count("Never run (1 of 10 combinations)") == 20
+assert report.count(", also in ") == report.count(": needs 1 more\n") == 180
+
+with open("import.json") as file:
+    experiments = json.load(file)["experiments"]
+assert [experiment["name"] for experiment in experiments] == [sweep["name"] for sweep in sweeps]
+for experiment in experiments:
+    assert len(experiment["conditions"]) == 9
+    for condition in experiment["conditions"]:
+        settings = condition["settings"]
+        takers = {f"rate {settings['size']}", f"size {settings['rate']}"}
+        assert condition["also_in"] == list(takers - {experiment["name"]})
+        assert [trial["measurements"] for trial in condition["trials"]] == [expected] * 3

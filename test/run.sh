@@ -7,6 +7,8 @@ cp -R "$example/runs" runs
 "$PROGRAM" runs --study "$example/study.json" --out import.json > report.txt
 diff "$example/report.txt" report.txt
 grep -qF '"energy":[[0,9.1],[100,5.2],[200,3.9],[300,3.1]]' import.json
+"$PROGRAM" runs --study "$example/sweeps.json" --out import.json > report.txt
+diff "$example/sweeps.txt" report.txt
 
 # A link doesn't get the import in among the runs.
 ln -s runs alias
