@@ -68,10 +68,6 @@ fn fill(run: Run, parent: Settings, study: Study) -> Settings {
   claim is_filled(result, run, parent, study)
 
   inherited = run.settings.filled_from(parent)
-  prove every name: Text, value: Value {
-    if needs_default(name, value, run, parent) { inherited.has_gap_for(name, value) }
-  }
-
   filled = inherited.filled_from(study.defaults_at(run.started))
   prove takes_defaults(filled, run, parent, study)
   prove every name, value in filled.values {
