@@ -78,6 +78,14 @@ pub fn remodel(heap: [Frozen<Run>], study: Study) -> Outcome {
 
   all_chains = chains.find_all(heap)
   (measured, unmeasured) = make_trials(all_chains, study)
+
+  // This step makes the proof that no value is lost much quicker.
+  prove every chain in all_chains, at in 0..=chain.resumes.size, name: Text, point: Point {
+    if chain.takes(at, point.step) and chain.run_at(at).measurements.has(name, point) {
+      any trial in measured { trial.takes(chain.run_at(at).id, point.step) }
+    }
+  }
+
   (all_conditions, arranged) = arrange(measured, study)
   outcome = Outcome {
     experiments: arranged,
