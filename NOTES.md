@@ -1,5 +1,8 @@
 # Notes
 
+## Open question
+- What if a run has two names of one renamed setting with different values, such as `"learning_rate": 0.1` and `"lr": 0.2`? The ticket doesn't say. Choosing one could make runs that differ repeats of one condition, so for now the run is refused, with exit code 2.
+
 ## Rules that must always hold
 1. A trial never has two values for one measurement at one step.
 2. After a checkpoint, a trial has the resumed run's values and none of its parent's. Up to the checkpoint, it has the parent's.
@@ -11,6 +14,7 @@
 8. A resume that leads to no value after its checkpoint gives its trial no change and no seed.
 9. Two conditions of a sweep differ only in settings that it names.
 10. Sweeps never change which trials are repeats or duplicates, and every condition is in some experiment.
+11. It makes no difference to the import whether a run used a setting's old name or its new one.
 
 ## Other rules
 - The runs and the import are JSON of our own design, which README.md describes. Neither has been tried against the lab's tools.
@@ -39,7 +43,7 @@
 - "Never run" lists and counts mixes that can't exist, such as `schedule=null, schedule.decay=0.5`, unless the study links `schedule`.
 - A run with no measurements still passes its settings on to its resumes, and gets a warning.
 - If one run logs a measurement twice at a step, the later row wins, with a warning.
-- A run that was exported twice is used once, with a warning. Two different runs with one id are refused.
+- A run that was exported twice is used once, with a warning, even if one copy has a setting's old name and the other its new one. Two different runs with one id are refused.
 - An unknown member in a run or in the study is refused, as it may be a typo. So are two sets of defaults with one date.
 - A setting that's in several of the study's `linked` lists belongs to the first.
 - A sweep's baseline is a trial, so `around` can't name a run that was resumed, an orphan or a run with no measurements.
@@ -49,5 +53,9 @@
 - A sweep may be called "other runs", or have a name that `split_by` could give, so long as no such experiment is left over.
 - A sweep's `repeats` and `until` may be written as 3.0, and `until` may be 0 or negative, like any step. An optional member that's null is left out.
 - "Begun by" looks through the whole heap only in a sweep. In any experiment, a combination that has a change was begun by nobody.
+- A run or a set of defaults may have several names of one renamed setting if their values are the same. If they differ it's refused, even if one is null, or the setting is the seed or is ignored.
+- Settings are renamed before anything else, so groups go by the new names. Once `opt.eps` is `epsilon`, `"opt": null` doesn't hide its default, `"ignore": ["opt"]` doesn't cover it, and no `"opt": {}` is left in its place.
+- A null, false or `{}` under an old name is renamed like any other value.
+- An old name in `seed`, `ignore`, `split_by`, `linked` or a sweep matches no renamed setting, and is warned of as any name that no run has. A new name in `renamed` never gets a warning.
 - In a folder, names that begin with a dot are passed over without a warning. Links to folders aren't followed, and a link to a .json file outside the folder is refused.
 - The import can't be an input, or be inside an input folder. It only replaces an empty file or an older import that still begins as it was written, and does so completely or not at all.
