@@ -1,6 +1,7 @@
 // Gathers runs from the files and folders that the user named.
 import io
 import json
+import ./renames { Renames }
 import ./runs { Run }
 
 pub data Heap {
@@ -21,6 +22,7 @@ pub fn problem_in(file: Path, error: json.Error) -> Text {
 data Export { file: Text, run: Frozen<Run> }
 
 type Loader {
+  renamed: Renames,
   by_id: Map<Text, Export> = Map(),
   exported_twice: Set<Text> = Set(),
   skipped_files: List<Text> = [],
@@ -29,10 +31,10 @@ type Loader {
   claim every id, export in @by_id { export.run.id == id }
 
 // The study's file is passed over, so it may be kept among the runs.
-pub fn load(inputs: [Path], study_file: Path?) -> Heap {
+pub fn load(inputs: [Path], study_file: Path?, renamed: Renames) -> Heap {
   claim if succeeds { result.runs.all_distinct(run => run.id) }
 
-  var loader = Loader {}
+  var loader = Loader { renamed }
   for input in inputs {
     loader.add_input(input, study_file) catch e { loader.problems.push("{e.unquoted()}") }
   }
@@ -66,7 +68,16 @@ fn Loader.add_file(edit self, path: Path, study_file: Path?) {
     return @problems.push(problem_in(path, e))
   }
 
-  for run in take found { @add(Export { file: path.text(), run: Frozen.of(run) }) }
+  for run in take found { @add_renamed(path.text(), run) }
+}
+
+// Renaming comes first, so that two exports of one run needn't use the same names.
+fn Loader.add_renamed(edit self, file: Text, take run: Run) {
+  settings = @renamed.apply(take run.settings) catch e {
+    return @problems.push("{file}: run {run.id}: {e.reason()}")
+  }
+
+  @add(Export { file, run: Frozen.of(Run { ..run, settings }) })
 }
 
 fn Loader.add(edit self, export: Export) {

@@ -1,6 +1,7 @@
 // What the records don't say: the defaults over time, and which settings mean nothing.
 import json
 import ./dates
+import ./renames { Renames }
 import ./settings { Settings, Value, is_nested, is_within }
 import ./sweeps { Sweep }
 
@@ -14,17 +15,21 @@ pub data Study {
   linked: List<List<Text>> = [],  // Sets of settings that were never meant to be crossed.
   defaults: List<Defaults> = [],
   sweeps: List<Sweep> = [],
+  renamed: Renames = Renames(),
 }
 
 pub fn parse(source: [u8]) -> Study {
   document = json.parse(json.make_strict(source, :text))
-  document.deny_unknown_names(["seed", "ignore", "split_by", "linked", "defaults", "sweeps"])
+  document.deny_unknown_names([
+    "seed", "ignore", "split_by", "linked", "defaults", "sweeps", "renamed",
+  ])
   study = Study {
     seed: document.at("seed").opt_text(min: 1) else Study {}.seed,
     ignored: read_names(document.at("ignore")),
     split_by: read_names(document.at("split_by")),
     linked: document.at("linked").opt_list(f: read_names) else [],
     defaults: read_defaults(document.at("defaults")),
+    renamed: Renames.read(document.at("renamed")),
   }
 
   study.check_meaningful(study.split_by, document.at("split_by"))
