@@ -180,3 +180,54 @@ test "values and the names of measurements aren't renamed" with scenarios {
   expect imported.contains(`"settings":{"by":"rate","lr":[{"rate":1}]}`)
   expect imported.contains(`"measurements":{"rate":[[1,1],[2,1]]}`)
 }
+
+test "the defaults may use either name" with scenarios {
+  heap = [
+    record("a", "2026-01-10", `{"seed": 1}`),
+    record("b", "2026-03-10", `{"seed": 1}`),
+    record("c", "2026-02-10", `{"seed": 2}`),
+  ]
+  plan = `{"renamed": {"learning_rate": "lr"},`
+    + ` "defaults": [{"since": "2026-01-01", "settings": {"learning_rate": 0.1}},`
+    + ` {"since": "2026-03-01", "settings": {"lr": 0.2}}]}`
+  expect remodeled(heap, plan).ended == success("""
+    3 runs became 1 experiment, 2 conditions and 3 trials.
+
+    Experiment: all runs
+      Varied settings:
+        lr: 0.1 | 0.2
+      Conditions:
+        lr=0.1: 2 repeats (a, c)
+        lr=0.2: 1 repeat (b)
+      Every combination was run.
+
+    """)
+}
+
+fn with_defaults(given: Str, renamed: Str = `{"rate": "lr"}`) -> Text {
+  `{"renamed": ` + renamed + `, "defaults": [{"since": "2026-01-01", "settings": ` + given + `}]}`
+}
+
+test "a default under one name doesn't replace what a run recorded under the other" with scenarios {
+  (recorded, default) = each((`{"rate": 1}`, `{"lr": 2}`), (`{"lr": 1}`, `{"rate": 2}`))
+  expect remodeled(only_run(recorded), with_defaults(default))
+    == remodeled(only_run(`{"lr": 1}`), `{}`)
+}
+
+test "defaults are refused if two names of a setting have different values" with scenarios {
+  expect remodeled(only_run(`{}`), with_defaults(`{"rate": 1, "lr": 1.0}`)).ended.exit_code == 0
+  expect remodeled(only_run(`{}`), with_defaults(`{"rate": 1, "lr": 2}`)) == refusal(
+    "study.json: defaults[0].settings: "
+      + "rate and lr have different values, but renamed makes them one setting"
+  )
+}
+
+test "a group that's turned off hides a default by its new name" with scenarios {
+  out_of_group = with_defaults(`{"opt": {"eps": 1}}`, `{"opt.eps": "epsilon"}`)
+  expect remodeled(only_run(`{"opt": null}`), out_of_group)
+    == remodeled(only_run(`{"opt": null, "epsilon": 1}`), `{}`)
+
+  into_group = with_defaults(`{"epsilon": 1}`, `{"epsilon": "opt.eps"}`)
+  expect remodeled(only_run(`{"opt": null}`), into_group)
+    == remodeled(only_run(`{"opt": null}`), `{}`)
+}

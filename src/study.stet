@@ -1,5 +1,6 @@
 // What the records don't say: the defaults over time, and which settings mean nothing.
 import json
+import system
 import ./dates
 import ./renames { Renames }
 import ./settings { Settings, Value, is_nested, is_within }
@@ -23,13 +24,14 @@ pub fn parse(source: [u8]) -> Study {
   document.deny_unknown_names([
     "seed", "ignore", "split_by", "linked", "defaults", "sweeps", "renamed",
   ])
+  renamed = Renames.read(document.at("renamed"))
   study = Study {
     seed: document.at("seed").opt_text(min: 1) else Study {}.seed,
     ignored: read_names(document.at("ignore")),
     split_by: read_names(document.at("split_by")),
     linked: document.at("linked").opt_list(f: read_names) else [],
-    defaults: read_defaults(document.at("defaults")),
-    renamed: Renames.read(document.at("renamed")),
+    defaults: read_defaults(document.at("defaults"), renamed),
+    renamed,
   }
 
   study.check_meaningful(study.split_by, document.at("split_by"))
@@ -47,7 +49,7 @@ pub fn read_names(node: json.Node) -> List<Text> {
   node.opt_list(f: name => name.text(min: 1)) else []
 }
 
-fn read_defaults(node: json.Node) -> List<Defaults> {
+fn read_defaults(node: json.Node, renamed: Renames) -> List<Defaults> {
   if not node.has_value() { return [] }
   var changes = List<Defaults>()
   for item in node.items() {
@@ -57,7 +59,13 @@ fn read_defaults(node: json.Node) -> List<Defaults> {
       fail item.at("since").error("is given twice")
     }
 
-    changes.push(Defaults { since, settings: Settings.read(item.at("settings")) })
+    given = Settings.read(item.at("settings"))
+    settings = renamed.apply(given) catch e {
+      reason = system.unquoted_line(e.reason())
+      fail json.Error { ..item.at("settings").error("has a conflict"), reason }
+    }
+
+    changes.push(Defaults { since, settings })
   }
 
   changes
