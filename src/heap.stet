@@ -8,6 +8,7 @@ pub data Heap {
   runs: List<Frozen<Run>>,  // Sorted by id, and each id is there once.
   exported_twice: List<Text> = [],
   skipped_files: List<Text> = [],
+  old_names: Set<Text> = Set(),  // Those that any export used, before its settings were renamed.
 }
 
 // It has every problem, so that hundreds of files needn't be mended one attempt at a time.
@@ -26,6 +27,7 @@ type Loader {
   by_id: Map<Text, Export> = Map(),
   exported_twice: Set<Text> = Set(),
   skipped_files: List<Text> = [],
+  old_names: Set<Text> = Set(),
   problems: List<Text> = [],
 }
   claim every id, export in @by_id { export.run.id == id }
@@ -45,6 +47,7 @@ pub fn load(inputs: [Path], study_file: Path?, renamed: Renames) -> Heap {
     runs: loader.by_id.map((_, export) => export.run).sorted_by(run => run.id[..]),
     exported_twice: loader.exported_twice.keys().sorted(),
     skipped_files: loader.skipped_files.sorted(),
+    old_names: loader.old_names,
   }
 }
 
@@ -73,6 +76,7 @@ fn Loader.add_file(edit self, path: Path, study_file: Path?) {
 
 // Renaming comes first, so that two exports of one run needn't use the same names.
 fn Loader.add_renamed(edit self, file: Text, take run: Run) {
+  @old_names.extend(@renamed.old_names_in(run.settings))
   settings = @renamed.apply(take run.settings) catch e {
     return @problems.push("{file}: run {run.id}: {e.reason()}")
   }

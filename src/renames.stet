@@ -33,6 +33,10 @@ pub fn Renames.read(node: json.Node) -> Renames {
 
 fn Renames.latest(self, name: Str) -> Str { @new_names.get(name) else name }
 
+pub fn Renames.old_names_in(self, recorded: Settings) -> List<Text> {
+  @new_names.keys().filter(name => recorded.values.has(name))
+}
+
 // The same values under their new names.
 pub fn Renames.apply(self, take recorded: Settings) -> Settings {
   if @new_names.is_empty() { return recorded }

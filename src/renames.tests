@@ -231,3 +231,42 @@ test "a group that's turned off hides a default by its new name" with scenarios 
   expect remodeled(only_run(`{"opt": null}`), into_group)
     == remodeled(only_run(`{"opt": null}`), `{}`)
 }
+
+test "an old name that's only a group's or a measurement's gets a warning" with scenarios {
+  heap = [
+    record("a", "2026-02-01", `{"opt": {"lr": 1}, "seed": 1}`, metric: "lrate"),
+    record("b", "2026-02-01", `{"opt": {"lr": 2}, "seed": 1}`, metric: "lrate"),
+  ]
+  plan = `{"renamed": {"opt": "optimizer", "lrate": "lr"}}`
+  expect remodeled(heap, plan).ended == success("""
+    2 runs became 1 experiment, 2 conditions and 2 trials.
+
+    Experiment: all runs
+      Varied settings:
+        opt.lr: 1 | 2
+      Conditions:
+        opt.lr=1: 1 repeat (a)
+        opt.lr=2: 1 repeat (b)
+      Every combination was run.
+
+    Warnings:
+      the study names lrate, but no run has that setting
+      the study names opt, but no run has that setting
+
+    """)
+}
+
+test "an old name that the rest of the study uses matches nothing, and gets a warning"
+    with scenarios {
+  heap = only_run(`{"folder": "x", "seed": 1}`)
+  output = remodeled(heap, `{"renamed": {"folder": "out_dir"}, "ignore": ["folder"]}`)
+  expect output.imported is some(imported) and imported.contains(`"settings":{"out_dir":"x"}`)
+  expect output.ended.stdout.ends_with(
+    "Warnings:\n  the study names folder, but no run has that setting\n"
+  )
+}
+
+test "an old name gets a warning even if runs have its new one" with scenarios {
+  expect remodeled(only_run(`{"rate": 1, "seed": 1}`), twice_renamed).ended.stdout
+    .ends_with("Warnings:\n  the study names alpha, but no run has that setting\n")
+}

@@ -7,7 +7,11 @@ import ./settings { Settings, Value, is_nested, is_within }
 import ./sweeps { Sweep }
 
 // A change to the defaults. Those that it doesn't name stay as they were.
-pub data Defaults { since: Moment, settings: Settings }
+pub data Defaults {
+  since: Moment,
+  settings: Settings,
+  old_names: List<Text>,  // Those that it used, before its settings were renamed.
+}
 
 pub data Study {
   seed: Text = "seed",  // The name of the setting that holds the random seed.
@@ -65,7 +69,7 @@ fn read_defaults(node: json.Node, renamed: Renames) -> List<Defaults> {
       fail json.Error { ..item.at("settings").error("has a conflict"), reason }
     }
 
-    changes.push(Defaults { since, settings })
+    changes.push(Defaults { since, settings, old_names: renamed.old_names_in(given) })
   }
 
   changes
