@@ -1,10 +1,9 @@
 // Reads the printed report of generated heaps, to see that nothing vanishes silently.
 import json { Json }
-import ./heap { Heap }
 import ./model { Model, Span, Values, all_steps }
 import ./remodel
 import ./report
-import ./runs
+import ./samples
 import ./sketches {
   Given, Sketch, Sketches, StudySketch, SweepSketches, heap_json, with_branches, with_long_chain,
   with_third_setting,
@@ -20,11 +19,8 @@ data ImportedTrial { measurements: Values }
 data Output { imported_values: List<Int>, report: Text }
 
 fn Output.of(plain: Model) -> Output {
-  found = Heap {
-    runs: runs.parse(heap_json(plain.sketches, plain.plan)).map(run => Frozen.of(run)),
-  }
-
   plan = study.parse(plain.plan.json(plain.sweeps))
+  found = samples.load(heap_json(plain.sketches, plain.plan), plan)
   outcome = remodel.remodel(found.runs, plan)
   var written = List<u8>()
   tracker.write(outcome.experiments, piece => written.extend(piece))
@@ -164,6 +160,11 @@ fn check_warnings(plain: Model, output: Output) {
   expect warnings.filter(line => line.contains(" inherits ")) == inherited.sorted()
   expect warnings.has("grid is both a setting and a group, so check its defaults")
     == plain.has_clash()
+  unused = plain.unused_old_names()
+  for name, _ in plain.plan.renamed() {
+    expect warnings.has("the study names {name}, but no run has that setting") == unused.has(name)
+  }
+
   for leaf in plain.trials() {
     expect warnings.any(line => line.starts_with("{leaf} started with no value"))
       == plain.seeds(leaf).is_empty()

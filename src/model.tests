@@ -1,5 +1,5 @@
 // A slow model of the whole job, which asks about one step at a time. It keeps settings nested, and
-// calls none of the program's code.
+// calls none of the program's code. A setting is the same to it, whichever name a run used.
 import ./sketches {
   Given, Grid, Level, Metric, Month, Sketches, StudySketch, SweepSketch, SweepSketches,
   logged_value, sweep_names,
@@ -145,6 +145,19 @@ pub fn Model.has_clash(self) -> Bool {
   filled = @trials().flat_map(leaf => @history(leaf)).map(at => @filled(at))
   all = @sketches.map(sketch => sketch.given) + @plan.defaults.values() + filled
   all.any(given => given.grid is some(:on(_, x, y)) and (x else y) is not none)
+}
+
+// The old names that no run or default has.
+pub fn Model.unused_old_names(self) -> List<Text> {
+  all = @sketches.map(sketch => (sketch.given, @plan.era(sketch.era)))
+    + @plan.defaults.map((month, given) => (given, @plan.era(@plan.default_eras.get(month))))
+  @plan.renamed().filter_map((name, new) => {
+    is_used = all.any(((given, era)) => {
+      era.names(@plan.seed_name())[new] == name and value_in(given, new) is not none
+    })
+
+    if is_used { none } else { name }
+  })
 }
 
 // A setting's value at each step.

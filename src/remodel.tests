@@ -2,6 +2,7 @@
 import json { Json, RawJson }
 import ./coverage { Coverage }
 import ./model { Model, Timeline, Values }
+import ./samples
 import ./setups
 import ./sketches {
   Given, Sketch, Sketches, Small, StudySketch, SweepSketches, heap_json, with_branches,
@@ -97,9 +98,13 @@ fn check_coverage(plain: Model, plan: Study, found: Outcome) {
   }
 }
 
-fn check_against_model(plain: Model) {
-  heap = runs.parse(heap_json(plain.sketches, plain.plan)).map(run => Frozen.of(run))
+fn inputs(plain: Model) -> (List<Frozen<Run>>, Study) {
   plan = study.parse(plain.plan.json(plain.sweeps))
+  (samples.load(heap_json(plain.sketches, plain.plan), plan).runs, plan)
+}
+
+fn check_against_model(plain: Model) {
+  (heap, plan) = inputs(plain)
   outcome = remodel(heap, plan)
   written = import_of(outcome)
   expect written == import_of(remodel(heap.reversed(), plan))
@@ -159,8 +164,8 @@ test "sweeps through a crowded grid match the model" (
 
 // For each condition in some experiment, the ids of its repeats and of its duplicates.
 fn verdicts(plain: Model) -> Set<(List<Text>, List<Text>)> {
-  heap = runs.parse(heap_json(plain.sketches, plain.plan)).map(run => Frozen.of(run))
-  found = remodel(heap, study.parse(plain.plan.json(plain.sweeps))).experiments
+  (heap, plan) = inputs(plain)
+  found = remodel(heap, plan).experiments
   Set.of(
     found
       .flat_map(experiment => experiment.conditions)
@@ -184,9 +189,25 @@ test "sweeps lose no condition, and don't change which trials are repeats or dup
   expect verdicts(plain.with_sweeps(sweeps)) == verdicts(plain)
 }
 
+// This states the harm alone, and doesn't ask the model what the import should be.
+test "the import is the same, byte for byte, as if the settings had always had their new names" (
+  sketches: Sketches,
+  plan: StudySketch,
+  sweeps: SweepSketches,
+) {
+  chosen = each(sketches, with_long_chain(sketches))
+  imports = [true, false].map(is_renamed => {
+    plain = Model { sketches: chosen, plan: StudySketch { ..plan, is_renamed } }
+    (heap, parsed) = inputs(plain.with_sweeps(sweeps))
+    import_of(remodel(heap, parsed))
+  })
+
+  expect imports[0] == imports[1]
+}
+
 fn only_trial(chain: Sketches, plan: StudySketch) -> Trial {
-  heap = runs.parse(heap_json(chain, plan)).map(run => Frozen.of(run))
-  remodel(heap, study.parse(plan.json())).experiments[0].conditions[0].repeats[0]
+  (heap, parsed) = inputs(Model { sketches: chain, plan })
+  remodel(heap, parsed).experiments[0].conditions[0].repeats[0]
 }
 
 // This states the harm alone: a change from nowhere would let a reused seed count again.

@@ -34,6 +34,24 @@ pub type Seed = number(SeedNumber) | unknown
 
 pub data Given { dt: Level? = none, grid: Grid? = none, seed: Seed? = none }
 
+// What the code called its settings at some time. An era with no seed uses the study's name for it.
+pub table Era | dt: Str    | grid: Str | x: Str | y: Str | seed: Str? {
+  latest      | "dt"       | "grid"    | "x"    | "y"    | none
+  older       | "step"     | "mesh"    | "x"    | "y"    | "rand"
+  oldest      | "solver.h" | "grid"    | "nx"   | "y"    | "init.rand"
+}
+
+// An era's name for each setting, by the latest one.
+pub fn Era.names(self, seed_name: Str) -> Map<Text, Text> {
+  Map.of_pairs([
+    ("dt", "{@dt}"),
+    ("grid", "{@grid}"),
+    ("grid.x", "{@grid}.{@x}"),
+    ("grid.y", "{@grid}.{@y}"),
+    ("{seed_name}", "{@seed else seed_name}"),
+  ])
+}
+
 pub data Sketch {
   parent: Small?,  // An earlier run's position. Any other means a fresh start, unless `is_stray`.
   is_stray: Bool,  // The parent may be a later run, this one, or one that doesn't exist.
@@ -41,6 +59,7 @@ pub data Sketch {
   month: Month,
   given: Given,
   is_respelled: Bool,  // The same settings are written another way.
+  era: Era,            // It only counts if the study has `renamed`.
   rows: List<(Small, Metric)>,
 }
 
@@ -99,6 +118,18 @@ pub data StudySketch {
   split_by: Names = [],
   linked: Links = [],
   is_seed_nested: Bool = false,
+  is_renamed: Bool = false,
+  default_eras: Map<Month, Era> = Map(),
+}
+
+pub fn StudySketch.era(self, drawn: Era?) -> Era {
+  if @is_renamed { drawn else :latest } else { :latest }
+}
+
+// The new name for each old one.
+pub fn StudySketch.renamed(self) -> Map<Text, Text> {
+  pairs = Era.all.flat_map(era => @era(era).names(@seed_name()).map((new, name) => (name, new)))
+  Map.of_pairs(pairs.filter(pair => pair.0 != pair.1))
 }
 
 pub fn StudySketch.is_ignored(self, setting: Str) -> Bool {
@@ -118,7 +149,7 @@ pub fn StudySketch.json(self, sweeps: SweepSketches = []) -> Text {
   defaults = @defaults.map((month, given) => {
     json.object()
       .put("since", "2026-0{month}-01")
-      .object("settings", given.written(@seed_name()))
+      .object("settings", given.written(@seed_name(), @era(@default_eras.get(month))))
       .finish()
   })
 
@@ -127,6 +158,7 @@ pub fn StudySketch.json(self, sweeps: SweepSketches = []) -> Text {
     .texts("ignore", ["host", "log.to.dir", @ignored?.text else "host"])
     .put("split_by", texts(@splits()))
     .put("linked", @linked.map(link => texts(link)))
+    .put("renamed", @renamed())
     .raw_list("defaults", defaults)
     .raw_list("sweeps", List.filled_by(sweeps.size, at => sweeps[at].json(sweep_names[at])))
     .finish()
@@ -196,13 +228,13 @@ pub fn with_third_setting(sketches: Sketches) -> Sketches {
 pub fn logged_value(at: Int, row: Int) -> Int { row * 10 + at }
 
 pub fn heap_json(sketches: Sketches, plan: StudySketch) -> Text {
-  "[{List.filled_by(sketches.size, at => sketches[at].record(at, plan.seed_name())).join(",")}]"
+  "[{List.filled_by(sketches.size, at => sketches[at].record(at, plan)).join(",")}]"
 }
 
 // These differ only in a setting that every study ignores.
 const logs: List<Text> = [`{"to": {"dir": 1}}`, `{"to": {}}`, `{}`]
 
-fn Sketch.record(self, at: Int, seed_name: Str) -> Text {
+fn Sketch.record(self, at: Int, plan: StudySketch) -> Text {
   rows = List.filled_by(@rows.size, row => {
     (step, metric) = @rows[row]
     json.object().put("step", step).put(metric.name, logged_value(at, row)).finish()
@@ -219,7 +251,7 @@ fn Sketch.record(self, at: Int, seed_name: Str) -> Text {
     .raw("resumed_from", origin)
     .raw(
       "settings",
-      @given.written(seed_name, @is_respelled)
+      @given.written(plan.seed_name(), plan.era(@era), @is_respelled)
         .raw("host", "\{\"rack\": {at}}")
         .raw("log", logs[at % logs.size])
         .finish(),
@@ -228,27 +260,29 @@ fn Sketch.record(self, at: Int, seed_name: Str) -> Text {
     .finish()
 }
 
-fn Given.written(self, seed_name: Str, is_respelled: Bool = false) -> json.Writer {
-  var out = with_level(json.object(), "dt", @dt, is_respelled)
+fn Given.written(self, seed_name: Str, era: Era, is_respelled: Bool = false) -> json.Writer {
+  (dotted_x, dotted_y) = ("{era.grid}.{era.x}", "{era.grid}.{era.y}")
+  var out = with_level(json.object(), era.dt, @dt, is_respelled)
   match @grid {
     none => {}
-    some(:off(value)) => out = out.raw("grid", value.json)
+    some(:off(value)) => out = out.raw(era.grid, value.json)
     some(:on(value, x, y)) => {
-      out = with_level(with_level(out.raw("grid", value.json), "grid.x", x), "grid.y", y)
+      out = with_level(with_level(out.raw(era.grid, value.json), dotted_x, x), dotted_y, y)
     }
     some(:group(x, y)) if is_respelled and (x else y) is not none => {
-      out = with_level(with_level(out, "grid.y", y, true), "grid.x", x, true)
+      out = with_level(with_level(out, dotted_y, y, true), dotted_x, x, true)
     }
     some(:group(x, y)) => {
-      out = out.object("grid", with_level(with_level(json.object(), "x", x), "y", y))
+      out = out.object(era.grid, with_level(with_level(json.object(), era.x, x), era.y, y))
     }
   }
 
+  seed = era.seed else seed_name
   match @seed {
     none if is_respelled and seed_name == "rng.seed" => out.raw("rng", `{}`)
     none => out
-    some(:unknown) => out.raw(seed_name, if is_respelled { `"NaN"` } else { "null" })
-    some(:number(n)) => out.raw(seed_name, if is_respelled { "\"{n}\"" } else { "{n}" })
+    some(:unknown) => out.raw(seed, if is_respelled { `"NaN"` } else { "null" })
+    some(:number(n)) => out.raw(seed, if is_respelled { "\"{n}\"" } else { "{n}" })
   }
 }
 
