@@ -65,12 +65,21 @@ Each member is optional, and [example/study.json](example/study.json) shows two.
 | `split_by` | `["model"]` | Settings whose values separate experiments. Without it, the conditions that no sweep takes are one experiment. |
 | `linked` | `[["optimizer", "momentum"]]` | Settings that weren't meant to be crossed, so that their untried mixes aren't reported as never run. |
 | `sweeps` | `[{"name": "size", "around": "r4", "vary": ["grid"]}]` | Experiments around a baseline, as described below. |
+| `renamed` | `{"learning_rate": "lr", "opt.eps": "epsilon"}` | The new name for each old name of a setting. A run that records the old name has that value under the new one. |
 
 If the seed is a group, such as `"seed": {"numpy": 1, "torch": 1}`, the study must name one member as the seed and ignore the group. Otherwise its members count as varied settings, and no trial has a seed.
 
 ```json
 {"seed": "seed.numpy", "ignore": ["seed"]}
 ```
+
+With `renamed`, runs and `defaults` may use either name. The rest of the study uses the new names, and so do the report and the import.
+
+- Each name is one setting, by its dotted name, whether a run nests it or not. It doesn't cover a group's members. The seed and ignored settings can be renamed too.
+- Values and the names of measurements stay as they are.
+- For a setting that was renamed twice, give both old names the latest one, as in `{"alpha": "lr", "learning_rate": "lr"}`. A new name that's also an old one is refused, and so is a name that's empty or isn't text.
+- An old name that no run or default has gets a warning.
+- A run or a set of defaults that has two names of one setting is refused if their values differ.
 
 ## Sweeps
 `split_by` can't separate sweeps that share a baseline, so list them in the study. [example/sweeps.json](example/sweeps.json) has two:
@@ -149,8 +158,9 @@ It's one line of JSON, with this structure:
 NaN and the infinities are written as the strings "NaN", "Infinity" and "-Infinity". Duplicate trials aren't imported. [NOTES.md](NOTES.md) has the finer rules.
 
 ## What's proved, and what's tested
-The proofs begin once the runs and the study have been read, and end before the import and the report are written. They don't rule out a panic.
+Apart from renaming, the proofs begin once the runs and the study have been read and their settings renamed. They end before the import and the report are written, and don't rule out a panic.
 
+- **Renaming.** It's proved that renaming a record's settings gives exactly its values under their new names, and the same result whether it used a setting's old name or its new one. That fails only if two names of one setting have different values, and changes nothing if the study renames nothing. That every run and every set of defaults is renamed, so that the import is the same with either name, is only tested. So are reading `renamed` and its warning.
 - **Chains.** It's proved that each trial follows its runs' own `resumed_from`, from a fresh start to a run that nothing resumed, and that a run is only called an orphan if it doesn't lead back to a fresh start.
 - **Stitching.** It's proved that a trial has at most one value per measurement per step. It has exactly the values that come after their own run's checkpoint, and that no later run superseded.
 - **Defaults.** It's proved that a run keeps the settings that it recorded, and fills its gaps from its parent and then from the newest defaults of its day. A setting and a group of its name only close each other's gaps if that setting is null or false. It gets no value from anywhere else, and fills no gap from a default of a later date unless its parent had that value. An empty group, `{}`, that it recorded or inherited stays unless the group has a member. No plain value replaces it unless the group already had a member, or got one from the same parent or day's defaults as that value. What takes its place then, and that a run takes a default's `{}`, are only tested.
@@ -162,4 +172,4 @@ The proofs begin once the runs and the study have been read, and end before the 
 
 Reading the files, protecting them from `--out`, flattening and comparing JSON settings, splitting experiments, discovering varied settings, the warnings, and writing the import and the report are only tested.
 
-The tests generate heaps and studies, with nested, null and respelled settings, quoted seeds, missing and circular parents, `split_by`, `linked` and sweeps. They compare every member of the import with a slow model, and look for every logged value in the import or the printed report. They also save the import through simulated crashes, and run the built program on 720 runs, with and without sweeps.
+The tests generate heaps and studies, with nested, null, respelled and renamed settings, quoted seeds, missing and circular parents, `split_by`, `linked` and sweeps. They compare every member of the import with a slow model, and look for every logged value in the import or the printed report. They also save the import through simulated crashes, and run the built program on 720 runs, with and without sweeps and old names.

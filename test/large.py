@@ -1,5 +1,6 @@
 #!/usr/bin/env python3
 """Runs the built program, $PROGRAM, on months of runs. An argument sets the steps in a trial."""
+import filecmp
 import itertools
 import json
 import os
@@ -81,3 +82,18 @@ for experiment in experiments:
         takers = {f"rate {settings['size']}", f"size {settings['rate']}"}
         assert condition["also_in"] == list(takers - {experiment["name"]})
         assert [trial["measurements"] for trial in condition["trials"]] == [expected] * 3
+
+# Half of the fresh starts now use old names for all of their settings, which changes nothing.
+renamed = {f"old.{name}": name for name in [*constants, "size", "rate", "seed"]}
+for name in os.listdir("runs"):
+    if name.endswith(("-0.json", "-2.json")):
+        with open(f"runs/{name}") as file:
+            record = json.load(file)
+        with open(f"runs/{name}", "w") as file:
+            file.write(json.dumps({**record, "settings": {"old": record["settings"]}}))
+with open("study.json", "w") as file:
+    json.dump({"sweeps": sweeps, "renamed": renamed}, file)
+
+os.rename("import.json", "before.json")
+assert subprocess.check_output(command + ["--study", "study.json"], text=True) == report
+assert filecmp.cmp("before.json", "import.json", shallow=False)
