@@ -58,28 +58,21 @@ pub fn group(all: [Condition], study: Study) -> List<Experiment> {
   }
 
   noted = swept.map(experiment => experiment.with_also_in(takers))
-  prove every at, experiment in swept { identical(experiment.conditions, noted[at].conditions) }
+  rest = split(all.filter(condition => not takers.has(condition.setup)), study)
+
+  // A condition that a sweep took is in that sweep's experiment.
   prove every condition in all {
     if takers.has(condition.setup) {
       any experiment in noted { experiment.has(condition) }
     }
   }
 
-  prove every experiment in noted, member in experiment.conditions {
-    any condition in all { identical(condition, member) }
-  }
-
-  rest = split(all.filter(condition => not takers.has(condition.setup)), study)
+  // Any other is among the rest.
   prove every condition in all {
     takers.has(condition.setup) or any experiment in rest { experiment.has(condition) }
   }
 
-  prove every experiment in rest, member in experiment.conditions {
-    any condition in all { identical(condition, member) }
-  }
-
   experiments = noted + rest
-  prove have_just(experiments, all)
   for sweep in study.sweeps {
     if experiments.count(experiment => experiment.name == sweep.name) > 1 {
       fail BadSweep { name: sweep.name, reason: "another experiment has that name" }

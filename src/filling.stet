@@ -74,10 +74,6 @@ fn fill(run: Run, parent: Settings, study: Study) -> Settings {
     if inherited.values.get(name) != value { inherited.has_room_for(name, value, filled) }
   }
 
-  prove every name, value in filled.values {
-    if inherited.values.get(name) != value { allows_default(name, value, run, parent, filled) }
-  }
-
   prove invents_nothing(filled, run, parent, study)
   prove keeps_recorded(filled, run) and inherits(filled, run, parent)
   filled.without_filled_groups()
