@@ -158,18 +158,38 @@ It's one line of JSON, with this structure:
 NaN and the infinities are written as the strings "NaN", "Infinity" and "-Infinity". Duplicate trials aren't imported. [NOTES.md](NOTES.md) has the finer rules.
 
 ## What's proved, and what's tested
-Apart from renaming, the proofs begin once the runs and the study have been read and their settings renamed. They end before the import and the report are written, and don't rule out a panic.
+The proofs cover the work between reading the input and writing the results. They don't rule out a panic. These jobs are only tested, so the rules below depend on their being right:
 
-- **Renaming.** It's proved that renaming a record's settings gives exactly its values under their new names, and the same result whether it used a setting's old name or its new one. That fails only if two names of one setting have different values, and changes nothing if the study renames nothing. That every run and every set of defaults is renamed, so that the import is the same with either name, is only tested. So are reading `renamed` and its warning.
-- **Chains.** It's proved that each trial follows its runs' own `resumed_from`, from a fresh start to a run that nothing resumed, and that a run is only called an orphan if it doesn't lead back to a fresh start.
-- **Stitching.** It's proved that a trial has at most one value per measurement per step. It has exactly the values that come after their own run's checkpoint, and that no later run superseded.
-- **Defaults.** It's proved that a run keeps the settings that it recorded, and fills its gaps from its parent and then from the newest defaults of its day. A setting and a group of its name only close each other's gaps if that setting is null or false. It gets no value from anywhere else, and fills no gap from a default of a later date unless its parent had that value. An empty group, `{}`, that it recorded or inherited stays unless the group has a member. No plain value replaces it unless the group already had a member, or got one from the same parent or day's defaults as that value. What takes its place then, and that a run takes a default's `{}`, are only tested.
-- **Conditions.** It's proved that at every step, the runs behind two repeats of a condition agree on every meaningful setting, including after a resume. Past a trial's last value, it's proved to keep the settings that it had there. That trials with the same settings end up in one condition is only tested. In two, a reused seed would count twice.
-- **Seeds.** It's proved that two repeats of a condition never have a known seed in common, whether at the start or after a resume that led to a value, and that a trial that started with an unknown seed only counts alone. A resume that led to no value adds no seed. A trial is only called a duplicate if it may share a seed with a repeat. Telling which seed a run's setting stands for, as with "7" and 7, is only tested, and so is which of two duplicates counts.
-- **Nothing is lost.** It's proved that every run is in a repeat, a duplicate or a chain that has no values, or is an orphan. Every value is in a repeat's or a duplicate's stretches, in an abandoned or replayed stretch, or in an orphan. No value that a trial takes is in an abandoned or replayed stretch. That the import and the report then show all of these, with the right counts, is only tested.
-- **Sweeps.** It's proved that each sweep is an experiment, in the study's order, with exactly the conditions that its baseline, `vary` and `values` admit, so two of them differ only in settings that it names. Every condition is in some experiment, with the repeats and duplicates that it had before any sweep took it. The refusals, `also_in`, "Short of repeats", and that "other runs" has nothing that a sweep took are only tested.
-- **Never run.** It's proved that no condition of an experiment matches a combination that's listed as never run, and nor does any other condition that it's compared with and that has the experiment's other settings. With sweeps, it's compared with the whole heap, and without them no other experiment can have those settings, both of which are only tested. The count, that none is overlooked, which repeats began one, and the line about orphans are only tested.
+- Reading the runs and the study, flattening nested settings, and telling whether two JSON values are the same.
+- Splitting experiments, and discovering which settings were varied.
+- Writing the import, the report and its warnings, and protecting your files from `--out`.
 
-Reading the files, protecting them from `--out`, flattening and comparing JSON settings, splitting experiments, discovering varied settings, the warnings, and writing the import and the report are only tested.
+For each rule, this is the part that's proved, and the part that's only tested.
+
+- **Renaming.**
+  - Proved: a renamed record has exactly its values under their new names, whichever names it used. Renaming fails only if two names of one setting have different values, and changes nothing if the study renames nothing.
+  - Only tested: that every run and every set of defaults is renamed, so that the import is the same with either name.
+- **Chains.**
+  - Proved: each trial follows its runs' own `resumed_from`, from a fresh start to a run that nothing resumed. A run is only called an orphan if it doesn't lead back to a fresh start.
+- **Stitching.**
+  - Proved: a trial has at most one value per measurement per step. It has exactly the values that come after their own run's checkpoint, and that no later run superseded.
+- **Defaults.**
+  - Proved: a run keeps the settings that it recorded, and fills its gaps from its parent and then from the newest defaults of its day. Every value comes from its record, its parent or a default dated no later than its start. Neither its parent nor a default adds a member to a group that the run set to null or false. An empty group, `{}`, that it recorded or inherited stays unless the group has a member.
+  - Only tested: that an older default stops applying once a newer one turns its group off, or turns it back on. Also that a run takes a default's `{}`, and what takes the place of a `{}` whose group has a member.
+- **Conditions.**
+  - Proved: at every step, two repeats of a condition agree on every meaningful setting, including after a resume. A trial that ended sooner is compared by the settings that it had at its last value.
+  - Only tested: that trials with the same settings end up in one condition. If they didn't, a seed that they share would count twice.
+- **Seeds.**
+  - Proved: two repeats of a condition never have a known seed in common, whether at the start or after a resume. A resume adds no seed if its trial has no value after its checkpoint. A trial that started with an unknown seed only counts if it's its condition's only repeat. A trial is only called a duplicate if it may share a seed with a repeat.
+  - Only tested: telling which seeds are the same, as "7" and 7 are, and which are unknown. Also which of two duplicates counts, and that a resume that was wholly superseded adds no seed, unless a later run inherits it.
+- **Nothing is lost.**
+  - Proved: every run is in a repeat, a duplicate or a chain that has no values, or is an orphan. Every value belongs to a repeat, a duplicate, an abandoned or replayed stretch, or an orphan. No value that a trial takes is also called abandoned or replayed.
+  - Only tested: that the import and the report then show all of these, with the right counts.
+- **Sweeps.**
+  - Proved: each sweep is an experiment, in the study's order, with exactly the conditions that its baseline, `vary` and `values` admit. So two of them differ only in settings that it names. Every condition is in some experiment, and sweeps don't change its repeats or duplicates.
+  - Only tested: which sweeps are refused, `also_in`, "Short of repeats", and that "other runs" has nothing that a sweep took.
+- **Never run.**
+  - Proved: a combination that's listed as never run wasn't run by any of the experiment's conditions. Nor was it run, with the experiment's other settings, by any outside condition that was checked.
+  - Only tested: that every outside condition that could have run it is checked. Also that no missing combination is overlooked, so "Every combination was run" isn't proved. Nor are the counts, "begun by" and the line about orphans.
 
 The tests generate heaps and studies, with nested, null, respelled and renamed settings, quoted seeds, missing and circular parents, `split_by`, `linked` and sweeps. They compare every member of the import with a slow model, and look for every logged value in the import or the printed report. They also save the import through simulated crashes, and run the built program on 720 runs, with and without sweeps and old names.
