@@ -35,3 +35,38 @@ Older:
 - **Should a resume that died at launch still supersede its parent?** A finished run loses every step after that checkpoint from the import. The report does say so.
 - **Should a doubtful resume get a warning?** One that started a year before its parent, from step 9000 of a parent that ends at step 100, is stitched without a word.
 - **Should a hidden file of runs get a warning?** runs/.r3.json is in neither the import nor the report.
+
+## 2027-01-08, at 8450fcf
+This second review looked where the first didn't. There's one more small bug, a missing warning. The code hasn't changed, so the two above still stand.
+
+### What I tried
+- 20,000 generated heaps against a model of my own. It compared the import's settings, changes, seeds and values, and the report's counts, duplicates, "also in", "Short of repeats", "Never run" and "begun by". Nothing differed. It had no `{}` and no `renamed`, and didn't check the warnings.
+- 40,000 copies of the example with odd values put in, and each kind of member with a wrong type. Nothing panicked, every import was valid JSON, and no refusal wrote one.
+- Links among the runs, file names that aren't UTF-8, 3,000 folders with only 256 open files allowed, and odd or repeated options.
+- 80 commands writing one import at once, a write that fails, and a kill in the middle of a 1 GB save. The import was always whole.
+- Size: 400 files with 40 million values took 6 s and 1 GB of memory. 10,000 runs that were each a condition took 3 s. 900 runs under 200 full sets of 500 defaults took 14 s.
+
+### Bugs
+1. **A resume gets no warning of a changed default, if its parent recorded the setting.**
+   - Input: the study `{"defaults":[{"since":"2026-01-01","settings":{"dt":1}},{"since":"2026-03-01","settings":{"dt":2}}]}`, and these runs:
+
+         [{"id":"a","started":"2026-02-01","settings":{"seed":1,"dt":1},"measurements":[{"step":100,"loss":1}]},
+          {"id":"b","started":"2026-04-01","resumed_from":{"run":"a","step":100},"settings":{},"measurements":[{"step":200,"loss":1}]}]
+
+   - Right answer: the warning `b inherits dt=1, but the default had become 2`. NOTES.md says that a resume takes a setting that it doesn't record from its parent, and "There's a warning if a default had changed in between", with no exception. If b really ran with dt=2, that warning is the only sign that it's filed under the wrong condition.
+   - It gave dt=1 throughout, exit code 0 and no warning. The warning does come if `"dt":1` is taken out of a.
+   - A test in src/trials.tests expects this silence, so it may be NOTES.md that should change.
+
+### For the owner to decide
+I saw each of these happen. None is ruled out by README.md or NOTES.md, but each could hurt.
+
+- **Should branches with fresh seeds count as repeats?** One warm-up run with seed 0, resumed three times with seeds 1, 2 and 3, gives one repeat. The other two are reported as sharing seed 0, and aren't imported. Equilibrating once and then branching is a common design, and the study has no way to allow it.
+- **Should the report say when a new default changes a resumed trial?** Add a default `"clip": 1` in March, and in April resume a February run, recording nothing. The trial becomes "clip=(unset) then 1" and drops out of its sweep, which then "needs 1 more". If it's alone in "other runs", the report calls it "the only condition" and never mentions `clip`.
+- **Should an ignored setting turn its group on?** With the default `"log": false` and `"ignore": ["log.dir"]`, the runs `{"seed":1}` and `{"seed":1,"log":{"dir":"x"}}` differ only in an ignored setting. They become two conditions, `log=false` and `log=(unset)`, so seed 1 counts twice, with no warning.
+- **Should a parent that gave no values set a trial's condition?** A run with dt=1 only saves step 0, and its resume measures everything with dt=2. That's filed as "dt=1 then 2 after step 0", apart from a fresh run with dt=2, and a seed that both use counts twice.
+- **Should a second `--study` be refused?** With `-s defaults.json -s sweeps.json`, the first is dropped without a word, so the import lacks its defaults and its ignored settings. The exit code is 0.
+- **Should "Short of repeats" mention orphans, as "Never run" does?** It says "needs 1 more" when that repeat was run, and only its parent's export is missing.
+- **Should `around` follow a resume?** Once the baseline a is resumed by b, the same study is refused with `no trial has the id a`, and no hint that the trial is now b.
+- **Should these inputs be read?** Each is refused with exit code 2, and README.md mentions neither. One is a single file of 1 GiB or more, though the same 400 runs work as separate files. The other is `--study <(cat study.json)`, or runs given that way, which gets `access is denied`, though a pipe to /dev/stdin works.
+
+The owner has already answered four of the first review's questions, in the ticket at 0ad8fea: the seeds -1 and `"[1, 2]"`, a resume that died at launch, a doubtful resume, and hidden files. Each stays as it is.
