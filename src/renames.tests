@@ -1,38 +1,6 @@
 // These tests run the real main on a simulated machine.
-import server/scenarios { CommandResult, read_file, run_command, write_file }
-import ./main
-
-fn record(id: Str, started: Str, given: Str, steps: [Int] = [1, 2], metric: Str = "loss") -> Text {
-  rows = steps.map(step => json.object().put("step", step).put(metric, 1).finish())
-  json.object()
-    .put("id", id)
-    .put("started", started)
-    .raw("settings", given)
-    .raw_list("measurements", rows)
-    .finish()
-}
-
-fn only_run(given: Str) -> List<Text> { [record("a", "2026-02-01", given)] }
-
-data Output { ended: CommandResult, imported: Text? }
-
-fn remodeled(heap: [Text], plan: Str) -> Output {
-  var output: Output? = none
-  scenarios.run(main.main, autostart: false, () => {
-    write_file("runs.json", "[{heap.join(", ")}]")
-    write_file("study.json", plan)
-    ended = run_command("runs.json --study study.json --out import.json")
-    output = Output { ended, imported: read_file("import.json") }
-  })
-
-  output else panic("the scene ran")
-}
-
-fn success(report: Str) -> CommandResult { CommandResult { exit_code: 0, stdout: report } }
-
-fn refusal(message: Str) -> Output {
-  Output { ended: CommandResult { exit_code: 2, stderr: "remodel: {message}\n" }, imported: none }
-}
+import server/scenarios
+import ./commands { only_run, record, refusal, remodeled, success }
 
 test "a run with the old name repeats one with the new name" with scenarios {
   heap = [
