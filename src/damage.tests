@@ -31,3 +31,80 @@ test "an ignored setting may be damaged, and a whole pair isn't damage" with sce
 
     """)
 }
+
+type Half = Int where 0 <= it <= 0x3ff
+
+// A piece of a JSON string. A high half and then a low one make a whole pair.
+type Piece = high(Half) | low(Half) | pair(Half, Half) | escaped_mark | mark | accent | backslash
+type Pieces = List<Piece> where it.size <= 3
+
+fn Piece.json(self) -> Text {
+  match self {
+    :high(half) => "\\u{(0xd800 + half).hex(4)}"
+    :low(half) => "\\u{(0xdc00 + half).hex(4).upper_ascii()}"
+    :pair(high, low) => Piece.high(high).json() + Piece.low(low).json()
+    :escaped_mark => `\ufffd`
+    :mark => "\u{FFFD}"
+    :accent => "é"
+    :backslash => `\\udce9`  // This only looks like an escape.
+  }
+}
+
+fn is_whole(pieces: [Piece]) -> Bool {
+  match pieces {
+    [] => true
+    [:high(_), :low(_), ..] => is_whole(pieces[2..])
+    [:pair(_, _) | :accent | :backslash, ..] => is_whole(pieces[1..])
+    else => false
+  }
+}
+
+// Where the text goes, in place of the question mark.
+table Place         | settings: Str             | matters: Bool {
+  value             | `{"data": "a?"}`          | true
+  name              | `{"a?": 1}`               | true
+  group             | `{"a?": {"b": 1}}`        | true
+  empty_group       | `{"a?": {}}`              | true
+  item              | `{"data": [1, ["a?"]]}`   | true
+  name_in_list      | `{"data": [{"a?": 1}]}`   | true
+  seed              | `{"log": {"seed": "a?"}}` | true
+  renamed_seed      | `{"log": {"rand": "a?"}}` | true
+  renamed_value     | `{"log": {"data": "a?"}}` | true
+  old_name          | `{"old?": 1}`             | true
+  new_name          | `{"former": 1}`           | true
+  ignored_value     | `{"log": {"dir": "a?"}}`  | false
+  ignored_name      | `{"log": {"a?": 1}}`      | false
+  ignored_by_rename | `{"folder?": "a?"}`       | false
+  group_of_ignored  | `{"host?": {}}`           | false
+}
+
+const plan_members = `"seed": "log.seed", "ignore": ["log", "host?.rack"], "renamed": {`
+  + `"log.rand": "log.seed", "log.data": "data", "old?": "data", "former": "new?",`
+  + ` "folder?": "log.dir"}`
+
+test "a run or a default is refused just if text that tells trials apart is damaged" (
+  pieces: Pieces,
+) with scenarios {
+  text = pieces.map(piece => piece.json()).join("")
+  for place in Place.all {
+    for (recorded, defaults, owner) in [
+      (place.settings, `{}`, "runs.json: run a"),
+      (`{}`, place.settings, "study.json: defaults[0]"),
+    ] {
+      run = record("a?", "2026-02-01", recorded, metric: "loss?")
+      plan = `{"defaults": [{"since": "2026-01-01", "settings": `
+        + defaults
+        + `}], `
+        + plan_members
+        + `}`
+      output = remodeled([run.replace("?", text)], plan.replace("?", text))
+      if place.matters and not is_whole(pieces) {
+        expect output.ended.exit_code == 2 and output.imported is none
+        expect output.ended.stderr.starts_with("remodel: {owner}")
+        expect output.ended.stderr.ends_with("{has_damage}\n")
+      } else {
+        expect output.ended.exit_code == 0
+      }
+    }
+  }
+}
