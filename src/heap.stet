@@ -1,8 +1,8 @@
 // Gathers runs from the files and folders that the user named.
 import io
 import json
-import ./renames { Renames }
 import ./runs { Run }
+import ./study { Study }
 
 pub data Heap {
   runs: List<Frozen<Run>>,  // Sorted by id, and each id is there once.
@@ -23,7 +23,7 @@ pub fn problem_in(file: Path, error: json.Error) -> Text {
 data Export { file: Text, run: Frozen<Run> }
 
 type Loader {
-  renamed: Renames,
+  study: Study,
   by_id: Map<Text, Export> = Map(),
   exported_twice: Set<Text> = Set(),
   skipped_files: List<Text> = [],
@@ -33,10 +33,10 @@ type Loader {
   claim every id, export in @by_id { export.run.id == id }
 
 // The study's file is passed over, so it may be kept among the runs.
-pub fn load(inputs: [Path], study_file: Path?, renamed: Renames) -> Heap {
+pub fn load(inputs: [Path], study_file: Path?, study: Study) -> Heap {
   claim if succeeds { result.runs.all_distinct(run => run.id) }
 
-  var loader = Loader { renamed }
+  var loader = Loader { study }
   for input in inputs {
     loader.add_input(input, study_file) catch e { loader.problems.push("{e.unquoted()}") }
   }
@@ -66,7 +66,7 @@ fn Loader.add_input(edit self, input: Path, study_file: Path?) {
 fn is_hidden(below: Str) -> Bool { below.split('/').any(name => name.starts_with(".")) }
 
 fn Loader.add_file(edit self, path: Path, study_file: Path?) {
-  if study_file is some(study) and io.is_same_file(path, study) { return }
+  if study_file is some(file) and io.is_same_file(path, file) { return }
   found = runs.parse(io.read(path)) catch json.Error(e) {
     return @problems.push(problem_in(path, e))
   }
@@ -76,9 +76,9 @@ fn Loader.add_file(edit self, path: Path, study_file: Path?) {
 
 // Renaming comes first, so that two exports of one run needn't use the same names.
 fn Loader.add_renamed(edit self, file: Text, take run: Run) {
-  @old_names.extend(@renamed.old_names_in(run.settings))
-  settings = @renamed.apply(take run.settings) catch e {
-    return @problems.push("{file}: run {run.id}: {e.reason()}")
+  @old_names.extend(@study.renamed.old_names_in(run.settings))
+  settings = @study.accept(take run.settings) catch e {
+    return @problems.push("{file}: run {run.id}: {e.reason}")
   }
 
   @add(Export { file, run: Frozen.of(Run { ..run, settings }) })

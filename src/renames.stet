@@ -33,7 +33,7 @@ pub fn Renames.read(node: json.Node) -> Renames {
   Renames { new_names }
 }
 
-fn Renames.latest(self, name: Str) -> Str { @new_names.get(name) else name }
+pub fn Renames.latest(self, name: Str) -> Str { @new_names.get(name) else name }
 
 pub fn Renames.old_names_in(self, recorded: Settings) -> List<Text> {
   @new_names.keys().filter(name => recorded.values.has(name))

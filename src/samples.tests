@@ -33,5 +33,5 @@ pub fn load(source: Str, plan: Study) -> Heap {
   if source == "[]" { return Heap { runs: [] } }
   var disk = FakeDisk.new()
   disk.files["runs"] = copy source.bytes
-  with Fs, Disk, FileInfo, FileControl = take disk { heap.load(["runs"], none, plan.renamed) }
+  with Fs, Disk, FileInfo, FileControl = take disk { heap.load(["runs"], none, plan) }
 }

@@ -1,6 +1,7 @@
 // What the records don't say: the defaults over time, and which settings mean nothing.
 import json
 import system
+import ./damage { is_damaged }
 import ./dates
 import ./renames { Renames }
 import ./settings { Settings, Value, is_nested, is_within }
@@ -34,13 +35,13 @@ pub fn parse(source: [u8]) -> Study {
     ignored: read_names(document.at("ignore")),
     split_by: read_names(document.at("split_by")),
     linked: document.at("linked").opt_list(f: read_names) else [],
-    defaults: read_defaults(document.at("defaults"), renamed),
     renamed,
   }
 
+  defaults = read_defaults(document.at("defaults"), study)
   study.check_meaningful(study.split_by, document.at("split_by"))
   listed = document.at("sweeps").opt_list(f: node => sweeps.read(node, study)) else []
-  Study { ..study, sweeps: listed }
+  Study { ..study, defaults, sweeps: listed }
 }
 
 pub fn Study.check_meaningful(self, names: [Text], node: json.Node) {
@@ -53,7 +54,7 @@ pub fn read_names(node: json.Node) -> List<Text> {
   node.opt_list(f: name => name.text(min: 1)) else []
 }
 
-fn read_defaults(node: json.Node, renamed: Renames) -> List<Defaults> {
+fn read_defaults(node: json.Node, study: Study) -> List<Defaults> {
   if not node.has_value() { return [] }
   var changes = List<Defaults>()
   for item in node.items() {
@@ -64,15 +65,39 @@ fn read_defaults(node: json.Node, renamed: Renames) -> List<Defaults> {
     }
 
     given = Settings.read(item.at("settings"))
-    settings = renamed.apply(given) catch e {
-      reason = system.unquoted_line(e.reason())
-      fail json.Error { ..item.at("settings").error("has a conflict"), reason }
+    settings = study.accept(given) catch e {
+      reason = system.unquoted_line(e.reason)
+      fail json.Error { ..item.at("settings").error("is refused"), reason }
     }
 
-    changes.push(Defaults { since, settings, old_names: renamed.old_names_in(given) })
+    changes.push(Defaults { since, settings, old_names: study.renamed.old_names_in(given) })
   }
 
   changes
+}
+
+pub data BadSettings { reason: Text }
+
+// Checks the settings of a run or of a set of defaults, and gives them their new names.
+pub fn Study.accept(self, take given: Settings) -> Settings {
+  // No damaged text is left to tell one condition or seed from another.
+  claim if succeeds {
+    every name, value in result.values {
+      if name == @seed or @meaningful_value(result, name) is not none {
+        not is_damaged(name) and not is_damaged(value.json)
+      }
+    }
+  }
+
+  for name, value in given.values {
+    latest = @renamed.latest(name)
+    has_damage = is_damaged(name) or is_damaged(latest) or is_damaged(value.json)
+    if has_damage and @matters(latest, value) {
+      fail BadSettings { reason: "{name} has damaged text (half of a surrogate pair, or U+FFFD)" }
+    }
+  }
+
+  @renamed.apply(given) catch e { fail BadSettings { reason: e.reason() } }
 }
 
 spec fn Study.cares_about(self, name: Text) -> Bool {
@@ -105,6 +130,10 @@ pub fn Study.meaningful_part(self, all: Settings) -> Settings {
 
 pub fn Study.is_meaningful_as(self, name: Str, value: Value) -> Bool {
   @is_meaningful(name) and not (value.is_empty_group() and @ignores_part_of(name))
+}
+
+pub fn Study.matters(self, name: Str, value: Value) -> Bool {
+  name == @seed or @is_meaningful_as(name, value)
 }
 
 fn Study.ignores_part_of(self, group: Str) -> Bool {

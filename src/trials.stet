@@ -172,8 +172,8 @@ fn find_kept_defaults(legs: [Leg], by_run: [Settings], study: Study) -> List<Kep
     if leg.window.is_empty() { continue }
     as_if_fresh = recorded.filled_from(study.defaults_at(leg.run.started)).without_filled_groups()
     for name, newer in as_if_fresh.values {
-      if recorded.values.get(name) == newer or not matters(name, newer, study) { continue }
-      kept: Value? = if by_run[at].values.get(name) is some(value) and matters(name, value, study) {
+      if recorded.values.get(name) == newer or not study.matters(name, newer) { continue }
+      kept: Value? = if by_run[at].values.get(name) is some(value) and study.matters(name, value) {
         value
       } else {
         none
@@ -186,10 +186,6 @@ fn find_kept_defaults(legs: [Leg], by_run: [Settings], study: Study) -> List<Kep
   }
 
   found
-}
-
-fn matters(name: Str, value: Value, study: Study) -> Bool {
-  name == study.seed or study.is_meaningful_as(name, value)
 }
 
 fn find_seeds(chain: Chain, by_run: [Settings], last_step: Int, study: Study) -> List<Value> {
