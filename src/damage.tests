@@ -1,6 +1,6 @@
 // These tests run the real main on a simulated machine.
 import server/scenarios
-import ./commands { record, refusal, remodeled, success }
+import ./commands { only_run, record, refusal, remodeled, success }
 
 const has_damage = "has damaged text (half of a surrogate pair, or U+FFFD)"
 
@@ -107,4 +107,17 @@ test "a run or a default is refused just if text that tells trials apart is dama
       }
     }
   }
+}
+
+test "two names that damage has made the same are refused by their setting" with scenarios {
+  given = `{"weights": {"caf\udce9": 1, "caf\udce8": 2}}`
+  repeat = "has a duplicate key in an object"
+  problem = "weights.caf\u{FFFD} {has_damage}"
+  expect remodeled(only_run(given), `{}`)
+    == refusal("runs.json: {repeat}\nremodel: runs.json: run a: {problem}")
+  expect remodeled(
+    only_run(`{}`),
+    `{"defaults": [{"since": "2026-01-01", "settings": ` + given + `}]}`,
+  ) == refusal("study.json: {repeat}\nremodel: study.json: defaults[0].settings: {problem}")
+  expect remodeled(only_run(given), `{"ignore": ["weights"]}`) == refusal("runs.json: {repeat}")
 }

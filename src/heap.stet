@@ -1,6 +1,7 @@
 // Gathers runs from the files and folders that the user named.
 import io
 import json
+import ./damage
 import ./runs { Run }
 import ./study { Study }
 
@@ -67,8 +68,11 @@ fn is_hidden(below: Str) -> Bool { below.split('/').any(name => name.starts_with
 
 fn Loader.add_file(edit self, path: Path, study_file: Path?) {
   if study_file is some(file) and io.is_same_file(path, file) { return }
-  found = runs.parse(io.read(path)) catch json.Error(e) {
-    return @problems.push(problem_in(path, e))
+  source = io.read(path)
+  found = runs.parse(source) catch e {
+    @problems.push(problem_in(path, e))
+    readable = damage.without_repeated_names(source, e) else return
+    runs.parse(readable) catch _ { return }
   }
 
   for run in take found { @add_renamed(path.text(), run) }

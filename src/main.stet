@@ -2,6 +2,7 @@
 import cli
 import io
 import printf
+import ./damage
 import ./heap { BadInput }
 import ./remodel
 import ./report
@@ -31,7 +32,14 @@ table Exit     | code: u8 {
 fn load_study(file: Path?) -> Study {
   path = file else return Study {}
   source = io.read(path)
-  study.parse(source) catch e { fail BadInput { problems: [heap.problem_in(path, e)] } }
+  study.parse(source) catch e {
+    var problems: List<Text> = [heap.problem_in(path, e)]
+    if damage.without_repeated_names(source, e) is some(readable) {
+      _ = study.parse(readable) catch other { problems.push(heap.problem_in(path, other)) }
+    }
+
+    fail BadInput { problems }
+  }
 }
 
 // An import among the runs could replace one, and would be read as a run next time.
