@@ -2,6 +2,7 @@
 import server/scenarios {
   CommandResult, check_all_or_nothing, read_file, read_file_bytes, run_command, write_file,
 }
+import ./commands
 
 const first = `{"id": "a", "started": "2026-03-01", "settings": {"seed": 1, "grid": {"n": 4}},`
   + ` "measurements": [{"step": 1, "loss": 0.5}, {"step": 2, "loss": NaN}]}`
@@ -288,5 +289,44 @@ test "two runs with one id in one file are refused" with scenarios {
   with_tool(() => {
     write_file("both", "[{first}, {second.replace(`"b"`, `"a"`)}]")
     expect run_command("both -o out") == refusal("both: a different run a is in both")
+  })
+}
+
+test "a second study is refused" with scenarios {
+  heap = [
+    commands.record("a", "2026-02-01", `{"host": "x", "seed": 1}`),
+    commands.record("b", "2026-02-01", `{"host": "y", "seed": 1}`),
+  ]
+  with_tool(() => {
+    write_file("runs.json", "[{heap.join(", ")}]")
+    write_file("study.json", `{"ignore": ["host"]}`)
+    write_file("sweeps.json", `{"sweeps": [{"name": "base", "around": "a"}]}`)
+    ended = run_command("runs.json --study study.json --study sweeps.json --out import.json")
+    expect ended.exit_code == 2
+      and ended.stdout == ""
+      and ended.stderr.contains("--study was given twice")
+    expect read_file("import.json") is none
+  })
+}
+
+test "no option may be given twice, in any spelling" with scenarios {
+  with_tool(() => {
+    write_file("study", `{}`)
+    for (name, others, spellings) in [
+      ("--study", "-o out", "--study study|--study=study|-s study|-sstudy"),
+      ("--out", "", "--out out|--out=other|-o out|-oother"),
+      ("--list-missing", "-o out", "--list-missing 1|--list-missing=50"),
+    ] {
+      for earlier in spellings.split('|') {
+        for later in spellings.split('|') {
+          ended = run_command("{earlier} runs {others} {later}")
+          expect ended.exit_code == 2 and ended.stdout == ""
+          expect ended.stderr.contains("{name} was given twice")
+          expect read_file("out") is none and read_file("other") is none
+        }
+      }
+    }
+
+    expect run_command("runs/a.json -o out runs/more runs").exit_code == 0
   })
 }
