@@ -87,7 +87,7 @@ fn complain(message: Str) {
 }
 
 fn main() -> u8 {
-  options = cli.read<Options>("remodel") catch e { return cli.report(e) }
+  options = cli.read<Options>("remodel", reject_repeats: true) catch e { return cli.report(e) }
   exit = run(options) catch e {
     match e {
       BadInput(bad) => for problem in bad.problems { complain(problem) }
