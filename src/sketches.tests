@@ -9,6 +9,7 @@ pub type Metric = loss | speed
 pub table Level | json: Str | respelled: Str {
   one           | `1`       | `1.0`
   two           | `2`       | `20e-1`
+  tenth         | `0.1`     | `0.10000000000000001`
   quoted_one    | `"1"`     | `"\u0031"`
   null          | `null`    | `null`
 }

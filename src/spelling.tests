@@ -1,5 +1,9 @@
+import printf
+import random
 import server/scenarios
 import ./commands { record, remodeled, success }
+import ./seeds
+import ./settings { Value }
 
 test "a rerun is a duplicate though its floats have 17 digits" with scenarios {
   rest = `"betas": [0.90000000000000002, 0.98999999999999999], "seed": 1}`
@@ -70,3 +74,71 @@ test "whole numbers, longer numbers and close floats stay apart" with scenarios 
 
     """)
 }
+
+// Each way that C can write the float has one spelling, which is no longer and is no other float's.
+fn check_float(float: F64) {
+  if not float.is_finite() or float == float.floor() { return }
+  spelled = normalize(printf.format_double(float, 'e', 16))
+  expect spelled.to_float() == float
+  for digit_count in 1..=17 {
+    written = printf.format_double(float, 'g', digit_count)
+    if written.to_float() != float { continue }
+    expect normalize(written) == spelled
+    expect spelled.size <= json.normalize(written).size
+    quoted = json.quote(written)
+    expect normalize("[{written}, {quoted}, \{{quoted}: {written}}]")
+      == "[{spelled},{quoted},\{{quoted}:{spelled}}]"
+    expect seeds.identify(Value { json: quoted }) == Value { json: spelled }
+  }
+}
+
+test "a float that isn't whole has one spelling, however it's written" (
+  seed: u64,
+  brief: i16,
+  exponent: u8,
+) {
+  var rng = random.new(seed)
+  check_float(F64.from_bits(rng.next()))
+  check_float(rng.float() * F64(10.pow(rng.below(17))))
+  check_float("{brief}e-{exponent}".to_float() else panic("it's a number"))
+}
+
+// The gap between floats changes at each of these.
+test "so has each power of two, and the floats beside it" {
+  var power = F64(1 << 52)
+  while power > 0.0 {
+    for bits in power.bits() - 1..=power.bits() + 1 { check_float(F64.from_bits(bits)) }
+    power /= 2.0
+  }
+}
+
+test "a fraction may stand for a float that's whole, or for the smallest one" {
+  (written, spelled) = each(
+    ("0.99999999999999999", "1"),
+    ("-9007199254740993.5", "-9007199254740994"),
+    ("9999999999999999.5", "10000000000000000"),
+    ("3e-324", "5e-324"),
+  )
+  expect normalize(written) == spelled
+}
+
+test "zeros at either end aren't significant digits" {
+  expect normalize("0.0000100000000000000010000") == "0.00001"
+}
+
+test "a number isn't rounded if it's whole, has 18 digits or would become 0" {
+  number = each(
+    "9007199254740993",
+    "1.0000000000000001e+30",
+    "1.5e+999",
+    "0.100000000000000001",
+    "1.00000000000000001e-7",
+    "12345678901234567.5",
+    "2e-324",
+    "-1.5e-400",
+    "1e-99999999999999999999",
+  )
+  expect normalize(number) == number
+}
+
+expect normalize("9007199254740993.0") == "9007199254740993"
