@@ -15,13 +15,15 @@
 9. Two conditions of a sweep differ only in settings that it names.
 10. Sweeps never change which trials are repeats or duplicates, and every condition is in some experiment.
 11. It makes no difference to the import whether a run used a setting's old name or its new one.
+12. A float that isn't whole is the same setting, whether it's written briefly or with 17 digits.
 
 ## Other rules
 - The runs and the import are JSON of our own design, which README.md describes. Neither has been tried against the lab's tools.
-- Settings compare by exact value: 0.001 and 1e-3 are the same, while 1 and "1" differ, and so do null and unset. A bare NaN or Infinity is read as that word in quotes.
+- Settings compare by value: 0.001 and 1e-3 are the same, while 1 and "1" differ, and so do null and unset. A bare NaN or Infinity is read as that word in quotes.
 - Where damaged text isn't refused, half of a surrogate pair is read as U+FFFD. So ids, names of measurements or names in `ignore` that differ only there are the same.
 - A meaningful setting or the seed is refused if the name that it's recorded under is damaged, or the name that `renamed` gives it. Renaming can't mend a name, as two different ones may have been read alike.
 - A number in a setting is written in one way, so 1.0 becomes 1. A whole number that's too long for a float, such as a 128-bit seed, keeps its digits.
+- Zeros at either end of a number aren't significant digits. A fraction whose nearest float is whole is that whole number, so 0.99999999999999999 is 1.
 - Only for a seed is a number in quotes the same as the number, so "007" and "7.0" are 7, and "1e+05" is 100000. An exponent needs its sign, as "12e34" may be a hash.
 - A name that's both a setting and a group, as with `n` and `n.iter`, gets a warning if one record or one set of defaults has both, or if a run of a trial has both once its gaps are filled.
 - An empty group, `{}`, differs from an unset one, unless the seed or an ignored setting belongs in it. `"n": {}` overrides a default or inherited `"n": 50`, unless the group already has a member, or gets one along with the 50.

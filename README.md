@@ -52,6 +52,7 @@ A file has one of these, or a list of them.
 - Leave out `resumed_from` for a fresh start. This trial has r1's values up to and including step 100, and r2's after it. If it has no value after step 100, r2's settings and seed don't count.
 - Nested settings get dotted names, such as `grid.size`.
 - Only `null` and `false` stand in for a group. Either one and a group of its name replace each other, so `"schedule": null` takes no default or inherited `schedule.decay`. Any other plain value is a separate setting, as `n` is from `n.iter`. So `"schedule": "none"` or `0` doesn't turn the group off, and still takes `schedule.decay`, with a warning. And `"n": false` hides `n.iter`, even if you meant two settings.
+- In a setting, a number that isn't whole and has at most 17 significant digits stands for its nearest 64-bit float, so `0.10000000000000001` is `0.1`. The report and the import write it with the fewest digits that give that float. This goes for runs, defaults and a sweep's `values`, also inside lists, and for a seed in quotes. Whole numbers, longer numbers and those that a float would turn into 0 compare exactly. Different floats stay apart, however close.
 - A run or a set of defaults is refused if a meaningful setting or the seed has damaged text anywhere in its name or value. That's half of a surrogate pair, as in `"caf\udce9"`, or U+FFFD, which stands for lost text. Whole pairs are fine, and so is damage anywhere else, as in an ignored setting.
 - A step is a whole number. A value is a 64-bit float, which may be NaN or Infinity, or null if it wasn't measured.
 
