@@ -1,7 +1,10 @@
 // These tests run the real main on a simulated machine.
+import file_details
 import server/scenarios {
-  CommandResult, check_all_or_nothing, read_file, read_file_bytes, run_command, write_file,
+  CommandResult, check_all_or_nothing, main_host, read_file, read_file_bytes, run_command,
+  write_file,
 }
+import system
 import ./commands
 
 const first = `{"id": "a", "started": "2026-03-01", "settings": {"seed": 1, "grid": {"n": 4}},`
@@ -328,5 +331,24 @@ test "no option may be given twice, in any spelling" with scenarios {
     }
 
     expect run_command("runs/a.json -o out runs/more runs").exit_code == 0
+  })
+}
+
+fn make_link(target: Str, at: Str) {
+  main_host().edit_disk(disk => {
+    with Fs, Disk, FileInfo, FileControl = edit disk {
+      file_details.make_symlink(system.any_path(target), system.any_path(at)) catch e {
+        panic("{e}")
+      }
+    }
+  })
+}
+
+test "a link to a new file doesn't get the import in among the runs" with scenarios {
+  with_tool(() => {
+    make_link("runs/new.json", "latest")
+    ended = run_command("runs --out latest")
+    expect read_file("runs/new.json") is none
+    expect ended == refusal("--out latest is a link that leads to nothing")
   })
 }
