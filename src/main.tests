@@ -352,3 +352,37 @@ test "a link to a new file doesn't get the import in among the runs" with scenar
     expect ended == refusal("--out latest is a link that leads to nothing")
   })
 }
+
+table Target       | path: Str            | exit_code: Int {
+  new_run          | "runs/more/new.json" | 2
+  new_file         | "new.json"           | 2
+  in_new_folder    | "new/new.json"       | 2
+  below_a_file     | "empty/new.json"     | 2
+  circle           | "links/0"            | 2
+  run              | "runs/a.json"        | 2
+  empty_among_runs | "runs/empty"         | 2
+  empty            | "empty"              | 0
+  earlier_import   | "earlier"            | 0
+}
+
+fn all_files() -> Map<Text, List<u8>> { main_host().edit_disk(disk => disk.files) }
+
+test "links only lead the import to an empty file or an import that's outside the inputs"
+    with scenarios {
+  (target, link_count, top) = (each(Target.all), each(1..=3), each("..", "/here"))
+  with_tool(() => {
+    for name in ["empty", "runs/empty", "links/notes"] { write_file(name, "") }
+    write_file("earlier", `{"experiments":[]}`)
+    for at in 1..link_count { make_link("{at}", "links/{at - 1}") }
+    make_link("{top}/{target.path}", "links/{link_count - 1}")
+
+    before = all_files()
+    ended = run_command("runs --out links/0")
+    expect ended.exit_code == target.exit_code
+    if target.exit_code == 0 {
+      expect (read_file(target.path) else "").contains(`"loss":[[1,0.5],[2,0.25]]`)
+    } else {
+      expect ended.stderr.contains("--out") and all_files() == before
+    }
+  })
+}

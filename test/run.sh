@@ -26,3 +26,14 @@ code=0
 "$PROGRAM" runs --out outside.json 2> errors || code=$?
 test "$code" = 2
 cmp original outside.json
+
+# A link that leads to nothing is refused, wherever it points.
+for target in runs/new.json "$PWD/new.json" new/new.json original/new.json latest; do
+  ln -sfn "$target" next
+  ln -sfn next latest
+  code=0
+  "$PROGRAM" "$example/runs" --out latest 2> errors || code=$?
+  test "$code" = 2
+  grep -q -e '--out latest is a link' errors
+  test ! -e latest
+done
