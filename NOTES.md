@@ -16,6 +16,7 @@
 10. Sweeps never change which trials are repeats or duplicates, and every condition is in some experiment.
 11. It makes no difference to the import whether a run used a setting's old name or its new one.
 12. A float that isn't whole is the same setting, whether it's written briefly or with 17 digits.
+13. The import is never written inside an input folder.
 
 ## Other rules
 - The runs and the import are JSON of our own design, which README.md describes. Neither has been tried against the lab's tools.
@@ -62,4 +63,4 @@
 - A null, false or `{}` under an old name is renamed like any other value.
 - An old name in `seed`, `ignore`, `split_by`, `linked` or a sweep matches no renamed setting, and is warned of as any name that no run has. A new name in `renamed` never gets a warning.
 - In a folder, names that begin with a dot are passed over without a warning. Links to folders aren't followed, and a link to a .json file outside the folder is refused.
-- The import can't be an input, or be inside an input folder. It only replaces an empty file or an older import that still begins as it was written, and does so completely or not at all.
+- The import can't be an input. It only replaces an empty file or an older import that still begins as it was written, and does so completely or not at all.

@@ -25,7 +25,7 @@ That prints:
     Abandoned stretches:
       r1 step 200 (1 value): superseded by a resume from step 100
 
-`--out` only replaces an earlier import or an empty file. Any file that begins with `{"experiments":` is taken for an import. Name any number of files and folders, but no option twice. A folder is searched to any depth for .json files. `--study` is optional, and a first try without it shows which settings vary, and so which to ignore. Combinations that were never run are all counted, and the first 50 of each experiment are listed, or as many as `--list-missing N` says.
+`--out` only replaces an earlier import or an empty file. Any file that begins with `{"experiments":` is taken for an import. `--out` may be a link to one of those, outside the inputs, but a link that leads to nothing is refused. Name any number of files and folders, but no option twice. A folder is searched to any depth for .json files. `--study` is optional, and a first try without it shows which settings vary, and so which to ignore. Combinations that were never run are all counted, and the first 50 of each experiment are listed, or as many as `--list-missing N` says.
 
 A combination counts as run only if a trial ran it throughout, with the experiment's other settings. That trial may be in a sweep. If repeats started with it and then changed a setting, its line names them, as in `dt=1, g=1 (begun by b, e)`. An orphan is a resume whose history is missing or circular. Its settings can't be known, so a combination that it ran may still be listed. Whenever there's an orphan, every such list ends with `(an orphaned resume may have run some of these)`.
 

@@ -42,6 +42,18 @@ fn load_study(file: Path?) -> Study {
   }
 }
 
+// Saving would follow a link to a file that isn't there yet, which check_destination can't see.
+fn check_link(out: Path) {
+  if io.stat_no_follow(out)?.kind != :link { return }
+  target = io.stat(out) catch e {
+    fail BadInput { problems: ["--out {out.text()} is a link that can't be followed: {e.reason}"] }
+  }
+
+  if target is none {
+    fail BadInput { problems: ["--out {out.text()} is a link that leads to nothing"] }
+  }
+}
+
 // An import among the runs could replace one, and would be read as a run next time.
 fn check_destination(out: Path, input: Path) {
   if io.is_same_file(out, input) or io.is_within(out, input) {
@@ -62,6 +74,7 @@ fn run(options: Options) -> Exit {
   inputs = options.inputs.map(input => input.path())
   study_file = options.study?.path()
   out = options.out.path()
+  check_link(out)
   for input in inputs { check_destination(out, input) }
   if study_file is some(input) { check_destination(out, input) }
   check_replaceable(out)
