@@ -238,3 +238,30 @@ test "an old name gets a warning even if runs have its new one" with scenarios {
   expect remodeled(only_run(`{"rate": 1, "seed": 1}`), twice_renamed).ended.stdout
     .ends_with("Warnings:\n  the study names alpha, but no run has that setting\n")
 }
+
+test "two names of the seed agree though one has it in quotes" with scenarios {
+  heap = [
+    record("a", "2026-02-01", `{"random_seed": "7", "seed": 7}`),
+    record("b", "2026-02-01", `{}`),
+  ]
+  plan = with_defaults(`{"random_seed": 8, "seed": "008"}`, `{"random_seed": "seed"}`)
+  output = remodeled(heap, plan)
+  expect output.ended == success("""
+    2 runs became 1 experiment, 1 condition and 2 trials.
+
+    Experiment: all runs
+      Conditions:
+        the only condition: 2 repeats (a, b)
+      Every combination was run.
+
+    """)
+  imported = output.imported else ""
+  expect imported.contains(`"id":"a","seeds":[7]`) and imported.contains(`"id":"b","seeds":[8]`)
+}
+
+test "two names of any other setting differ if one has it in quotes" with scenarios {
+  heap = only_run(`{"batch_size": "7", "batch": 7, "seed": 1}`)
+  expect remodeled(heap, `{"renamed": {"batch_size": "batch"}}`) == refusal(
+    "runs.json: run a: batch_size and batch have different values, but renamed makes them one setting"
+  )
+}
