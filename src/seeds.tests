@@ -1,3 +1,6 @@
+import server/scenarios
+import ./commands { only_run, remodeled }
+
 fn identified(written: Str) -> Text? {
   (try identify(Value { json: spelling.normalize(written) })).json
 }
@@ -50,4 +53,54 @@ expect identified(`"-0"`) == "0"
 
 test "a placeholder is no seed" {
   expect identified(each(`null`, `""`, `"NaN"`, `{}`, `[]`)) is none
+}
+
+// Spellings with one letter are one seed. Those with none are unknown.
+table Spelling  | json: Str               | seed: Str? {
+  bare          | `7`                     | "a"
+  quoted        | `"7"`                   | "a"
+  padded        | `"007.0"`               | "a"
+  other         | `"8"`                   | "b"
+  fraction      | `0.1`                   | "c"
+  long_fraction | `"0.10000000000000001"` | "c"
+  list          | `[7]`                   | "d"
+  quoted_list   | `"[7]"`                 | "e"
+  null          | `null`                  | none
+  word          | `"None"`                | none
+}
+
+test "wherever two seeds are compared, their spelling makes no difference" with scenarios {
+  (a, b) = (each(Spelling.all), each(Spelling.all))
+  are_one = a == b or (a.seed is not none and a.seed == b.seed)
+  exit_code = if are_one { 0 } else { 2 }
+  earlier = json.object().raw("rand", a.json).finish()
+  later = json.object().raw("rng.seed", b.json).finish()
+  both = json.object().raw("rand", a.json).raw("rng.seed", b.json).finish()
+
+  expect remodeled(only_run(both), plan([])).ended.exit_code == exit_code
+  expect remodeled(only_run(`{}`), plan([both])).ended.exit_code == exit_code
+  expect remodeled(only_run(earlier) + only_run(later), plan([])).ended.exit_code == exit_code
+
+  resume = `{"id": "b", "started": "2026-03-01", "resumed_from": {"run": "a", "step": 2},`
+    + ` "settings": {}, "measurements": [{"step": 3, "loss": 1}]}`
+  report = remodeled(only_run(`{}`) + [resume], plan([earlier, later])).ended.stdout
+  expect report.contains("b inherits rng.seed={a.json}, but the default had become {b.json}")
+    != are_one
+
+  // In this study, a setting that's called seed is like any other.
+  ordinary = json.object().raw("old", a.json).raw("seed", b.json).finish()
+  expect remodeled(only_run(ordinary), plan([])).ended.exit_code == if a == b { 0 } else { 2 }
+}
+
+// The defaults are from February, and then from March.
+fn plan(defaults: [Text]) -> Text {
+  dated = List.filled_by(defaults.size, at => {
+    json.object().put("since", "2026-0{at + 2}-01").raw("settings", defaults[at]).finish()
+  })
+
+  json.object()
+    .put("seed", "rng.seed")
+    .raw("renamed", `{"rand": "rng.seed", "old": "seed"}`)
+    .raw_list("defaults", dated)
+    .finish()
 }
