@@ -28,7 +28,7 @@
 - Only for a seed is a number in quotes the same as the number, so "007" and "7.0" are 7, and "1e+05" is 100000. An exponent needs its sign, as "12e34" may be a hash.
 - A name that's both a setting and a group, as with `n` and `n.iter`, gets a warning if one record or one set of defaults has both, or if a run of a trial has both once its gaps are filled.
 - An empty group, `{}`, differs from an unset one, unless the seed or an ignored setting belongs in it. `"n": {}` overrides a default or inherited `"n": 50`, unless the group already has a member, or gets one along with the 50.
-- A resume takes a setting that it doesn't record from its parent, and not from the defaults of its own day. There's a warning if a default had changed in between.
+- A resume takes a setting that it doesn't record from its parent, and not from the defaults of its own day. There's a warning if a default had changed in between. Another spelling of the same known seed is no change.
 - A resume that replaces null or false with a group takes that group's other defaults from its own day.
 - A date alone means its start, and a date or a time with no offset is in UTC.
 - A resume that changes a meaningful setting, and leads to a value, makes a condition of its own, such as "dt=1 then 2 after step 100". So does one that gets a default for a setting that its parent didn't have. To treat an extended run as a repeat, ignore the setting that holds its length.
@@ -48,7 +48,7 @@
 - "Never run" lists and counts mixes that can't exist, such as `schedule=null, schedule.decay=0.5`, unless the study links `schedule`.
 - A run with no measurements still passes its settings on to its resumes, and gets a warning.
 - If one run logs a measurement twice at a step, the later row wins, with a warning.
-- A run that was exported twice is used once, with a warning, even if one copy has a setting's old name and the other its new one. Two different runs with one id are refused.
+- A run that was exported twice is used once, with a warning, even if one copy has a setting's old name and the other its new one, or they spell one known seed differently. Two different runs with one id are refused.
 - An unknown member in a run or in the study is refused, as it may be a typo. So are two sets of defaults with one date.
 - A setting that's in several of the study's `linked` lists belongs to the first.
 - A sweep's baseline is a trial, so `around` can't name a run that was resumed, an orphan or a run with no measurements.
@@ -58,7 +58,7 @@
 - A sweep may be called "other runs", or have a name that `split_by` could give, so long as no such experiment is left over.
 - A sweep's `repeats` and `until` may be written as 3.0, and `until` may be 0 or negative, like any step. An optional member that's null is left out.
 - "Begun by" looks through the whole heap only in a sweep. In any experiment, a combination that has a change was begun by nobody.
-- A run or a set of defaults may have several names of one renamed setting if their values are the same. If they differ it's refused, even if one is null, or the setting is the seed or is ignored.
+- A run or a set of defaults may have several names of one renamed setting if their values are the same, or give the same known seed. Any other pair is refused, even if one is null or the setting is ignored. So are two spellings of an unknown seed, such as null and "None".
 - Settings are renamed before anything else, so groups go by the new names. Once `opt.eps` is `epsilon`, `"opt": null` doesn't hide its default, `"ignore": ["opt"]` doesn't cover it, and no `"opt": {}` is left in its place.
 - A null, false or `{}` under an old name is renamed like any other value.
 - An old name in `seed`, `ignore`, `split_by`, `linked` or a sweep matches no renamed setting, and is warned of as any name that no run has. A new name in `renamed` never gets a warning.

@@ -81,7 +81,7 @@ With `renamed`, runs and `defaults` may use either name. The rest of the study u
 - Values and the names of measurements stay as they are.
 - For a setting that was renamed twice, give both old names the latest one, as in `{"alpha": "lr", "learning_rate": "lr"}`. A new name that's also an old one is refused, and so is a name that's empty or isn't text.
 - An old name that no run or default has gets a warning.
-- A run or a set of defaults that has two names of one setting is refused if their values differ.
+- A run or a set of defaults that has two names of one setting is refused if their values differ. Two names of the study's seed agree if they give the same known seed, however it's spelled, as `"7"` and `7` do.
 
 ## Sweeps
 `split_by` can't separate sweeps that share a baseline, so list them in the study. [example/sweeps.json](example/sweeps.json) has two:
@@ -170,7 +170,7 @@ For each rule, this is the part that's proved, and the part that's only tested.
 
 - **Renaming.**
   - Proved: a renamed record has exactly its values under their new names, whichever names it used. Renaming fails only if two names of one setting have different values, and changes nothing if the study renames nothing.
-  - Only tested: that every run and every set of defaults is renamed, so that the import is the same with either name.
+  - Only tested: that every run and every set of defaults is renamed, so that the import is the same with either name. Also that two names of one known seed get one spelling first, and so agree.
 - **Chains.**
   - Proved: each trial follows its runs' own `resumed_from`, from a fresh start to a run that nothing resumed. A run is only called an orphan if it doesn't lead back to a fresh start.
 - **Stitching.**

@@ -4,6 +4,7 @@ import json
 import ./damage
 import ./runs { Run }
 import ./study { Study }
+import ./seeds
 
 pub data Heap {
   runs: List<Frozen<Run>>,  // Sorted by id, and each id is there once.
@@ -78,13 +79,14 @@ fn Loader.add_file(edit self, path: Path, study_file: Path?) {
   for run in take found { @add_renamed(path.text(), run) }
 }
 
-// Renaming comes first, so that two exports of one run needn't use the same names.
+// Two exports of one run needn't use the same names, or spell the seed in the same way.
 fn Loader.add_renamed(edit self, file: Text, take run: Run) {
   @old_names.extend(@study.renamed.old_names_in(run.settings))
-  settings = @study.accept(take run.settings) catch e {
+  var settings = @study.accept(take run.settings) catch e {
     return @problems.push("{file}: run {run.id}: {e.reason}")
   }
 
+  if edit settings.values.get(@study.seed) is some(seed) { seed = seeds.respell(seed) }
   @add(Export { file, run: Frozen.of(Run { ..run, settings }) })
 }
 

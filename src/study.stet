@@ -4,6 +4,7 @@ import system
 import ./damage { is_damaged }
 import ./dates
 import ./renames { Renames }
+import ./seeds
 import ./settings { Settings, Value, is_nested, is_within }
 import ./sweeps { Sweep }
 
@@ -89,7 +90,8 @@ pub fn Study.accept(self, take given: Settings) -> Settings {
     }
   }
 
-  for name, value in given.values {
+  respelled = @with_one_seed_spelling(given)
+  for name, value in respelled.values {
     latest = @renamed.latest(name)
     has_damage = is_damaged(name) or is_damaged(latest) or is_damaged(value.json)
     if has_damage and @matters(latest, value) {
@@ -97,7 +99,16 @@ pub fn Study.accept(self, take given: Settings) -> Settings {
     }
   }
 
-  @renamed.apply(given) catch e { fail BadSettings { reason: e.reason() } }
+  @renamed.apply(respelled) catch e { fail BadSettings { reason: e.reason() } }
+}
+
+// Makes the seed's names agree if they give one known seed. With only one name, it stays as it was
+// written, which is how a warning quotes a default.
+fn Study.with_one_seed_spelling(self, take given: Settings) -> Settings {
+  names = given.values.keys().filter(name => @renamed.latest(name) == @seed)
+  if names.size <= 1 { return given }
+  for name in names { given.values[name] = seeds.respell(given.values[name]) }
+  given
 }
 
 spec fn Study.cares_about(self, name: Text) -> Bool {

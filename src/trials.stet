@@ -179,7 +179,9 @@ fn find_kept_defaults(legs: [Leg], by_run: [Settings], study: Study) -> List<Kep
         none
       }
 
-      if kept != newer {
+      is_respelled =
+        name == study.seed and kept is some(seed) and seeds.respell(seed) == seeds.respell(newer)
+      if kept != newer and not is_respelled {
         found.push(KeptDefault { run: leg.run.id, name, kept, newer })
       }
     }
