@@ -1,7 +1,7 @@
 # Notes
 
 ## Open question
-- What if a run has two names of one renamed setting with different values, such as `"learning_rate": 0.1` and `"lr": 0.2`? The ticket doesn't say. Choosing one could make runs that differ repeats of one condition, so for now the run is refused, with exit code 2.
+- Should `renamed` be able to mend a damaged name, as in `{"caf\udce9": "cafe"}`? It would rename `"caf\udce8"` too, as the two are read alike, and could make runs that differ repeats. So for now rule 3 outranks rule 11, and a run that records such a name is refused.
 
 ## Rules that must always hold
 1. A trial never has two values for one measurement at one step.
@@ -22,13 +22,13 @@
 - The runs and the import are JSON of our own design, which README.md describes. Neither has been tried against the lab's tools.
 - Settings compare by value: 0.001 and 1e-3 are the same, while 1 and "1" differ, and so do null and unset. A bare NaN or Infinity is read as that word in quotes.
 - Where damaged text isn't refused, half of a surrogate pair is read as U+FFFD. So ids, names of measurements or names in `ignore` that differ only there are the same.
-- A meaningful setting or the seed is refused if the name that it's recorded under is damaged, or the name that `renamed` gives it. Renaming can't mend a name, as two different ones may have been read alike.
+- A meaningful setting or the seed is refused if the name that it's recorded under is damaged, or the name that `renamed` gives it.
 - A number in a setting is written in one way, so 1.0 becomes 1. A whole number that's too long for a float, such as a 128-bit seed, keeps its digits.
 - Zeros at either end of a number aren't significant digits. A fraction whose nearest float is whole is that whole number, so 0.99999999999999999 is 1.
 - Only for a seed is a number in quotes the same as the number, so "007" and "7.0" are 7, and "1e+05" is 100000. An exponent needs its sign, as "12e34" may be a hash.
 - A name that's both a setting and a group, as with `n` and `n.iter`, gets a warning if one record or one set of defaults has both, or if a run of a trial has both once its gaps are filled.
 - An empty group, `{}`, differs from an unset one, unless the seed or an ignored setting belongs in it. `"n": {}` overrides a default or inherited `"n": 50`, unless the group already has a member, or gets one along with the 50.
-- A resume takes a setting that it doesn't record from its parent, and not from the defaults of its own day. There's a warning if a default had changed in between. Another spelling of the same known seed is no change.
+- A resume takes a setting that it doesn't record from its parent, and not from the defaults of its own day. There's a warning if a default had changed in between, unless an earlier run of its trial recorded that setting. Another spelling of the same known seed is no change.
 - A resume that replaces null or false with a group takes that group's other defaults from its own day.
 - A date alone means its start, and a date or a time with no offset is in UTC.
 - A resume that changes a meaningful setting, and leads to a value, makes a condition of its own, such as "dt=1 then 2 after step 100". So does one that gets a default for a setting that its parent didn't have. To treat an extended run as a repeat, ignore the setting that holds its length.

@@ -162,12 +162,15 @@ NaN and the infinities are written as the strings "NaN", "Infinity" and "-Infini
 ## What's proved, and what's tested
 The proofs cover the work between reading the input and writing the results. They don't rule out a panic. These jobs are only tested, so the rules below depend on their being right:
 
-- Reading the runs and the study, flattening nested settings, and telling whether two JSON values are the same.
+- Reading the runs and the study, flattening nested settings, and telling whether two JSON values are the same, which includes rounding to floats.
 - Splitting experiments, and discovering which settings were varied.
 - Writing the import, the report and its warnings, and protecting your files from `--out`.
 
 For each rule, this is the part that's proved, and the part that's only tested.
 
+- **Damaged text.**
+  - Proved: settings that pass the check have no U+FFFD in the name or value of a meaningful setting or the seed.
+  - Only tested: that every run and every set of defaults is checked, that half a pair is read as U+FFFD, and that no other text is refused.
 - **Renaming.**
   - Proved: a renamed record has exactly its values under their new names, whichever names it used. Renaming fails only if two names of one setting have different values, and changes nothing if the study renames nothing.
   - Only tested: that every run and every set of defaults is renamed, so that the import is the same with either name. Also that two names of one known seed get one spelling first, and so agree.
@@ -194,4 +197,4 @@ For each rule, this is the part that's proved, and the part that's only tested.
   - Proved: a combination that's listed as never run wasn't run by any of the experiment's conditions. Nor was it run, with the experiment's other settings, by any outside condition that was checked.
   - Only tested: that every outside condition that could have run it is checked. Also that no missing combination is overlooked, so "Every combination was run" isn't proved. Nor are the counts, "begun by" and the line about orphans.
 
-The tests generate heaps and studies, with nested, null, respelled and renamed settings, quoted seeds, missing and circular parents, `split_by`, `linked` and sweeps. They compare every member of the import with a slow model, and look for every logged value in the import or the printed report. They also save the import through simulated crashes, and run the built program on 720 runs, with and without sweeps and old names.
+The tests generate heaps and studies, with nested, null, respelled and renamed settings, quoted seeds, missing and circular parents, `split_by`, `linked` and sweeps. They compare every member of the import with a slow model, and look for every logged value in the import or the printed report. They also write floats of every size with up to 17 digits, give `--out` chains of links, save the import through simulated crashes, and run the built program on 720 runs, with and without sweeps and old names.

@@ -1,5 +1,7 @@
 # Reviews
 
+Nothing from the two reviews of 2027-01-08 is still open. The ticket at b4fb0df had the first one's bugs fixed, and changed the rules for damaged text, long floats and a second `--study`. It says that the second one's missing warning is right, and that the behavior stands on every other question.
+
 ## 2027-01-08, at b5f5469
 There are two small bugs. Neither loses data or gives a wrong import.
 
