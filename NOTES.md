@@ -1,8 +1,5 @@
 # Notes
 
-## Open question
-- Should `renamed` be able to mend a damaged name, as in `{"caf\udce9": "cafe"}`? It would rename `"caf\udce8"` too, as the two are read alike, and could make runs that differ repeats. So for now rule 3 outranks rule 11, and a run that records such a name is refused.
-
 ## Rules that must always hold
 1. A trial never has two values for one measurement at one step.
 2. After a checkpoint, a trial has the resumed run's values and none of its parent's. Up to the checkpoint, it has the parent's.
@@ -22,7 +19,7 @@
 - The runs and the import are JSON of our own design, which README.md describes. Neither has been tried against the lab's tools.
 - Settings compare by value: 0.001 and 1e-3 are the same, while 1 and "1" differ, and so do null and unset. A bare NaN or Infinity is read as that word in quotes.
 - Where damaged text isn't refused, half of a surrogate pair is read as U+FFFD. So ids, names of measurements or names in `ignore` that differ only there are the same.
-- A meaningful setting or the seed is refused if the name that it's recorded under is damaged, or the name that `renamed` gives it.
+- A meaningful setting or the seed is refused if the name that it's recorded under is damaged, or the name that `renamed` gives it. So `renamed` can't mend a damaged name, since two different ones are read alike.
 - A number in a setting is written in one way, so 1.0 becomes 1. A whole number that's too long for a float, such as a 128-bit seed, keeps its digits.
 - Zeros at either end of a number aren't significant digits. A fraction whose nearest float is whole is that whole number, so 0.99999999999999999 is 1.
 - Only for a seed is a number in quotes the same as the number, so "007" and "7.0" are 7, and "1e+05" is 100000. An exponent needs its sign, as "12e34" may be a hash.
