@@ -1,6 +1,7 @@
 // These tests run the real main on a simulated machine.
 import server/scenarios
-import ./commands { only_run, record, refusal, remodeled, success }
+import ./commands { refusal, remodeled, success }
+import ./exports { logged, only_run, record }
 
 const has_damage = "has damaged text (half of a surrogate pair, or U+FFFD)"
 
@@ -91,7 +92,7 @@ test "a run or a default is refused just if text that tells trials apart is dama
       (place.settings, `{}`, "runs.json: run a"),
       (`{}`, place.settings, "study.json: defaults[0]"),
     ] {
-      run = record("a?", "2026-02-01", recorded, metric: "loss?")
+      run = record("a?", "2026-02-01", recorded, logged([1, 2], "loss?"))
       plan = `{"defaults": [{"since": "2026-01-01", "settings": `
         + defaults
         + `}], `

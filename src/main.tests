@@ -1,11 +1,11 @@
 // These tests run the real main on a simulated machine.
 import file_details
 import server/scenarios {
-  CommandResult, check_all_or_nothing, main_host, read_file, read_file_bytes, run_command,
-  write_file,
+  check_all_or_nothing, main_host, read_file, read_file_bytes, run_command, write_file,
 }
 import system
-import ./commands
+import ./commands { output_of, refusal }
+import ./exports { record }
 
 const first = `{"id": "a", "started": "2026-03-01", "settings": {"seed": 1, "grid": {"n": 4}},`
   + ` "measurements": [{"step": 1, "loss": 0.5}, {"step": 2, "loss": NaN}]}`
@@ -23,10 +23,6 @@ fn with_tool(scene: fn()) {
 }
 
 fn imported() -> Text { read_file("out") else panic("there's no import") }
-
-fn refusal(message: Str) -> CommandResult {
-  CommandResult { exit_code: 2, stderr: "remodel: {message}\n" }
-}
 
 test "runs are read from a folder, which may hold the study and other files" with scenarios {
   with_tool(() => {
@@ -76,28 +72,27 @@ test "every bad file is named, and nothing is written" with scenarios {
     write_file("runs/c.json", first.replace("0.5", "0.6"))
     write_file("runs/d.json", first.replace("2026-03-01", "March"))
     write_file("runs/e.json", first.replace(`"loss": 0.5`, `"val/loss": []`))
-    expect run_command("runs gone -o out") == refusal("""
+    expect output_of("runs gone -o out") == refusal("""
       runs/c.json: a different run a is in runs/a.json
       remodel: runs/d.json: started: must be like 2026-03-01 or 2026-03-01T09:30:00Z
       remodel: runs/e.json: measurements[0].val/loss: must be a number
       remodel: gone: no such file or folder
       """)
-    expect read_file("out") is none
   })
 }
 
 test "a missing study or an empty heap is refused" with scenarios {
   with_tool(() => {
     write_file("empty", "[]")
-    expect run_command("empty -o out") == refusal("no runs were found")
-    expect run_command("runs -s gone -o out") == refusal("gone: no such file or folder")
+    expect output_of("empty -o out") == refusal("no runs were found")
+    expect output_of("runs -s gone -o out") == refusal("gone: no such file or folder")
   })
 }
 
 test "a bad study or command line is refused, and nothing is written" with scenarios {
   with_tool(() => {
     write_file("study", `{"ignore": ["host"], "ignore": []}`)
-    expect run_command("runs -s study -o out") == refusal("study: has a duplicate key in an object")
+    expect output_of("runs -s study -o out") == refusal("study: has a duplicate key in an object")
     expect run_command(each("-o out", "runs", "runs -o out --list-missing -1")).exit_code == 2
     expect read_file("out") is none
   })
@@ -105,8 +100,7 @@ test "a bad study or command line is refused, and nothing is written" with scena
 
 fn check_sweeps_refused(listed: Str, message: Str) {
   write_file("study", `{"ignore": ["log"], "sweeps": [` + listed + `]}`)
-  expect run_command("runs -s study -o out") == refusal(message)
-  expect read_file("out") is none
+  expect output_of("runs -s study -o out") == refusal(message)
 }
 
 test "a sweep isn't around a resumed run, an orphan or a run with no measurements" with scenarios {
@@ -184,9 +178,8 @@ test "an unfinished repeat is still imported, with exit code 0" with scenarios {
 test "the import never replaces an input" with scenarios {
   with_tool(() => {
     write_file("study", `{}`)
-    expect run_command("runs -o runs/a.json") == refusal("--out must be outside the input runs")
-    expect run_command("runs -s study -o ./study")
-      == refusal("--out must be outside the input study")
+    expect output_of("runs -o runs/a.json") == refusal("--out must be outside the input runs")
+    expect output_of("runs -s study -o ./study") == refusal("--out must be outside the input study")
     expect read_file("runs/a.json") == first
   })
 }
@@ -195,9 +188,9 @@ test "a run isn't replaced when the import's name is left out" with scenarios {
   with_tool(() => {
     // This is what a shell makes of `-o runs/*.json`.
     write_file("runs/c.json", first.replace(`"a"`, `"c"`))
-    ended = run_command("-o runs/a.json runs/c.json")
+    output = output_of("-o runs/a.json runs/c.json")
     expect read_file("runs/a.json") == first
-    expect ended == refusal("--out would replace runs/a.json, which isn't an earlier import")
+    expect output == refusal("--out would replace runs/a.json, which isn't an earlier import")
   })
 }
 
@@ -226,7 +219,7 @@ test "a file of the user's that begins much like an import isn't replaced" with 
   with_tool(() => {
     plan = `{"experiment": "dt sweep"}` + "\n"
     write_file("plan.json", plan)
-    expect run_command("runs/a.json --out plan.json")
+    expect output_of("runs/a.json --out plan.json")
       == refusal("--out would replace plan.json, which isn't an earlier import")
     expect read_file("plan.json") == plan
   })
@@ -291,14 +284,14 @@ test "a damaged file is refused or remodeled, without a crash" (position: u16, n
 test "two runs with one id in one file are refused" with scenarios {
   with_tool(() => {
     write_file("both", "[{first}, {second.replace(`"b"`, `"a"`)}]")
-    expect run_command("both -o out") == refusal("both: a different run a is in both")
+    expect output_of("both -o out") == refusal("both: a different run a is in both")
   })
 }
 
 test "a second study is refused" with scenarios {
   heap = [
-    commands.record("a", "2026-02-01", `{"host": "x", "seed": 1}`),
-    commands.record("b", "2026-02-01", `{"host": "y", "seed": 1}`),
+    record("a", "2026-02-01", `{"host": "x", "seed": 1}`),
+    record("b", "2026-02-01", `{"host": "y", "seed": 1}`),
   ]
   with_tool(() => {
     write_file("runs.json", "[{heap.join(", ")}]")
@@ -347,9 +340,9 @@ fn make_link(target: Str, at: Str) {
 test "a link to a new file doesn't get the import in among the runs" with scenarios {
   with_tool(() => {
     make_link("runs/new.json", "latest")
-    ended = run_command("runs --out latest")
+    output = output_of("runs --out latest")
     expect read_file("runs/new.json") is none
-    expect ended == refusal("--out latest is a link that leads to nothing")
+    expect output == refusal("--out latest is a link that leads to nothing")
   })
 }
 

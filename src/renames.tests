@@ -1,6 +1,7 @@
 // These tests run the real main on a simulated machine.
 import server/scenarios
-import ./commands { only_run, record, refusal, remodeled, success }
+import ./commands { refusal, remodeled, success }
+import ./exports { logged, only_run, record }
 
 test "a run with the old name repeats one with the new name" with scenarios {
   heap = [
@@ -76,7 +77,7 @@ test "an old name may be nested or dotted, and several may have one new name" wi
 
 test "the seed and an ignored setting can be renamed" with scenarios {
   heap = [
-    record("a", "2026-01-10", `{"dt": 1, "rng": 1, "folder": "x"}`, steps: [1]),
+    record("a", "2026-01-10", `{"dt": 1, "rng": 1, "folder": "x"}`, logged([1])),
     record("b", "2026-02-01", `{"dt": 1, "seed": 1, "out_dir": "y"}`),
     record("c", "2026-01-10", `{"dt": 1, "rng": 2, "folder": "z"}`),
   ]
@@ -143,7 +144,9 @@ test "a run that was exported under each name is used once" with scenarios {
 }
 
 test "values and the names of measurements aren't renamed" with scenarios {
-  heap = [record("a", "2026-02-01", `{"rate": [{"rate": 1}], "by": "rate"}`, metric: "rate")]
+  heap = [
+    record("a", "2026-02-01", `{"rate": [{"rate": 1}], "by": "rate"}`, logged([1, 2], "rate")),
+  ]
   imported = remodeled(heap, twice_renamed).imported else ""
   expect imported.contains(`"settings":{"by":"rate","lr":[{"rate":1}]}`)
   expect imported.contains(`"measurements":{"rate":[[1,1],[2,1]]}`)
@@ -202,8 +205,8 @@ test "a group that's turned off hides a default by its new name" with scenarios 
 
 test "an old name that's only a group's or a measurement's gets a warning" with scenarios {
   heap = [
-    record("a", "2026-02-01", `{"opt": {"lr": 1}, "seed": 1}`, metric: "lrate"),
-    record("b", "2026-02-01", `{"opt": {"lr": 2}, "seed": 1}`, metric: "lrate"),
+    record("a", "2026-02-01", `{"opt": {"lr": 1}, "seed": 1}`, logged([1, 2], "lrate")),
+    record("b", "2026-02-01", `{"opt": {"lr": 2}, "seed": 1}`, logged([1, 2], "lrate")),
   ]
   plan = `{"renamed": {"opt": "optimizer", "lrate": "lr"}}`
   expect remodeled(heap, plan).ended == success("""

@@ -1,5 +1,6 @@
 import server/scenarios
-import ./commands { only_run, remodeled }
+import ./commands { remodeled }
+import ./exports { logged, only_run, record }
 
 fn identified(written: Str) -> Text? {
   (try identify(Value { json: spelling.normalize(written) })).json
@@ -81,8 +82,7 @@ test "wherever two seeds are compared, their spelling makes no difference" with 
   expect remodeled(only_run(`{}`), plan([both])).ended.exit_code == exit_code
   expect remodeled(only_run(earlier) + only_run(later), plan([])).ended.exit_code == exit_code
 
-  resume = `{"id": "b", "started": "2026-03-01", "resumed_from": {"run": "a", "step": 2},`
-    + ` "settings": {}, "measurements": [{"step": 3, "loss": 1}]}`
+  resume = record("b", "2026-03-01", rows: logged([3]), from: ("a", 2))
   report = remodeled(only_run(`{}`) + [resume], plan([earlier, later])).ended.stdout
   expect report.contains("b inherits rng.seed={a.json}, but the default had become {b.json}")
     != are_one

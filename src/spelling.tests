@@ -1,14 +1,15 @@
 import printf
 import random
 import server/scenarios
-import ./commands { record, remodeled, success }
+import ./commands { remodeled, success }
+import ./exports { logged, record }
 import ./seeds
 import ./settings { Value }
 
 test "a rerun is a duplicate though its floats have 17 digits" with scenarios {
   rest = `"betas": [0.90000000000000002, 0.98999999999999999], "seed": 1}`
   heap = [
-    record("a", "2026-02-01", `{"betas": [0.9, 0.99], "seed": 1}`, steps: [1, 2, 3]),
+    record("a", "2026-02-01", `{"betas": [0.9, 0.99], "seed": 1}`, logged([1, 2, 3])),
     record("b", "2026-02-01", `{"dt": 0.10000000000000001, ` + rest),
     record("c", "2026-02-01", `{"dt": 0.29999999999999999, ` + rest),
   ]
