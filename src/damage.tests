@@ -1,7 +1,7 @@
 // These tests run the real main on a simulated machine.
 import server/scenarios
 import ./commands { refusal, remodeled, success }
-import ./exports { logged, only_run, record }
+import ./exports { logged, only_run, record, with_defaults }
 
 const has_damage = "has damaged text (half of a surrogate pair, or U+FFFD)"
 
@@ -79,9 +79,9 @@ table Place         | settings: Str             | matters: Bool {
   group_of_ignored  | `{"host?": {}}`           | false
 }
 
-const plan_members = `"seed": "log.seed", "ignore": ["log", "host?.rack"], "renamed": {`
+const every_place = `{"seed": "log.seed", "ignore": ["log", "host?.rack"], "renamed": {`
   + `"log.rand": "log.seed", "log.data": "data", "old?": "data", "former": "new?",`
-  + ` "folder?": "log.dir"}`
+  + ` "folder?": "log.dir"}}`
 
 test "a run or a default is refused just if text that tells trials apart is damaged" (
   pieces: Pieces,
@@ -93,11 +93,7 @@ test "a run or a default is refused just if text that tells trials apart is dama
       (`{}`, place.settings, "study.json: defaults[0]"),
     ] {
       run = record("a?", "2026-02-01", recorded, logged([1, 2], "loss?"))
-      plan = `{"defaults": [{"since": "2026-01-01", "settings": `
-        + defaults
-        + `}], `
-        + plan_members
-        + `}`
+      plan = with_defaults([("2026-01-01", defaults)], every_place)
       output = remodeled([run.replace("?", text)], plan.replace("?", text))
       if place.matters and not is_whole(pieces) {
         expect output.ended.exit_code == 2 and output.imported is none
@@ -116,9 +112,7 @@ test "two names that damage has made the same are refused by their setting" with
   problem = "weights.caf\u{FFFD} {has_damage}"
   expect remodeled(only_run(given), `{}`)
     == refusal("runs.json: {repeat}\nremodel: runs.json: run a: {problem}")
-  expect remodeled(
-    only_run(`{}`),
-    `{"defaults": [{"since": "2026-01-01", "settings": ` + given + `}]}`,
-  ) == refusal("study.json: {repeat}\nremodel: study.json: defaults[0].settings: {problem}")
+  expect remodeled(only_run(`{}`), with_defaults([("2026-01-01", given)]))
+    == refusal("study.json: {repeat}\nremodel: study.json: defaults[0].settings: {problem}")
   expect remodeled(only_run(given), `{"ignore": ["weights"]}`) == refusal("runs.json: {repeat}")
 }

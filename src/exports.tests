@@ -26,3 +26,10 @@ pub fn record(
 
 // A heap whose only run has these settings.
 pub fn only_run(given: Str) -> List<Text> { [record(given: given)] }
+
+// Adds sets of defaults to a study. Each is a date, and the settings that hold from then on.
+pub fn with_defaults(dated: [(Str, Str)], plan: Str = `{}`) -> Text {
+  sets = dated.map(((since, given)) => "\{\"since\": {json.quote(since)}, \"settings\": {given}}")
+  others = if plan == `{}` { "}" } else { ", {plan.trim_prefix(`{`)}" }
+  "\{\"defaults\": [{sets.join(", ")}]{others}"
+}

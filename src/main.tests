@@ -5,7 +5,7 @@ import server/scenarios {
 }
 import system
 import ./commands { output_of, refusal }
-import ./exports { record }
+import ./exports { record, with_defaults }
 
 const first = `{"id": "a", "started": "2026-03-01", "settings": {"seed": 1, "grid": {"n": 4}},`
   + ` "measurements": [{"step": 1, "loss": 0.5}, {"step": 2, "loss": NaN}]}`
@@ -26,7 +26,7 @@ fn imported() -> Text { read_file("out") else panic("there's no import") }
 
 test "runs are read from a folder, which may hold the study and other files" with scenarios {
   with_tool(() => {
-    write_file("runs/study.json", `{"defaults": [{"since": "2026-01-01", "settings": {"dt": 1}}]}`)
+    write_file("runs/study.json", with_defaults([("2026-01-01", `{"dt": 1}`)]))
     write_file("runs/._a.json", "junk")
     write_file("runs/notes.txt", "junk")
     expect run_command("runs -s runs/study.json -o out").exit_code == 0

@@ -1,7 +1,7 @@
 // These tests run the real main on a simulated machine.
 import server/scenarios
 import ./commands { refusal, remodeled, success }
-import ./exports { logged, only_run, record }
+import ./exports { logged, only_run, record, with_defaults }
 
 test "a run with the old name repeats one with the new name" with scenarios {
   heap = [
@@ -118,6 +118,7 @@ test "a `renamed` that's null or empty is the same as none" with scenarios {
   expect remodeled(heap, each(`{"renamed": null}`, `{"renamed": {}}`)) == remodeled(heap, `{}`)
 }
 
+const once_renamed = `{"renamed": {"rate": "lr"}}`
 const twice_renamed = `{"renamed": {"alpha": "lr", "rate": "lr"}}`
 
 test "a run may have several names of a setting if their values are the same" with scenarios {
@@ -138,7 +139,7 @@ test "a run is refused if two names of a setting have different values" with sce
 
 test "a run that was exported under each name is used once" with scenarios {
   (before, after) = (only_run(`{"rate": 1, "seed": 1}`), only_run(`{"seed": 1, "lr": 1}`))
-  output = remodeled(each(before + after, after + before), `{"renamed": {"rate": "lr"}}`)
+  output = remodeled(each(before + after, after + before), once_renamed)
   expect output.ended.stdout.ends_with("a was exported more than once, and is used once\n")
   expect output == remodeled(after + after, `{}`)
 }
@@ -158,9 +159,10 @@ test "the defaults may use either name" with scenarios {
     record("b", "2026-03-10", `{"seed": 1}`),
     record("c", "2026-02-10", `{"seed": 2}`),
   ]
-  plan = `{"renamed": {"learning_rate": "lr"},`
-    + ` "defaults": [{"since": "2026-01-01", "settings": {"learning_rate": 0.1}},`
-    + ` {"since": "2026-03-01", "settings": {"lr": 0.2}}]}`
+  plan = with_defaults(
+    [("2026-01-01", `{"learning_rate": 0.1}`), ("2026-03-01", `{"lr": 0.2}`)],
+    `{"renamed": {"learning_rate": "lr"}}`,
+  )
   expect remodeled(heap, plan).ended == success("""
     3 runs became 1 experiment, 2 conditions and 3 trials.
 
@@ -175,30 +177,30 @@ test "the defaults may use either name" with scenarios {
     """)
 }
 
-fn with_defaults(given: Str, renamed: Str = `{"rate": "lr"}`) -> Text {
-  `{"renamed": ` + renamed + `, "defaults": [{"since": "2026-01-01", "settings": ` + given + `}]}`
-}
-
 test "a default under one name doesn't replace what a run recorded under the other" with scenarios {
   (recorded, default) = each((`{"rate": 1}`, `{"lr": 2}`), (`{"lr": 1}`, `{"rate": 2}`))
-  expect remodeled(only_run(recorded), with_defaults(default))
+  expect remodeled(only_run(recorded), with_defaults([("2026-01-01", default)], once_renamed))
     == remodeled(only_run(`{"lr": 1}`), `{}`)
 }
 
 test "defaults are refused if two names of a setting have different values" with scenarios {
-  expect remodeled(only_run(`{}`), with_defaults(`{"rate": 1, "lr": 1.0}`)).ended.exit_code == 0
-  expect remodeled(only_run(`{}`), with_defaults(`{"rate": 1, "lr": 2}`)) == refusal(
+  same = with_defaults([("2026-01-01", `{"rate": 1, "lr": 1.0}`)], once_renamed)
+  different = with_defaults([("2026-01-01", `{"rate": 1, "lr": 2}`)], once_renamed)
+  expect remodeled(only_run(`{}`), same).ended.exit_code == 0
+  expect remodeled(only_run(`{}`), different) == refusal(
     "study.json: defaults[0].settings: "
       + "rate and lr have different values, but renamed makes them one setting"
   )
 }
 
 test "a group that's turned off hides a default by its new name" with scenarios {
-  out_of_group = with_defaults(`{"opt": {"eps": 1}}`, `{"opt.eps": "epsilon"}`)
+  out_of_group =
+    with_defaults([("2026-01-01", `{"opt": {"eps": 1}}`)], `{"renamed": {"opt.eps": "epsilon"}}`)
   expect remodeled(only_run(`{"opt": null}`), out_of_group)
     == remodeled(only_run(`{"opt": null, "epsilon": 1}`), `{}`)
 
-  into_group = with_defaults(`{"epsilon": 1}`, `{"epsilon": "opt.eps"}`)
+  into_group =
+    with_defaults([("2026-01-01", `{"epsilon": 1}`)], `{"renamed": {"epsilon": "opt.eps"}}`)
   expect remodeled(only_run(`{"opt": null}`), into_group)
     == remodeled(only_run(`{"opt": null}`), `{}`)
 }
@@ -247,7 +249,10 @@ test "two names of the seed agree though one has it in quotes" with scenarios {
     record("a", "2026-02-01", `{"random_seed": "7", "seed": 7}`),
     record("b", "2026-02-01", `{}`),
   ]
-  plan = with_defaults(`{"random_seed": 8, "seed": "008"}`, `{"random_seed": "seed"}`)
+  plan = with_defaults(
+    [("2026-01-01", `{"random_seed": 8, "seed": "008"}`)],
+    `{"renamed": {"random_seed": "seed"}}`,
+  )
   output = remodeled(heap, plan)
   expect output.ended == success("""
     2 runs became 1 experiment, 1 condition and 2 trials.

@@ -1,3 +1,4 @@
+import ./exports { with_defaults }
 import ./runs { Run }
 import ./samples { run }
 
@@ -251,8 +252,10 @@ test "a seed that's a group works with the study that README.md shows" {
 
 test "a name in the study gets a warning unless a run or a default has it" {
   plan = study.parse(
-    `{"split_by": ["m", "dt"], "linked": [["n", "grid"]], `
-      + `"defaults": [{"since": "1970-01-01", "settings": {"dt": 1}}]}`
+    with_defaults(
+      [("1970-01-01", `{"dt": 1}`)],
+      `{"split_by": ["m", "dt"], "linked": [["n", "grid"]]}`,
+    )
   )
   expect reported(Heap { runs: [run("a", `{"seed": 1, "grid": {"x": 1}}`)] }, plan).ends_with("""
     Warnings:
@@ -263,20 +266,20 @@ test "a name in the study gets a warning unless a run or a default has it" {
 }
 
 test "defaults that have both n and n.iter get a warning" {
-  plan = study.parse(
-    `{"defaults": [{"since": "1970-01-01", "settings": {"n": 3, "n.iter": 1}}, `
-      + `{"since": "1970-01-11", "settings": {"n.iter": 2}}]}`
-  )
+  plan = study.parse(with_defaults([
+    ("1970-01-01", `{"n": 3, "n.iter": 1}`),
+    ("1970-01-11", `{"n.iter": 2}`),
+  ]))
   heap = [run("a", `{"seed": 1, "n": 5}`), run("b", `{"seed": 2, "n": 5}`, day: 10)]
   expect reported(Heap { runs: heap }, plan)
     .contains("Warnings:\n  n is both a setting and a group")
 }
 
 test "runs that record n, under different defaults for n.iter, aren't repeats" {
-  plan = study.parse(
-    `{"defaults": [{"since": "1970-01-01", "settings": {"n.iter": 1000}}, `
-      + `{"since": "1970-01-11", "settings": {"n.iter": 5000}}]}`
-  )
+  plan = study.parse(with_defaults([
+    ("1970-01-01", `{"n.iter": 1000}`),
+    ("1970-01-11", `{"n.iter": 5000}`),
+  ]))
   heap = [run("a", `{"n": 50, "seed": 1}`), run("b", `{"n": 50, "seed": 2}`, day: 10)]
   expect reported(Heap { runs: heap }, plan) == """
     2 runs became 1 experiment, 2 conditions and 2 trials.
@@ -319,12 +322,10 @@ test "a resume that records n.iter keeps its parent's n, so a reused seed counts
 }
 
 test "null or false and a group of its name still replace each other" {
-  plan = study.parse(
-    `{"defaults": [{"since": "1970-01-01", "settings": `
-      + `{"augment": {"crop": 4}, "schedule": {"decay": 0.5}, "clip": false}}, `
-      + `{"since": "1970-01-11", "settings": `
-      + `{"augment": {"crop": 8}, "schedule": {"decay": 0.9}, "clip": null}}]}`
-  )
+  plan = study.parse(with_defaults([
+    ("1970-01-01", `{"augment": {"crop": 4}, "schedule": {"decay": 0.5}, "clip": false}`),
+    ("1970-01-11", `{"augment": {"crop": 8}, "schedule": {"decay": 0.9}, "clip": null}`),
+  ]))
   recorded = `{"augment": false, "schedule": null, "clip": {"norm": 1}, "seed": `
   heap = [run("a", recorded + "1}"), run("b", recorded + "2}", day: 10)]
   expect reported(Heap { runs: heap }, plan) == """
@@ -376,9 +377,7 @@ test "only null and false replace a group, and any name that's both gets a warni
     if not is_replaced { filled[name] = value }
   }
 
-  plan = study.parse(
-    `{"defaults": [{"since": "1970-01-01", "settings": ` + dotted_json(defaulted) + `}]}`
-  )
+  plan = study.parse(with_defaults([("1970-01-01", dotted_json(defaulted))]))
   heap = [run("a", dotted_json(recorded))]
   setup = remodel.remodel(heap, plan).experiments[0].conditions[0].setup
   printed = reported(Heap { runs: heap }, plan)
@@ -395,13 +394,7 @@ test "only null and false replace a group, and any name that's both gets a warni
 
 // The report's warnings when the defaults change on day 10, between a run and its two resumes.
 fn warnings_after_change(earlier: Str, later: Str, recorded: Str = `{}`) -> Text? {
-  plan = study.parse(
-    `{"defaults": [{"since": "1970-01-01", "settings": `
-      + earlier
-      + `}, {"since": "1970-01-11", "settings": `
-      + later
-      + `}]}`
-  )
+  plan = study.parse(with_defaults([("1970-01-01", earlier), ("1970-01-11", later)]))
   heap = [
     run("a", `{"seed": 1}`),
     run("b", steps: [2], from: ("a", 1), day: 9),
@@ -416,10 +409,7 @@ test "the report says when a resume inherits a default that has since changed" {
 }
 
 test "it says so when the default is the seed's" {
-  plan = study.parse(
-    `{"defaults": [{"since": "1970-01-01", "settings": {"seed": 1}}, `
-      + `{"since": "1970-01-11", "settings": {"seed": 2}}]}`
-  )
+  plan = study.parse(with_defaults([("1970-01-01", `{"seed": 1}`), ("1970-01-11", `{"seed": 2}`)]))
   heap = [run("a"), run("b", steps: [2], from: ("a", 1), day: 10), run("c", day: 10)]
   expect reported(Heap { runs: heap }, plan)
     .ends_with("Warnings:\n  b inherits seed=1, but the default had become 2\n")

@@ -1,6 +1,6 @@
 import server/scenarios
 import ./commands { remodeled }
-import ./exports { logged, only_run, record }
+import ./exports { logged, only_run, record, with_defaults }
 
 fn identified(written: Str) -> Text? {
   (try identify(Value { json: spelling.normalize(written) })).json
@@ -71,6 +71,7 @@ table Spelling  | json: Str               | seed: Str? {
 }
 
 test "wherever two seeds are compared, their spelling makes no difference" with scenarios {
+  plan = `{"seed": "rng.seed", "renamed": {"rand": "rng.seed", "old": "seed"}}`
   (a, b) = (each(Spelling.all), each(Spelling.all))
   are_one = a == b or (a.seed is not none and a.seed == b.seed)
   exit_code = if are_one { 0 } else { 2 }
@@ -78,29 +79,18 @@ test "wherever two seeds are compared, their spelling makes no difference" with 
   later = json.object().raw("rng.seed", b.json).finish()
   both = json.object().raw("rand", a.json).raw("rng.seed", b.json).finish()
 
-  expect remodeled(only_run(both), plan([])).ended.exit_code == exit_code
-  expect remodeled(only_run(`{}`), plan([both])).ended.exit_code == exit_code
-  expect remodeled(only_run(earlier) + only_run(later), plan([])).ended.exit_code == exit_code
+  expect remodeled(only_run(both), plan).ended.exit_code == exit_code
+  expect remodeled(only_run(`{}`), with_defaults([("2026-02-01", both)], plan)).ended.exit_code
+    == exit_code
+  expect remodeled(only_run(earlier) + only_run(later), plan).ended.exit_code == exit_code
 
   resume = record("b", "2026-03-01", rows: logged([3]), from: ("a", 2))
-  report = remodeled(only_run(`{}`) + [resume], plan([earlier, later])).ended.stdout
+  changed = with_defaults([("2026-02-01", earlier), ("2026-03-01", later)], plan)
+  report = remodeled(only_run(`{}`) + [resume], changed).ended.stdout
   expect report.contains("b inherits rng.seed={a.json}, but the default had become {b.json}")
     != are_one
 
   // In this study, a setting that's called seed is like any other.
   ordinary = json.object().raw("old", a.json).raw("seed", b.json).finish()
-  expect remodeled(only_run(ordinary), plan([])).ended.exit_code == if a == b { 0 } else { 2 }
-}
-
-// The defaults are from February, and then from March.
-fn plan(defaults: [Text]) -> Text {
-  dated = List.filled_by(defaults.size, at => {
-    json.object().put("since", "2026-0{at + 2}-01").raw("settings", defaults[at]).finish()
-  })
-
-  json.object()
-    .put("seed", "rng.seed")
-    .raw("renamed", `{"rand": "rng.seed", "old": "seed"}`)
-    .raw_list("defaults", dated)
-    .finish()
+  expect remodeled(only_run(ordinary), plan).ended.exit_code == if a == b { 0 } else { 2 }
 }

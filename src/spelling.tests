@@ -2,7 +2,7 @@ import printf
 import random
 import server/scenarios
 import ./commands { remodeled, success }
-import ./exports { logged, record }
+import ./exports { logged, record, with_defaults }
 import ./seeds
 import ./settings { Value }
 
@@ -13,7 +13,7 @@ test "a rerun is a duplicate though its floats have 17 digits" with scenarios {
     record("b", "2026-02-01", `{"dt": 0.10000000000000001, ` + rest),
     record("c", "2026-02-01", `{"dt": 0.29999999999999999, ` + rest),
   ]
-  output = remodeled(heap, `{"defaults": [{"since": "2026-01-01", "settings": {"dt": 0.1}}]}`)
+  output = remodeled(heap, with_defaults([("2026-01-01", `{"dt": 0.1}`)]))
   expect output.ended == success("""
     3 runs became 1 experiment, 2 conditions and 2 trials.
 

@@ -1,3 +1,4 @@
+import ./exports { with_defaults }
 import ./heap { Heap }
 import ./remodel
 import ./report
@@ -250,9 +251,10 @@ test "a sweep's combination is begun by a repeat that left the sweep" {
     run("d", `{"dt": 4, "seed": 1}`, steps: [1, 2], day: 90),
     run("o", `{}`, steps: [5], from: ("gone", 4)),
   ]
-  plan = `{"defaults": [{"since": "1970-01-01", "settings": {"length": 2, "tol": 0.1}},`
-    + ` {"since": "1970-03-01", "settings": {"tol": 0.01}}],`
-    + ` "sweeps": [{"name": "step", "around": "a", "values": {"dt": [1, 2, 4]}}]}`
+  plan = with_defaults(
+    [("1970-01-01", `{"length": 2, "tol": 0.1}`), ("1970-03-01", `{"tol": 0.01}`)],
+    `{"sweeps": [{"name": "step", "around": "a", "values": {"dt": [1, 2, 4]}}]}`,
+  )
   expect reported(heap, plan) == """
     5 runs became 2 experiments, 3 conditions and 3 trials.
 

@@ -1,9 +1,10 @@
+import ./exports { with_defaults }
 import ./runs { Run }
 import ./samples { run }
 
 // The default of dt changes on day 10.
-const study_json = `{"ignore": ["host"], "defaults": [`
-  + `{"since": "1970-01-01", "settings": {"dt": 1}}, {"since": "1970-01-11", "settings": {"dt": 2}}]}`
+const study_json =
+  with_defaults([("1970-01-01", `{"dt": 1}`), ("1970-01-11", `{"dt": 2}`)], `{"ignore": ["host"]}`)
 
 fn trial(heap: [Frozen<Run>]) -> Trial {
   Trial.of(chains.find_all(heap)[0], study.parse(study_json)) else panic("it has a value")
@@ -58,7 +59,7 @@ test "an empty group is the same as leaving it out, once it's filled" {
 }
 
 test "a resume that turns a group on takes the group's other defaults" {
-  plan = study.parse(`{"defaults": [{"since": "1970-01-01", "settings": {"grid": {"m": 8}}}]}`)
+  plan = study.parse(with_defaults([("1970-01-01", `{"grid": {"m": 8}}`)]))
   heap = [run("a", `{"grid": null}`), run("b", `{"grid": {"n": 4}}`, steps: [2], from: ("a", 1))]
   found = Trial.of(chains.find_all(heap)[0], plan) else panic("it has a value")
   expect found.setup.schedule("grid.m").label() == "(unset) then 8 after step 1"
