@@ -1,32 +1,20 @@
 // Reads the printed report of generated heaps, to see that nothing vanishes silently.
-import json { Json }
-import ./model { Model, Span, Values, all_steps }
+import ./generated { imported_experiments, inputs_of }
+import ./model { Model, Span, all_steps }
 import ./remodel
 import ./report
-import ./samples
 import ./sketches {
-  Given, Sketch, Sketches, StudySketch, SweepSketches, heap_json, with_branches, with_long_chain,
+  Given, Sketch, Sketches, StudySketch, SweepSketches, with_branches, with_long_chain,
   with_third_setting,
 }
-import ./study
-import ./tracker
-
-data Import is Json { experiments: List<ImportedExperiment> }
-data ImportedExperiment { conditions: List<ImportedCondition> }
-data ImportedCondition { trials: List<ImportedTrial> }
-data ImportedTrial { measurements: Values }
 
 data Output { imported_values: List<Int>, report: Text }
 
 fn Output.of(plain: Model) -> Output {
-  plan = study.parse(plain.plan.json(plain.sweeps))
-  found = samples.load(heap_json(plain.sketches, plain.plan), plan)
+  (found, plan) = inputs_of(plain)
   outcome = remodel.remodel(found.runs, plan)
-  var written = List<u8>()
-  tracker.write(outcome.experiments, piece => written.extend(piece))
-  conditions =
-    json.decode<Import>(written).experiments.flat_map(experiment => experiment.conditions)
-  points = conditions
+  points = imported_experiments(outcome)
+    .flat_map(experiment => experiment.conditions)
     .flat_map(condition => condition.trials)
     .flat_map(trial => trial.measurements.values().join([]))
   Output {

@@ -1,10 +1,10 @@
-import ./remodel
+import ./results { outcome_of }
 import ./samples { run }
-import ./study { Study }
+import ./study
 
 fn covered(all_settings: [Text], linked: [List<Text>] = [], max_listed: Size = 9) -> Coverage {
   heap = List.filled_by(all_settings.size, at => run("r{at}", all_settings[at]))
-  Coverage.of(remodel.remodel(heap, Study {}).experiments[0], linked, max_listed)
+  Coverage.of(outcome_of(heap).experiments[0], linked, max_listed)
 }
 
 fn Coverage.labels(self) -> List<Text> {
@@ -43,7 +43,7 @@ test "the repeats that began a combination are found when linking reorders its s
     run("b", `{"b": 2}`, steps: [2], from: ("a", 1)),
     run("c", `{"a": 2, "b": 1, "c": 2}`),
   ]
-  outcome = remodel.remodel(heap, Study {})
+  outcome = outcome_of(heap)
   experiment = outcome.experiments[0]
   coverage = Coverage.of(experiment, [["a", "c"]], 1)
   expect coverage.labels() == ["a=1, c=1, b=1"]

@@ -1,10 +1,9 @@
-import ./remodel
+import ./results { outcome_of }
 import ./samples { run }
-import ./study { Study }
 
-fn found(all_settings: [Str], split_by: [Text] = []) -> List<Experiment> {
+fn found(all_settings: [Str], split_by: Str = `[]`) -> List<Experiment> {
   heap = List.filled_by(all_settings.size, at => run("r{at}", all_settings[at]))
-  remodel.remodel(heap, Study { ignored: ["host"], split_by }).experiments
+  outcome_of(heap, `{"ignore": ["host"], "split_by": ` + split_by + `}`).experiments
 }
 
 fn Experiment.condition_names(self) -> List<Text> {
@@ -28,7 +27,7 @@ test "leaving a setting out is a level of its own" {
 test "each experiment has its own factors" {
   split = found(
     [`{"m": 1, "a": 1}`, `{"m": 1, "a": 2}`, `{"m": 2, "a": 1, "b": 1}`, `{"m": 2, "a": 1}`, `{}`],
-    ["m"],
+    `["m"]`,
   )
   expect split.map(experiment => experiment.name) == ["m=1", "m=2", "other runs"]
   expect split.map(experiment => experiment.factor_names().join(" ")) == ["a", "b", ""]

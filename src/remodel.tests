@@ -1,29 +1,17 @@
 // Compares the whole job, from JSON to JSON, with the slow model.
-import json { Json, RawJson }
+import json { RawJson }
 import ./coverage { Coverage }
-import ./model { Model, Timeline, Values }
-import ./samples
+import ./generated {
+  ImportedChange, ImportedCondition, ImportedExperiment, ImportedRun, ImportedTrial,
+  imported_experiments, inputs_of,
+}
+import ./model { Model, Timeline }
+import ./results { import_of }
 import ./setups
 import ./sketches {
-  Given, Sketch, Sketches, Small, StudySketch, SweepSketches, heap_json, with_branches,
-  with_long_chain, with_third_setting,
+  Given, Sketch, Sketches, Small, StudySketch, SweepSketches, with_branches, with_long_chain,
+  with_third_setting,
 }
-import ./tracker
-
-data Import is Json { experiments: List<ImportedExperiment> }
-data ImportedExperiment { name: Text, factors: List<Text>, conditions: List<ImportedCondition> }
-
-data ImportedCondition {
-  name: Text,
-  also_in: List<Text>?,
-  settings: Map<Text, RawJson>,
-  changes: List<ImportedChange>,
-  trials: List<ImportedTrial>,
-}
-
-data ImportedChange { setting: Text, after_step: Int, value: RawJson? }
-data ImportedTrial { id: Text, seeds: List<Int>, runs: List<ImportedRun>, measurements: Values }
-data ImportedRun { id: Text, first_step: Int, last_step: Int }
 
 fn raw(value: Text?) -> RawJson? { RawJson.read_json(try value) }
 
@@ -56,7 +44,7 @@ fn expected_condition(
   }
 }
 
-fn check_import(plain: Model, written: [u8]) {
+fn check_import(plain: Model, outcome: Outcome) {
   expected = plain.experiments().map(experiment => ImportedExperiment {
     name: experiment.name,
     factors: experiment.factors(),
@@ -66,7 +54,7 @@ fn check_import(plain: Model, written: [u8]) {
   })
 
   // The model doesn't put conditions in the grid's order.
-  var imported = json.decode_strict<Import>(written).experiments
+  var imported = imported_experiments(outcome)
   for edit experiment in imported {
     experiment.conditions.sort_by(condition => condition.name[..])
   }
@@ -98,25 +86,13 @@ fn check_coverage(plain: Model, plan: Study, found: Outcome) {
   }
 }
 
-fn inputs(plain: Model) -> (List<Frozen<Run>>, Study) {
-  plan = study.parse(plain.plan.json(plain.sweeps))
-  (samples.load(heap_json(plain.sketches, plain.plan), plan).runs, plan)
-}
-
 fn check_against_model(plain: Model) {
-  (heap, plan) = inputs(plain)
-  outcome = remodel(heap, plan)
-  written = import_of(outcome)
-  expect written == import_of(remodel(heap.reversed(), plan))
-  check_import(plain, written)
+  (heap, plan) = inputs_of(plain)
+  outcome = remodel(heap.runs, plan)
+  expect import_of(outcome) == import_of(remodel(heap.runs.reversed(), plan))
+  check_import(plain, outcome)
   check_leftovers(plain, outcome.leftovers)
   check_coverage(plain, plan, outcome)
-}
-
-fn import_of(outcome: Outcome) -> List<u8> {
-  var bytes = List<u8>()
-  tracker.write(outcome.experiments, piece => bytes.extend(piece))
-  bytes
 }
 
 test "any heap matches the model" (sketches: Sketches, plan: StudySketch) {
@@ -164,8 +140,8 @@ test "sweeps through a crowded grid match the model" (
 
 // For each condition in some experiment, the ids of its repeats and of its duplicates.
 fn verdicts(plain: Model) -> Set<(List<Text>, List<Text>)> {
-  (heap, plan) = inputs(plain)
-  found = remodel(heap, plan).experiments
+  (heap, plan) = inputs_of(plain)
+  found = remodel(heap.runs, plan).experiments
   Set.of(
     found
       .flat_map(experiment => experiment.conditions)
@@ -198,16 +174,16 @@ test "the import is the same, byte for byte, as if the settings had always had t
   chosen = each(sketches, with_long_chain(sketches))
   imports = [true, false].map(is_renamed => {
     plain = Model { sketches: chosen, plan: StudySketch { ..plan, is_renamed } }
-    (heap, parsed) = inputs(plain.with_sweeps(sweeps))
-    import_of(remodel(heap, parsed))
+    (heap, parsed) = inputs_of(plain.with_sweeps(sweeps))
+    import_of(remodel(heap.runs, parsed))
   })
 
   expect imports[0] == imports[1]
 }
 
 fn only_trial(chain: Sketches, plan: StudySketch) -> Trial {
-  (heap, parsed) = inputs(Model { sketches: chain, plan })
-  remodel(heap, parsed).experiments[0].conditions[0].repeats[0]
+  (heap, parsed) = inputs_of(Model { sketches: chain, plan })
+  remodel(heap.runs, parsed).experiments[0].conditions[0].repeats[0]
 }
 
 // This states the harm alone: a change from nowhere would let a reused seed count again.

@@ -1,22 +1,16 @@
 import ./exports { with_defaults }
+import ./results { outcome_of, reported }
 import ./runs { Run }
 import ./samples { run }
 
-fn reported(found: Heap, plan: Study = Study {}, max_listed: Size = 1) -> Text {
-  write(found, plan, remodel.remodel(found.runs, plan), max_listed)
-}
-
 test "the report has abandoned stretches, duplicates and missing combinations" {
-  found = Heap {
-    runs: [
-      run("a", `{"seed": 1, "x": 1, "y": 1}`, steps: [1, 2, 3]),
-      run("b", steps: [1, 2], from: ("a", 1)),
-      run("c", `{"seed": 1, "x": 1, "y": 1}`, steps: [9]),
-      run("d", `{"seed": 1, "x": 2, "y": 2}`),
-    ],
-  }
-
-  expect reported(found) == """
+  heap = [
+    run("a", `{"seed": 1, "x": 1, "y": 1}`, steps: [1, 2, 3]),
+    run("b", steps: [1, 2], from: ("a", 1)),
+    run("c", `{"seed": 1, "x": 1, "y": 1}`, steps: [9]),
+    run("d", `{"seed": 1, "x": 2, "y": 2}`),
+  ]
+  expect reported(heap, max_listed: 1) == """
     4 runs became 1 experiment, 2 conditions and 2 trials.
 
     Experiment: all runs
@@ -54,7 +48,8 @@ test "the report has the runs that were left out, and what was assumed" {
     skipped_files: ["notes.txt"],
   }
 
-  expect reported(found, Study { ignored: ["hots"] }) == """
+  plan = study.parse(`{"ignore": ["hots"]}`)
+  expect write(found, plan, remodel.remodel(found.runs, plan), 1) == """
     5 runs became 1 experiment, 1 condition and 1 trial.
 
     Experiment: all runs
@@ -82,7 +77,7 @@ test "the report has the runs that were left out, and what was assumed" {
 
 test "a run that gave its trial nothing but settings is named" {
   heap = [run("a", `{"seed": 1}`, steps: []), run("b", steps: [2], from: ("a", 1))]
-  expect reported(Heap { runs: heap }).ends_with("Warnings:\n  a logged no measurements\n")
+  expect reported(heap).ends_with("Warnings:\n  a logged no measurements\n")
 }
 
 test "a resume that logged nothing doesn't cost its parent's condition a repeat" {
@@ -91,7 +86,7 @@ test "a resume that logged nothing doesn't cost its parent's condition a repeat"
     run("b", `{"dt": 2, "seed": 2}`, steps: [], from: ("a", 3), day: 1),
     run("c", `{"dt": 1, "seed": 2}`, steps: [1, 2, 3]),
   ]
-  expect reported(Heap { runs: heap }) == """
+  expect reported(heap) == """
     3 runs became 1 experiment, 1 condition and 2 trials.
 
     Experiment: all runs
@@ -111,7 +106,7 @@ test "a resume that only replayed a step doesn't hide a rerun of its parent's se
     run("b", `{"dt": 2}`, steps: [3], from: ("a", 3), day: 1),
     run("c", `{"dt": 1, "seed": 1}`, steps: [1, 2, 3, 4, 5]),
   ]
-  expect reported(Heap { runs: heap }) == """
+  expect reported(heap) == """
     3 runs became 1 experiment, 1 condition and 1 trial.
 
     Experiment: all runs
@@ -138,7 +133,7 @@ test "a combination that was never run to the end names the repeats that began w
     run("d", `{"dt": 1, "g": 1, "seed": 2}`, steps: [1, 2]),
     run("e", `{"dt": 2}`, steps: [3], from: ("d", 2), day: 1),
   ]
-  expect reported(Heap { runs: heap }, max_listed: 50) == """
+  expect reported(heap) == """
     5 runs became 1 experiment, 2 conditions and 3 trials.
 
     Experiment: all runs
@@ -164,7 +159,7 @@ test "the list of what was never run ends by saying that an orphan may have run 
     run("b", `{"dt": 2, "g": 2, "seed": 1}`),
     run("c", `{"dt": 1, "g": 2, "seed": 1}`, steps: [6], from: ("lost", 5), day: 1),
   ]
-  expect reported(Heap { runs: heap }) == """
+  expect reported(heap, max_listed: 1) == """
     3 runs became 1 experiment, 2 conditions and 2 trials.
 
     Experiment: all runs
@@ -193,8 +188,7 @@ test "a combination is begun by repeats of any condition, and not by their dupli
     run("x", `{"dt": 3}`, steps: [2], from: ("a", 1)),
     run("b", `{"dt": 1, "g": 2, "seed": 1}`),
   ]
-  expect reported(Heap { runs: heap }, max_listed: 50)
-    .contains("\n    dt=1, g=(unset) (begun by x, z)\n")
+  expect reported(heap).contains("\n    dt=1, g=(unset) (begun by x, z)\n")
 }
 
 test "an orphan gets its line under every experiment's list, and only under a list" {
@@ -206,14 +200,14 @@ test "an orphan gets its line under every experiment's list, and only under a li
     `{"m": 3}`,
   ]
   heap = List.filled_by(tried.size, at => run("r{at}", tried[at])) + [run("s", from: ("s", 1))]
-  printed = reported(Heap { runs: heap }, Study { split_by: ["m"] }, each(0, 50))
+  printed = reported(heap, `{"split_by": ["m"]}`, each(0, 50))
   expect printed.count("\n    (an orphaned resume may have run some of these)\n\nExperiment") == 2
   expect printed.contains("  Every combination was run.\n\nRuns left out")
 }
 
 test "every level is listed, and conditions are in the grid's order" {
   heap = [run("a", `{"x": 10, "y": 1}`), run("b", `{"x": 9, "y": 2}`), run("c", `{"x": 9, "y": 3}`)]
-  expect reported(Heap { runs: heap }).contains("""
+  expect reported(heap).contains("""
         x: 9 | 10
         y: 1 | 2 | 3
       Conditions:
@@ -225,12 +219,12 @@ test "every level is listed, and conditions are in the grid's order" {
 
 test "every repeat of a condition is listed" {
   heap = List.filled_by(4, at => run("r{at}", "\{\"seed\": {at}}"))
-  expect reported(Heap { runs: heap }).contains("the only condition: 4 repeats (r0, r1, r2, r3)\n")
+  expect reported(heap).contains("the only condition: 4 repeats (r0, r1, r2, r3)\n")
 }
 
 test "runs that differ only in an ignored setting have one condition, even if it's all of a group" {
   heap = [run("a", `{"seed": 1, "log": {"dir": "x"}}`), run("b", `{"seed": 1, "log": {}}`)]
-  expect reported(Heap { runs: heap }, Study { ignored: ["log.dir"] })
+  expect reported(heap, `{"ignore": ["log.dir"]}`)
     .starts_with("2 runs became 1 experiment, 1 condition and 1 trial.")
 }
 
@@ -240,8 +234,8 @@ test "a seed that's a group works with the study that README.md shows" {
     run("b", `{"seed": {"numpy": 2, "torch": 2}}`),
     run("c", `{"seed": {"numpy": 2, "torch": 3}}`),
   ]
-  plan = study.parse(`{"seed": "seed.numpy", "ignore": ["seed"]}`)
-  expect reported(Heap { runs: heap }, plan).ends_with("""
+  plan = `{"seed": "seed.numpy", "ignore": ["seed"]}`
+  expect reported(heap, plan).ends_with("""
         the only condition: 2 repeats (a, c)
       Duplicate trials:
         b shares seed 2 with c: b step 1 (1 value)
@@ -251,13 +245,11 @@ test "a seed that's a group works with the study that README.md shows" {
 }
 
 test "a name in the study gets a warning unless a run or a default has it" {
-  plan = study.parse(
-    with_defaults(
-      [("1970-01-01", `{"dt": 1}`)],
-      `{"split_by": ["m", "dt"], "linked": [["n", "grid"]]}`,
-    )
+  plan = with_defaults(
+    [("1970-01-01", `{"dt": 1}`)],
+    `{"split_by": ["m", "dt"], "linked": [["n", "grid"]]}`,
   )
-  expect reported(Heap { runs: [run("a", `{"seed": 1, "grid": {"x": 1}}`)] }, plan).ends_with("""
+  expect reported([run("a", `{"seed": 1, "grid": {"x": 1}}`)], plan).ends_with("""
     Warnings:
       the study names m, but no run has that setting
       the study names n, but no run has that setting
@@ -266,22 +258,15 @@ test "a name in the study gets a warning unless a run or a default has it" {
 }
 
 test "defaults that have both n and n.iter get a warning" {
-  plan = study.parse(with_defaults([
-    ("1970-01-01", `{"n": 3, "n.iter": 1}`),
-    ("1970-01-11", `{"n.iter": 2}`),
-  ]))
+  plan = with_defaults([("1970-01-01", `{"n": 3, "n.iter": 1}`), ("1970-01-11", `{"n.iter": 2}`)])
   heap = [run("a", `{"seed": 1, "n": 5}`), run("b", `{"seed": 2, "n": 5}`, day: 10)]
-  expect reported(Heap { runs: heap }, plan)
-    .contains("Warnings:\n  n is both a setting and a group")
+  expect reported(heap, plan).contains("Warnings:\n  n is both a setting and a group")
 }
 
 test "runs that record n, under different defaults for n.iter, aren't repeats" {
-  plan = study.parse(with_defaults([
-    ("1970-01-01", `{"n.iter": 1000}`),
-    ("1970-01-11", `{"n.iter": 5000}`),
-  ]))
+  plan = with_defaults([("1970-01-01", `{"n.iter": 1000}`), ("1970-01-11", `{"n.iter": 5000}`)])
   heap = [run("a", `{"n": 50, "seed": 1}`), run("b", `{"n": 50, "seed": 2}`, day: 10)]
-  expect reported(Heap { runs: heap }, plan) == """
+  expect reported(heap, plan) == """
     2 runs became 1 experiment, 2 conditions and 2 trials.
 
     Experiment: all runs
@@ -305,7 +290,7 @@ test "a resume that records n.iter keeps its parent's n, so a reused seed counts
     run("b", `{"n.iter": 10}`, steps: [3], from: ("a", 2), day: 1),
     run("c", both, steps: [1, 2, 3]),
   ]
-  expect reported(Heap { runs: heap }) == """
+  expect reported(heap) == """
     3 runs became 1 experiment, 1 condition and 1 trial.
 
     Experiment: all runs
@@ -322,13 +307,13 @@ test "a resume that records n.iter keeps its parent's n, so a reused seed counts
 }
 
 test "null or false and a group of its name still replace each other" {
-  plan = study.parse(with_defaults([
+  plan = with_defaults([
     ("1970-01-01", `{"augment": {"crop": 4}, "schedule": {"decay": 0.5}, "clip": false}`),
     ("1970-01-11", `{"augment": {"crop": 8}, "schedule": {"decay": 0.9}, "clip": null}`),
-  ]))
+  ])
   recorded = `{"augment": false, "schedule": null, "clip": {"norm": 1}, "seed": `
   heap = [run("a", recorded + "1}"), run("b", recorded + "2}", day: 10)]
-  expect reported(Heap { runs: heap }, plan) == """
+  expect reported(heap, plan) == """
     2 runs became 1 experiment, 1 condition and 2 trials.
 
     Experiment: all runs
@@ -377,10 +362,10 @@ test "only null and false replace a group, and any name that's both gets a warni
     if not is_replaced { filled[name] = value }
   }
 
-  plan = study.parse(with_defaults([("1970-01-01", dotted_json(defaulted))]))
+  plan = with_defaults([("1970-01-01", dotted_json(defaulted))])
   heap = [run("a", dotted_json(recorded))]
-  setup = remodel.remodel(heap, plan).experiments[0].conditions[0].setup
-  printed = reported(Heap { runs: heap }, plan)
+  setup = outcome_of(heap, plan).experiments[0].conditions[0].setup
+  printed = reported(heap, plan)
   for name in Dotted.all {
     expect setup.schedule(name.text).initial?.json == filled.get(name)?.json
     has_clash = [recorded, defaulted, filled].any(given => {
@@ -394,13 +379,13 @@ test "only null and false replace a group, and any name that's both gets a warni
 
 // The report's warnings when the defaults change on day 10, between a run and its two resumes.
 fn warnings_after_change(earlier: Str, later: Str, recorded: Str = `{}`) -> Text? {
-  plan = study.parse(with_defaults([("1970-01-01", earlier), ("1970-01-11", later)]))
+  plan = with_defaults([("1970-01-01", earlier), ("1970-01-11", later)])
   heap = [
     run("a", `{"seed": 1}`),
     run("b", steps: [2], from: ("a", 1), day: 9),
     run("c", recorded, steps: [3], from: ("b", 2), day: 10),
   ]
-  copy try reported(Heap { runs: heap }, plan).cut_text("Warnings:").1?.trim()
+  copy try reported(heap, plan).cut_text("Warnings:").1?.trim()
 }
 
 test "the report says when a resume inherits a default that has since changed" {
@@ -409,9 +394,9 @@ test "the report says when a resume inherits a default that has since changed" {
 }
 
 test "it says so when the default is the seed's" {
-  plan = study.parse(with_defaults([("1970-01-01", `{"seed": 1}`), ("1970-01-11", `{"seed": 2}`)]))
+  plan = with_defaults([("1970-01-01", `{"seed": 1}`), ("1970-01-11", `{"seed": 2}`)])
   heap = [run("a"), run("b", steps: [2], from: ("a", 1), day: 10), run("c", day: 10)]
-  expect reported(Heap { runs: heap }, plan)
+  expect reported(heap, plan)
     .ends_with("Warnings:\n  b inherits seed=1, but the default had become 2\n")
 }
 

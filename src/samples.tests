@@ -1,11 +1,8 @@
 // Short ways for tests to make runs.
 import json
-import system { FakeDisk }
-import ./heap { Heap }
 import ./measurements { Measurements, Point, Series }
 import ./runs { Checkpoint, Run }
 import ./settings { Settings }
-import ./study { Study }
 
 // A run that logs `loss` at each of the steps, and starts on the given day of 1970.
 pub fn run(
@@ -26,12 +23,4 @@ pub fn run(
     measurements,
     overwritten_count: 0,
   })
-}
-
-// Loads a file of runs as main does, except that it may have none.
-pub fn load(source: Str, plan: Study) -> Heap {
-  if source == "[]" { return Heap { runs: [] } }
-  var disk = FakeDisk.new()
-  disk.files["runs"] = copy source.bytes
-  with Fs, Disk, FileInfo, FileControl = take disk { heap.load(["runs"], none, plan) }
 }

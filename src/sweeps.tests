@@ -1,18 +1,11 @@
 import ./exports { with_defaults }
-import ./heap { Heap }
-import ./remodel
-import ./report
+import ./results { outcome_of, reported }
 import ./runs { Run }
 import ./samples { run }
 
-fn reported(heap: List<Frozen<Run>>, source: Str) -> Text {
-  plan = study.parse(source)
-  report.write(Heap { runs: heap }, plan, remodel.remodel(heap, plan), 50)
-}
-
 // Each experiment's name, and the ids of its repeats.
-fn members(heap: [Frozen<Run>], source: Str) -> List<Text> {
-  remodel.remodel(heap, study.parse(source)).experiments.map(experiment => {
+fn members(heap: [Frozen<Run>], plan: Str) -> List<Text> {
+  outcome_of(heap, plan).experiments.map(experiment => {
     repeats = experiment.conditions.flat_map(condition => condition.repeats)
     "{experiment.name}: {repeats.map(repeat => repeat.id).sorted().join(" ")}"
   })
