@@ -1,4 +1,5 @@
 import ./chains
+import ./results { reported }
 import ./runs { Run }
 import ./samples { run }
 import ./study { Study }
@@ -58,4 +59,71 @@ test "an unknown seed only counts when it's alone" {
   expect grouped([run("a"), run("b")]) == ["b a=b"]
   expect grouped([run("a", one), run("b", `{"seed": ""}`)]) == ["a b=a"]
   expect grouped([run("a", one), run("b", two), run("c", steps: [9])]) == ["a b c=b"]
+}
+
+test "a resume that logged nothing doesn't cost its parent's condition a repeat" {
+  heap = [
+    run("a", `{"dt": 1, "seed": 1}`, steps: [1, 2, 3]),
+    run("b", `{"dt": 2, "seed": 2}`, steps: [], from: ("a", 3), day: 1),
+    run("c", `{"dt": 1, "seed": 2}`, steps: [1, 2, 3]),
+  ]
+  expect reported(heap) == """
+    3 runs became 1 experiment, 1 condition and 2 trials.
+
+    Experiment: all runs
+      Conditions:
+        the only condition: 2 repeats (b, c)
+      Every combination was run.
+
+    Warnings:
+      b logged no measurements
+
+    """
+}
+
+test "a resume that only replayed a step doesn't hide a rerun of its parent's seed" {
+  heap = [
+    run("a", `{"dt": 1, "seed": 1}`, steps: [1, 2, 3, 4, 5]),
+    run("b", `{"dt": 2}`, steps: [3], from: ("a", 3), day: 1),
+    run("c", `{"dt": 1, "seed": 1}`, steps: [1, 2, 3, 4, 5]),
+  ]
+  expect reported(heap) == """
+    3 runs became 1 experiment, 1 condition and 1 trial.
+
+    Experiment: all runs
+      Conditions:
+        the only condition: 1 repeat (c)
+      Duplicate trials:
+        b shares seed 1 with c: a steps 1 to 3 (3 values)
+      Every combination was run.
+
+    Abandoned stretches:
+      a steps 4 to 5 (2 values): superseded by a resume from step 3
+
+    Replayed stretches:
+      b step 3 (1 value): not after its own checkpoint, so not used
+
+    """
+}
+
+test "runs that differ only in an ignored setting have one condition, even if it's all of a group" {
+  heap = [run("a", `{"seed": 1, "log": {"dir": "x"}}`), run("b", `{"seed": 1, "log": {}}`)]
+  expect reported(heap, `{"ignore": ["log.dir"]}`)
+    .starts_with("2 runs became 1 experiment, 1 condition and 1 trial.")
+}
+
+test "a seed that's a group works with the study that README.md shows" {
+  heap = [
+    run("a", `{"seed": {"numpy": 1, "torch": 1}}`),
+    run("b", `{"seed": {"numpy": 2, "torch": 2}}`),
+    run("c", `{"seed": {"numpy": 2, "torch": 3}}`),
+  ]
+  plan = `{"seed": "seed.numpy", "ignore": ["seed"]}`
+  expect reported(heap, plan).ends_with("""
+        the only condition: 2 repeats (a, c)
+      Duplicate trials:
+        b shares seed 2 with c: b step 1 (1 value)
+      Every combination was run.
+
+    """)
 }
