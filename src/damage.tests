@@ -106,6 +106,11 @@ test "a run or a default is refused just if text that tells trials apart is dama
   }
 }
 
+test "`renamed` can't mend a damaged name" with scenarios {
+  expect remodeled(only_run(`{"caf\udce9": 1, "seed": 1}`), `{"renamed": {"caf\udce9": "cafe"}}`)
+    == refusal("runs.json: run a: caf\u{FFFD} {has_damage}")
+}
+
 test "two names that damage has made the same are refused by their setting" with scenarios {
   given = `{"weights": {"caf\udce9": 1, "caf\udce8": 2}}`
   repeat = "has a duplicate key in an object"
@@ -115,4 +120,14 @@ test "two names that damage has made the same are refused by their setting" with
   expect remodeled(only_run(`{}`), with_defaults([("2026-01-01", given)]))
     == refusal("study.json: {repeat}\nremodel: study.json: defaults[0].settings: {problem}")
   expect remodeled(only_run(given), `{"ignore": ["weights"]}`) == refusal("runs.json: {repeat}")
+}
+
+test "a second look at a refused file reports a study's other mistake, but not a run's"
+    with scenarios {
+  twice = `{"caf\udce9": "a", "caf\udce8": "b"}`
+  repeat = "has a duplicate key in an object"
+  expect remodeled([record(started: "March", given: twice)], `{}`) == refusal("runs.json: {repeat}")
+  expect remodeled(only_run(`{}`), `{"renamed": ` + twice + `}`) == refusal("study.json: {repeat}")
+  expect remodeled(only_run(`{}`), `{"typo": ` + twice + `}`)
+    == refusal("study.json: {repeat}\nremodel: study.json: typo: isn't allowed here")
 }

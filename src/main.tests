@@ -4,7 +4,7 @@ import server/scenarios {
   check_all_or_nothing, main_host, read_file, read_file_bytes, run_command, write_file,
 }
 import system
-import ./commands { output_of, refusal }
+import ./commands { output_of, refusal, success }
 import ./exports { record, with_defaults }
 
 const first = `{"id": "a", "started": "2026-03-01", "settings": {"seed": 1, "grid": {"n": 4}},`
@@ -42,6 +42,33 @@ test "a run that was exported twice is used once, and the report says so" with s
     printed = run_command("runs -o out").stdout
     expect printed.starts_with("2 runs became 1 experiment, 1 condition and 1 trial.")
     expect printed.ends_with("""
+      Warnings:
+        a was exported more than once, and is used once
+        runs/notes.txt was skipped, as it isn't a .json file
+
+      """)
+  })
+}
+
+test "two exports of a run may differ in a setting's name and the seed's spelling" with scenarios {
+  files = [
+    ("runs/a.json", record("a", given: `{"rate": 0.1, "seed": "7"}`)),
+    ("runs/more/copy.JSON", record("a", given: `{"lr": 0.1, "seed": 7}`)),
+    ("runs/more/b.json", record("b", given: `{"lr": 0.1, "seed": 8}`)),
+    ("runs/.draft.json", "junk"),
+    ("runs/notes.txt", "junk"),
+    ("runs/study.json", `{"renamed": {"rate": "lr"}}`),
+  ]
+  with_tool(() => {
+    for (name, contents) in files { write_file(name, contents) }
+    expect run_command("runs --study runs/study.json --out out") == success("""
+      2 runs became 1 experiment, 1 condition and 2 trials.
+
+      Experiment: all runs
+        Conditions:
+          the only condition: 2 repeats (a, b)
+        Every combination was run.
+
       Warnings:
         a was exported more than once, and is used once
         runs/notes.txt was skipped, as it isn't a .json file
@@ -258,7 +285,11 @@ test "an earlier import or an empty file is replaced" with scenarios {
 }
 
 test "an import that can't be written gives exit code 3" with scenarios {
-  with_tool(() => { expect run_command("runs -o nowhere/out").exit_code == 3 })
+  with_tool(() => {
+    ended = run_command("runs -o nowhere/out")
+    expect ended.exit_code == 3 and ended.stdout == ""
+    expect ended.stderr.starts_with("remodel: couldn't write the import: ")
+  })
 }
 
 test "whatever fails, the import is the old one or the new one" with scenarios {

@@ -1,3 +1,6 @@
+import server/scenarios
+import ./commands { remodeled }
+import ./exports { logged, record }
 import ./results { reported }
 import ./runs { Run }
 import ./samples { run }
@@ -70,6 +73,39 @@ test "the report has the runs that were left out, and what was assumed" {
       b was exported more than once, and is used once
       notes.txt was skipped, as it isn't a .json file
       the study names hots, but no run has that setting
+
+    """
+}
+
+test "the report is whole when a circle of resumes gives exit code 1" with scenarios {
+  rows = `{"step": 1, "loss": 1}, {"step": 1, "loss": NaN}, {"step": 2, "loss": null}`
+  heap = [
+    record("a", given: `{"seed": 1}`, rows: rows),
+    record("b", given: `{"seed": "None"}`, rows: logged([1, 2, 3])),
+    record("c", given: `{"seed": 2}`, rows: ""),
+    record("d", rows: logged([3]), from: ("e", 2)),
+    record("e", rows: logged([3]), from: ("d", 2)),
+  ]
+  ended = remodeled(heap, `{}`).ended
+  expect ended.exit_code == 1
+  expect ended.stdout == """
+    5 runs became 1 experiment, 1 condition and 1 trial.
+
+    Experiment: all runs
+      Conditions:
+        the only condition: 1 repeat (a)
+      Duplicate trials:
+        b has no known seed, so it may repeat a: b steps 1 to 3 (3 values)
+      Every combination was run.
+
+    Runs left out:
+      d resumes e, which doesn't lead back to a fresh start
+      e resumes d, which doesn't lead back to a fresh start
+      c has no measurements to import
+
+    Warnings:
+      a replaced 1 value by logging a step again
+      b started with no value for seed
 
     """
 }

@@ -1,5 +1,5 @@
 import server/scenarios
-import ./commands { remodeled }
+import ./commands { remodeled, success }
 import ./exports { logged, only_run, record, with_defaults }
 
 fn identified(written: Str) -> Text? {
@@ -93,4 +93,27 @@ test "wherever two seeds are compared, their spelling makes no difference" with 
   // In this study, a setting that's called seed is like any other.
   ordinary = json.object().raw("old", a.json).raw("seed", b.json).finish()
   expect remodeled(only_run(ordinary), plan).ended.exit_code == if a == b { 0 } else { 2 }
+}
+
+test "two branches share their parent's seed, though it's a member of a group" with scenarios {
+  heap = [
+    record("a", given: `{"seed": {"numpy": 1, "torch": 1}}`, rows: logged([1, 2, 3])),
+    record("b", given: `{"seed": {"numpy": 2}}`, rows: logged([2, 3, 4]), from: ("a", 1)),
+    record("c", given: `{"seed": {"numpy": 3}}`, rows: logged([3]), from: ("a", 2)),
+    record("d", given: `{"seed": {"numpy": 3, "torch": 9}}`),
+  ]
+  expect remodeled(heap, `{"seed": "seed.numpy", "ignore": ["seed"]}`).ended == success("""
+    4 runs became 1 experiment, 1 condition and 2 trials.
+
+    Experiment: all runs
+      Conditions:
+        the only condition: 2 repeats (b, d)
+      Duplicate trials:
+        c shares seed 1 with b: a steps 1 to 2 (2 values) + c step 3 (1 value)
+      Every combination was run.
+
+    Abandoned stretches:
+      a step 3 (1 value): superseded by a resume from step 2
+
+    """)
 }

@@ -1,4 +1,6 @@
-import ./exports { with_defaults }
+import server/scenarios
+import ./commands { remodeled, success }
+import ./exports { logged, record, with_defaults }
 import ./results { reported }
 import ./samples { run }
 
@@ -60,4 +62,62 @@ test "it doesn't if the default is the same, or the resume recorded the setting"
   expect warnings_after_change(`{"dt": 1}`, `{"dt": 1.0}`) is none
   expect warnings_after_change(`{"dt": 1}`, `{"dt": 2}`, `{"dt": 1}`) is none
   expect warnings_after_change(`{"grid": {"n": 1}}`, `{"grid": {"n": 2}}`, `{"grid": null}`) is none
+}
+
+test "nor does it if the parent recorded the setting, or the seed was only respelled"
+    with scenarios {
+  heap = [
+    record("a", "2026-02-01", `{"tol": 1}`),
+    record("b", "2026-04-01", rows: logged([3]), from: ("a", 2)),
+  ]
+  plan = with_defaults([
+    ("2026-01-01", `{"dt": 1, "tol": 1, "seed": "7"}`),
+    ("2026-03-01", `{"dt": 2, "tol": 2, "seed": 7}`),
+  ])
+  expect remodeled(heap, plan).ended == success("""
+    2 runs became 1 experiment, 1 condition and 1 trial.
+
+    Experiment: all runs
+      Conditions:
+        the only condition: 1 repeat (b)
+      Every combination was run.
+
+    Warnings:
+      b inherits dt=1, but the default had become 2
+
+    """)
+}
+
+test "a default seed is quoted as it was written, though it's compared by its value"
+    with scenarios {
+  heap = [
+    record("a", "2026-02-01"),
+    record("b", "2026-04-01", rows: logged([3]), from: ("a", 2)),
+    record("c", "2026-02-01", `{"seed": 7}`),
+    record("d", "2026-04-01"),
+  ]
+  plan = with_defaults([("2026-01-01", `{"seed": "007"}`), ("2026-03-01", `{"seed": "8"}`)])
+  expect remodeled(heap, plan).ended == success("""
+    4 runs became 1 experiment, 1 condition and 2 trials.
+
+    Experiment: all runs
+      Conditions:
+        the only condition: 2 repeats (b, d)
+      Duplicate trials:
+        c shares seed 7 with b: c steps 1 to 2 (2 values)
+      Every combination was run.
+
+    Warnings:
+      b inherits seed="007", but the default had become "8"
+
+    """)
+}
+
+test "a default seed with two names is quoted in its one spelling" {
+  heap = [run("a"), run("b", steps: [2], from: ("a", 1), day: 10)]
+  plan = with_defaults(
+    [("1970-01-01", `{"rand": "007", "seed": "007"}`), ("1970-01-11", `{"rand": "8"}`)],
+    `{"renamed": {"rand": "seed"}}`,
+  )
+  expect reported(heap, plan).ends_with(`b inherits seed=7, but the default had become "8"` + "\n")
 }
