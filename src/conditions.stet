@@ -42,7 +42,7 @@ pub proof fn repeats_differ_only_by_seed(condition: Condition, study: Study, one
   // a repeat, the run that gave its last value is the one that's compared.
   claim every in_a, of_a in a.by_run, in_b, of_b in b.by_run, step: Int, name: Text {
     if a.chain.takes(in_a, min(step, a.last_step)) and b.chain.takes(in_b, min(step, b.last_step)) {
-      study.meaningful_value(of_a, name) == study.meaningful_value(of_b, name)
+      study.roles.meaningful_value(of_a, name) == study.roles.meaningful_value(of_b, name)
     }
   }
 

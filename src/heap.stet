@@ -86,7 +86,7 @@ fn Loader.add_renamed(edit self, file: Text, take run: Run) {
     return @problems.push("{file}: run {run.id}: {e.reason}")
   }
 
-  if edit settings.values.get(@study.seed) is some(seed) { seed = seeds.respell(seed) }
+  if edit settings.values.get(@study.roles.seed) is some(seed) { seed = seeds.respell(seed) }
   @add(Export { file, run: Frozen.of(Run { ..run, settings }) })
 }
 

@@ -29,6 +29,11 @@ fn Settings.add_members(edit self, prefix: Str, node: json.Node) {
   }
 }
 
+// Reads a list of the names of settings or groups, which may be left out.
+pub fn read_names(node: json.Node) -> List<Text> {
+  node.opt_list(f: name => name.text(min: 1)) else []
+}
+
 pub fn Value.read(node: json.Node) -> Value { Value { json: spelling.normalize(node.json()) } }
 
 pub fn Value.is_empty_group(self) -> Bool { @json == `{}` }

@@ -4,8 +4,9 @@ import system
 import ./damage { is_damaged }
 import ./dates
 import ./renames { Renames }
+import ./roles { Roles }
 import ./seeds
-import ./settings { Settings, Value, is_nested, is_within }
+import ./settings { Settings, Value, read_names }
 import ./sweeps { Sweep }
 
 // A change to the defaults. Those that it doesn't name stay as they were.
@@ -16,8 +17,7 @@ pub data Defaults {
 }
 
 pub data Study {
-  seed: Text = "seed",  // The name of the setting that holds the random seed.
-  ignored: List<Text> = [],
+  roles: Roles = Roles {},
   split_by: List<Text> = [],      // Settings whose values separate one experiment from another.
   linked: List<List<Text>> = [],  // Sets of settings that were never meant to be crossed.
   defaults: List<Defaults> = [],
@@ -32,27 +32,19 @@ pub fn parse(source: [u8]) -> Study {
   ])
   renamed = Renames.read(document.at("renamed"))
   study = Study {
-    seed: document.at("seed").opt_text(min: 1) else Study {}.seed,
-    ignored: read_names(document.at("ignore")),
+    roles: Roles {
+      seed: document.at("seed").opt_text(min: 1) else Roles {}.seed,
+      ignored: read_names(document.at("ignore")),
+    },
     split_by: read_names(document.at("split_by")),
     linked: document.at("linked").opt_list(f: read_names) else [],
     renamed,
   }
 
   defaults = read_defaults(document.at("defaults"), study)
-  study.check_meaningful(study.split_by, document.at("split_by"))
-  listed = document.at("sweeps").opt_list(f: node => sweeps.read(node, study)) else []
+  study.roles.check_meaningful(study.split_by, document.at("split_by"))
+  listed = document.at("sweeps").opt_list(f: node => sweeps.read(node, study.roles)) else []
   Study { ..study, defaults, sweeps: listed }
-}
-
-pub fn Study.check_meaningful(self, names: [Text], node: json.Node) {
-  if not names.all(name => @is_meaningful(name)) {
-    fail node.error("can't name the seed or an ignored setting")
-  }
-}
-
-pub fn read_names(node: json.Node) -> List<Text> {
-  node.opt_list(f: name => name.text(min: 1)) else []
 }
 
 fn read_defaults(node: json.Node, study: Study) -> List<Defaults> {
@@ -84,7 +76,7 @@ pub fn Study.accept(self, take given: Settings) -> Settings {
   // No damaged text is left to tell one condition or seed from another.
   claim if succeeds {
     every name, value in result.values {
-      if name == @seed or @meaningful_value(result, name) is not none {
+      if name == @roles.seed or @roles.meaningful_value(result, name) is not none {
         not is_damaged(name) and not is_damaged(value.json)
       }
     }
@@ -94,7 +86,7 @@ pub fn Study.accept(self, take given: Settings) -> Settings {
   for name, value in respelled.values {
     latest = @renamed.latest(name)
     has_damage = is_damaged(name) or is_damaged(latest) or is_damaged(value.json)
-    if has_damage and @matters(latest, value) {
+    if has_damage and @roles.tells_trials_apart(latest, value) {
       fail BadSettings { reason: "{name} has damaged text (half of a surrogate pair, or U+FFFD)" }
     }
   }
@@ -105,50 +97,10 @@ pub fn Study.accept(self, take given: Settings) -> Settings {
 // Makes the seed's names agree if they give one known seed. With only one name, it stays as it was
 // written, which is how a warning quotes a default.
 fn Study.with_one_seed_spelling(self, take given: Settings) -> Settings {
-  names = given.values.keys().filter(name => @renamed.latest(name) == @seed)
+  names = given.values.keys().filter(name => @renamed.latest(name) == @roles.seed)
   if names.size <= 1 { return given }
   for name in names { given.values[name] = seeds.respell(given.values[name]) }
   given
-}
-
-spec fn Study.cares_about(self, name: Text) -> Bool {
-  name != @seed and every group in @ignored { name != group and not is_nested(name, group) }
-}
-
-// Whether a difference in this setting makes a different condition.
-fn Study.is_meaningful(self, name: Str) -> Bool {
-  claim result == @cares_about(name)
-
-  name != @seed and not @ignored.any(group => is_within(name, group))
-}
-
-// An empty group is no different from one that holds only the seed or an ignored setting.
-pub spec fn Study.meaningful_value(self, all: Settings, name: Text) -> Value? {
-  value = try all.values.get(name)
-  is_as_if_ignored = value.json == `{}`
-    and (is_nested(@seed, name) or any member in @ignored { is_nested(member, name) })
-  if @cares_about(name) and not is_as_if_ignored { value } else { none }
-}
-
-// The settings that tell one condition from another.
-pub fn Study.meaningful_part(self, all: Settings) -> Settings {
-  claim every name: Text { result.values.get(name) == @meaningful_value(all, name) }
-
-  var values = copy all.values
-  values.retain((name, value) => @is_meaningful_as(name, value))
-  Settings { values }
-}
-
-pub fn Study.is_meaningful_as(self, name: Str, value: Value) -> Bool {
-  @is_meaningful(name) and not (value.is_empty_group() and @ignores_part_of(name))
-}
-
-pub fn Study.matters(self, name: Str, value: Value) -> Bool {
-  name == @seed or @is_meaningful_as(name, value)
-}
-
-fn Study.ignores_part_of(self, group: Str) -> Bool {
-  is_within(@seed, group) or @ignored.any(name => is_within(name, group))
 }
 
 pub spec fn Study.is_newest(

@@ -16,12 +16,6 @@ test "each default holds from its date until it's changed, however they're liste
   expect defaults_text(study, "9999-12-31T00:00:00Z") == "dt=2 size=8"
 }
 
-test "every setting is meaningful but the seed and the ignored ones" {
-  study = parse(`{"seed": "rng", "ignore": ["log"]}`)
-  expect not study.is_meaningful(each("rng", "log", "log.folder"))
-  expect study.is_meaningful(each("seed", "logit", "rng.kind"))
-}
-
 test "an unclear study is refused" {
   change = ("2026-01-01", `{}`)
   expect parse(with_defaults([change, change])) fails json.Error { path: "defaults[1].since", .. }

@@ -1,10 +1,10 @@
 // A sweep is an experiment that the study asks for: a baseline, and the settings varied around it.
 import json
 import ./conditions { Condition }
+import ./roles { Roles }
 import ./runs
-import ./settings { Value, is_nested, is_within }
+import ./settings { Value, is_nested, is_within, read_names }
 import ./setups { Schedule, Setup }
-import ./study { Study, read_names }
 import ./trials { Trial }
 
 type Wanted = Int where it >= 1
@@ -21,10 +21,9 @@ pub data Sweep {
 // A sweep that reads well, but doesn't fit the heap.
 pub data BadSweep { name: Text, reason: Text }
 
-// The study says which settings are meaningful.
-pub fn read(node: json.Node, study: Study) -> Sweep {
+pub fn read(node: json.Node, roles: Roles) -> Sweep {
   name = node.at("name").text(min: 1)
-  read_members(name, node, study) catch e {
+  read_members(name, node, roles) catch e {
     fail json.Error { ..e, path: "{title(name)}: {e.path}" }
   }
 }
@@ -32,41 +31,41 @@ pub fn read(node: json.Node, study: Study) -> Sweep {
 // How a refusal names a sweep.
 pub fn title(name: Str) -> Text { "sweep {json.quote(name)}" }
 
-fn read_members(name: Text, node: json.Node, study: Study) -> Sweep {
+fn read_members(name: Text, node: json.Node, roles: Roles) -> Sweep {
   node.deny_unknown_names(["name", "around", "vary", "values", "repeats", "until"])
   vary = read_names(node.at("vary"))
-  study.check_meaningful(vary, node.at("vary"))
+  roles.check_meaningful(vary, node.at("vary"))
   (repeats, until) = (node.at("repeats"), node.at("until"))
   Sweep {
     name,
     around: node.at("around").text(min: 1),
     vary,
-    values: read_values(node.at("values"), study),
+    values: read_values(node.at("values"), roles),
     repeats: if repeats.has_value() { repeats.decimal(1, Int.max_value(), places: 0) } else { 1 },
     until: if until.has_value() { runs.read_step(until) } else { none },
   }
 }
 
-fn read_values(node: json.Node, study: Study) -> Map<Text, List<Schedule>> {
+fn read_values(node: json.Node, roles: Roles) -> Map<Text, List<Schedule>> {
   var values = Map<Text, List<Schedule>>()
   if not node.has_value() { return values }
   for member in node.entries() {
-    study.check_meaningful([member.name], member.value)
+    roles.check_meaningful([member.name], member.value)
     values[member.name] =
-      member.value.list(min_items: 1, f: item => read_level(member.name, item, study))
+      member.value.list(min_items: 1, f: item => read_level(member.name, item, roles))
   }
 
   values
 }
 
 // As in a run, an empty group is unset if the seed or an ignored setting belongs in it.
-fn read_level(name: Str, node: json.Node, study: Study) -> Schedule {
+fn read_level(name: Str, node: json.Node, roles: Roles) -> Schedule {
   value = Value.read(node)
   if value.is_group_with_members() {
     fail node.error("can't be a group, so list each member's values by its dotted name")
   }
 
-  if study.is_meaningful_as(name, value) { Schedule { initial: value } } else { Schedule {} }
+  if roles.tells_conditions_apart(name, value) { Schedule { initial: value } } else { Schedule {} }
 }
 
 pub spec fn Sweep.names(self, name: Text) -> Bool {

@@ -41,25 +41,25 @@ pub spec fn Trial.follows(self, study: Study) -> Bool {
 spec fn Trial.has_right_setup(self, study: Study) -> Bool {
   every at, filled in @by_run, step: Int, name: Text {
     if @chain.takes(at, min(step, @last_step)) {
-      @setup.value_at(name, step) == study.meaningful_value(filled, name)
+      @setup.value_at(name, step) == study.roles.meaningful_value(filled, name)
     }
   }
 }
 
 pub spec fn Trial.used_seed(self, seed: Value, study: Study) -> Bool {
   any at, filled in @by_run, step: Int {
-    step <= @last_step and @chain.takes(at, step) and seed_in(filled, study.seed) == seed
+    step <= @last_step and @chain.takes(at, step) and seed_in(filled, study.roles.seed) == seed
   }
 }
 
 spec fn Trial.has_right_seeds(self, study: Study) -> Bool {
   first = @by_run.first() else return false
-  if seed_in(first, study.seed) is none { return @seeds.size == 0 }
+  if seed_in(first, study.roles.seed) is none { return @seeds.size == 0 }
   @seeds.size > 0
     and (every seed: Value { not @used_seed(seed, study) or @seeds.has(seed) })
     and every seed in @seeds {
       any at, filled in @by_run {
-        @chain.begins_before(at, @last_step) and seed_in(filled, study.seed) == seed
+        @chain.begins_before(at, @last_step) and seed_in(filled, study.roles.seed) == seed
       }
     }
 }
@@ -120,11 +120,11 @@ fn find_setup(chain: Chain, by_run: [Settings], last_step: Int, study: Study) ->
   proved require by_run.size == chain.resumes.size + 1
   claim every at, filled in by_run, step: Int, name: Text {
     if chain.takes(at, min(step, last_step)) {
-      result.value_at(name, step) == study.meaningful_value(filled, name)
+      result.value_at(name, step) == study.roles.meaningful_value(filled, name)
     }
   }
 
-  meaningful = by_run.map(filled => study.meaningful_part(filled))
+  meaningful = by_run.map(filled => study.roles.meaningful_part(filled))
   Setup.of(meaningful[0], find_phases(chain, meaningful, last_step))
 }
 
@@ -172,15 +172,20 @@ fn find_kept_defaults(legs: [Leg], by_run: [Settings], study: Study) -> List<Kep
     if leg.window.is_empty() { continue }
     as_if_fresh = recorded.filled_from(study.defaults_at(leg.run.started)).without_filled_groups()
     for name, newer in as_if_fresh.values {
-      if recorded.values.get(name) == newer or not study.matters(name, newer) { continue }
-      kept: Value? = if by_run[at].values.get(name) is some(value) and study.matters(name, value) {
+      if recorded.values.get(name) == newer or not study.roles.tells_trials_apart(name, newer) {
+        continue
+      }
+
+      kept: Value? = if by_run[at].values.get(name) is some(value)
+          and study.roles.tells_trials_apart(name, value) {
         value
       } else {
         none
       }
 
-      is_respelled =
-        name == study.seed and kept is some(seed) and seeds.respell(seed) == seeds.respell(newer)
+      is_respelled = name == study.roles.seed
+        and kept is some(seed)
+        and seeds.respell(seed) == seeds.respell(newer)
       if kept != newer and not is_respelled {
         found.push(KeptDefault { run: leg.run.id, name, kept, newer })
       }
@@ -192,20 +197,20 @@ fn find_kept_defaults(legs: [Leg], by_run: [Settings], study: Study) -> List<Kep
 
 fn find_seeds(chain: Chain, by_run: [Settings], last_step: Int, study: Study) -> List<Value> {
   proved require by_run.size == chain.resumes.size + 1
-  claim (result.size == 0) == (seed_in(by_run[0], study.seed) is none)
+  claim (result.size == 0) == (seed_in(by_run[0], study.roles.seed) is none)
   claim result.size == 0 or every at, filled in by_run, step: Int, seed: Value {
-    if step <= last_step and chain.takes(at, step) and seed_in(filled, study.seed) == seed {
+    if step <= last_step and chain.takes(at, step) and seed_in(filled, study.roles.seed) == seed {
       result.has(seed)
     }
   }
 
   claim every seed in result {
     any at, filled in by_run {
-      chain.begins_before(at, last_step) and seed_in(filled, study.seed) == seed
+      chain.begins_before(at, last_step) and seed_in(filled, study.roles.seed) == seed
     }
   }
 
-  seeds_used(study.seed, by_run[0], find_phases(chain, by_run, last_step))
+  seeds_used(study.roles.seed, by_run[0], find_phases(chain, by_run, last_step))
 }
 
 fn seeds_used(name: Str, initial: Settings, phases: [Phase]) -> List<Value> {

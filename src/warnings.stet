@@ -33,7 +33,7 @@ fn about_study(heap: Heap, study: Study) -> List<Text> {
   var known = Set<Text>()
   for run in heap.runs { known.extend(run.settings.values.keys()) }
   for change in study.defaults { known.extend(change.settings.values.keys()) }
-  named = study.ignored
+  named = study.roles.ignored
     + study.split_by
     + study.linked.join([])
     + study.sweeps.flat_map(sweep => sweep.vary)
@@ -73,7 +73,7 @@ fn about_trial(trial: Trial, study: Study) -> List<Text> {
   }
 
   if trial.seeds.is_empty() {
-    warnings.push("{trial.id} started with no value for {study.seed}")
+    warnings.push("{trial.id} started with no value for {study.roles.seed}")
   }
 
   warnings + trial.clashing_names.map(about_clash)
