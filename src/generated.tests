@@ -11,10 +11,15 @@ import ./study { Study }
 // Reads them as main does, except that the heap may be empty.
 pub fn inputs_of(plain: Model) -> (Heap, Study) {
   plan = study.parse(plain.plan.json(plain.sweeps))
-  if plain.sketches.is_empty() { return (Heap { runs: [] }, plan) }
+  if plain.sketches.is_empty() {
+    return (Heap { runs: [], unused_old_names: plan.intake.unused_old_names }, plan)
+  }
+
   var disk = FakeDisk.new()
   disk.files["runs"] = heap_json(plain.sketches, plain.plan).into_bytes()
-  with Fs, Disk, FileInfo, FileControl = take disk { (heap.load(["runs"], none, plan), plan) }
+  with Fs, Disk, FileInfo, FileControl = take disk {
+    (heap.load(["runs"], none, plan.intake), plan)
+  }
 }
 
 data Import is Json { experiments: List<ImportedExperiment> }

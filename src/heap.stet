@@ -2,15 +2,14 @@
 import io
 import json
 import ./damage
+import ./intake { Intake }
 import ./runs { Run }
-import ./study { Study }
-import ./seeds
 
 pub data Heap {
   runs: List<Frozen<Run>>,  // Sorted by id, and each id is there once.
   exported_twice: List<Text> = [],
   skipped_files: List<Text> = [],
-  old_names: Set<Text> = Set(),  // Those that any export used, before its settings were renamed.
+  unused_old_names: List<Text> = [],  // Those that the study renames, and no run or default has.
 }
 
 // It has every problem, so that hundreds of files needn't be mended one attempt at a time.
@@ -25,20 +24,19 @@ pub fn problem_in(file: Path, error: json.Error) -> Text {
 data Export { file: Text, run: Frozen<Run> }
 
 type Loader {
-  study: Study,
+  intake: Intake,
   by_id: Map<Text, Export> = Map(),
   exported_twice: Set<Text> = Set(),
   skipped_files: List<Text> = [],
-  old_names: Set<Text> = Set(),
   problems: List<Text> = [],
 }
   claim every id, export in @by_id { export.run.id == id }
 
 // The study's file is passed over, so it may be kept among the runs.
-pub fn load(inputs: [Path], study_file: Path?, study: Study) -> Heap {
+pub fn load(inputs: [Path], study_file: Path?, intake: Intake) -> Heap {
   claim if succeeds { result.runs.all_distinct(run => run.id) }
 
-  var loader = Loader { study }
+  var loader = Loader { intake }
   for input in inputs {
     loader.add_input(input, study_file) catch e { loader.problems.push("{e.unquoted()}") }
   }
@@ -49,7 +47,7 @@ pub fn load(inputs: [Path], study_file: Path?, study: Study) -> Heap {
     runs: loader.by_id.map((_, export) => export.run).sorted_by(run => run.id[..]),
     exported_twice: loader.exported_twice.keys().sorted(),
     skipped_files: loader.skipped_files.sorted(),
-    old_names: loader.old_names,
+    unused_old_names: loader.intake.unused_old_names,
   }
 }
 
@@ -76,21 +74,18 @@ fn Loader.add_file(edit self, path: Path, study_file: Path?) {
     runs.parse(readable) catch _ { return }
   }
 
-  for run in take found { @add_renamed(path.text(), run) }
+  for run in take found { @add_run(path.text(), run) }
 }
 
-// Two exports of one run needn't use the same names, or spell the seed in the same way.
-fn Loader.add_renamed(edit self, file: Text, take run: Run) {
-  @old_names.extend(@study.renamed.old_names_in(run.settings))
-  var settings = @study.accept(take run.settings) catch e {
+fn Loader.add_run(edit self, file: Text, take run: Run) {
+  settings = @intake.accept(take run.settings, :run) catch e {
     return @problems.push("{file}: run {run.id}: {e.reason}")
   }
 
-  if edit settings.values.get(@study.roles.seed) is some(seed) { seed = seeds.respell(seed) }
-  @add(Export { file, run: Frozen.of(Run { ..run, settings }) })
+  @add_export(Export { file, run: Frozen.of(Run { ..run, settings }) })
 }
 
-fn Loader.add(edit self, export: Export) {
+fn Loader.add_export(edit self, export: Export) {
   id = export.run.id
   match @by_id.get(id) {
     none => @by_id[id] = export

@@ -80,7 +80,7 @@ fn run(options: Options) -> Exit {
   check_replaceable(out)
 
   plan = load_study(study_file)
-  found = heap.load(inputs, study_file, plan)
+  found = heap.load(inputs, study_file, plan.intake)
   outcome = remodel.remodel(found.runs, plan)
   io.save_with(out, add => tracker.write(outcome.experiments, add)) catch e {
     complain("couldn't write the import: {e.unquoted()}")

@@ -35,10 +35,6 @@ pub fn Renames.read(node: json.Node) -> Renames {
 
 pub fn Renames.latest(self, name: Str) -> Str { @new_names.get(name) else name }
 
-pub fn Renames.old_names_in(self, recorded: Settings) -> List<Text> {
-  @new_names.keys().filter(name => recorded.values.has(name))
-}
-
 pub spec fn Renames.new_name(self, name: Text) -> Text { @new_names.get(name) else name }
 
 // Whether the record gives this value to the setting that now has this name.

@@ -1,12 +1,16 @@
 // Each setting is the seed, is ignored, or else is meaningful. Meaningful settings tell conditions
 // apart, and the seed tells the trials of one condition apart.
 import json
+import ./seeds
 import ./settings { Settings, Value, is_nested, is_within }
 
 pub data Roles {
   seed: Text = "seed",       // The name of the setting that holds the random seed.
   ignored: List<Text> = [],  // Settings and groups that mean nothing.
 }
+
+// The seed that these settings give, in its one spelling, or none if it's missing or unknown.
+pub fn Roles.seed_in(self, all: Settings) -> Value? { seeds.identify(try all.values.get(@seed)) }
 
 spec fn Roles.cares_about(self, name: Text) -> Bool {
   name != @seed and every group in @ignored { name != group and not is_nested(name, group) }

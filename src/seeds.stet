@@ -26,9 +26,6 @@ pub fn identify(value: Value) -> Value? {
   number(text.trim().lower_ascii()) else value
 }
 
-// A known seed gets its one spelling, and any other value stays as it is.
-pub fn respell(value: Value) -> Value { identify(value) else value }
-
 // Reads text such as 007, -7, 7.0 or 1e+05, of any length. An exponent needs its sign, since 12e34
 // may be a hash.
 fn number(text: Str) -> Value? {

@@ -1,20 +1,15 @@
 // What the records don't say: the defaults over time, and which settings mean nothing.
 import json
 import system
-import ./damage { is_damaged }
 import ./dates
+import ./intake { Intake }
 import ./renames { Renames }
 import ./roles { Roles }
-import ./seeds
 import ./settings { Settings, Value, read_names }
 import ./sweeps { Sweep }
 
 // A change to the defaults. Those that it doesn't name stay as they were.
-pub data Defaults {
-  since: Moment,
-  settings: Settings,
-  old_names: List<Text>,  // Those that it used, before its settings were renamed.
-}
+pub data Defaults { since: Moment, settings: Settings }
 
 pub data Study {
   roles: Roles = Roles {},
@@ -22,7 +17,7 @@ pub data Study {
   linked: List<List<Text>> = [],  // Sets of settings that were never meant to be crossed.
   defaults: List<Defaults> = [],
   sweeps: List<Sweep> = [],
-  renamed: Renames = Renames(),
+  intake: Intake = Intake(),  // It has taken in the defaults, and is ready for the runs.
 }
 
 pub fn parse(source: [u8]) -> Study {
@@ -31,23 +26,21 @@ pub fn parse(source: [u8]) -> Study {
     "seed", "ignore", "split_by", "linked", "defaults", "sweeps", "renamed",
   ])
   renamed = Renames.read(document.at("renamed"))
-  study = Study {
-    roles: Roles {
-      seed: document.at("seed").opt_text(min: 1) else Roles {}.seed,
-      ignored: read_names(document.at("ignore")),
-    },
-    split_by: read_names(document.at("split_by")),
-    linked: document.at("linked").opt_list(f: read_names) else [],
-    renamed,
+  roles = Roles {
+    seed: document.at("seed").opt_text(min: 1) else Roles {}.seed,
+    ignored: read_names(document.at("ignore")),
   }
 
-  defaults = read_defaults(document.at("defaults"), study)
-  study.roles.check_meaningful(study.split_by, document.at("split_by"))
-  listed = document.at("sweeps").opt_list(f: node => sweeps.read(node, study.roles)) else []
-  Study { ..study, defaults, sweeps: listed }
+  split_by = read_names(document.at("split_by"))
+  linked = document.at("linked").opt_list(f: read_names) else []
+  var intake = Intake(roles, renamed)
+  defaults = read_defaults(document.at("defaults"), edit intake)
+  roles.check_meaningful(split_by, document.at("split_by"))
+  listed = document.at("sweeps").opt_list(f: node => sweeps.read(node, roles)) else []
+  Study { roles, split_by, linked, defaults, sweeps: listed, intake }
 }
 
-fn read_defaults(node: json.Node, study: Study) -> List<Defaults> {
+fn read_defaults(node: json.Node, edit intake: Intake) -> List<Defaults> {
   if not node.has_value() { return [] }
   var changes = List<Defaults>()
   for item in node.items() {
@@ -58,49 +51,15 @@ fn read_defaults(node: json.Node, study: Study) -> List<Defaults> {
     }
 
     given = Settings.read(item.at("settings"))
-    settings = study.accept(given) catch e {
+    settings = intake.accept(given, :defaults) catch e {
       reason = system.unquoted_line(e.reason)
       fail json.Error { ..item.at("settings").error("is refused"), reason }
     }
 
-    changes.push(Defaults { since, settings, old_names: study.renamed.old_names_in(given) })
+    changes.push(Defaults { since, settings })
   }
 
   changes
-}
-
-pub data BadSettings { reason: Text }
-
-// Checks the settings of a run or of a set of defaults, and gives them their new names.
-pub fn Study.accept(self, take given: Settings) -> Settings {
-  // No damaged text is left to tell one condition or seed from another.
-  claim if succeeds {
-    every name, value in result.values {
-      if name == @roles.seed or @roles.meaningful_value(result, name) is not none {
-        not is_damaged(name) and not is_damaged(value.json)
-      }
-    }
-  }
-
-  respelled = @with_one_seed_spelling(given)
-  for name, value in respelled.values {
-    latest = @renamed.latest(name)
-    has_damage = is_damaged(name) or is_damaged(latest) or is_damaged(value.json)
-    if has_damage and @roles.tells_trials_apart(latest, value) {
-      fail BadSettings { reason: "{name} has damaged text (half of a surrogate pair, or U+FFFD)" }
-    }
-  }
-
-  @renamed.apply(respelled) catch e { fail BadSettings { reason: e.reason() } }
-}
-
-// Makes the seed's names agree if they give one known seed. With only one name, it stays as it was
-// written, which is how a warning quotes a default.
-fn Study.with_one_seed_spelling(self, take given: Settings) -> Settings {
-  names = given.values.keys().filter(name => @renamed.latest(name) == @roles.seed)
-  if names.size <= 1 { return given }
-  for name in names { given.values[name] = seeds.respell(given.values[name]) }
-  given
 }
 
 pub spec fn Study.is_newest(

@@ -2,7 +2,7 @@
 import ./chains { Chain, Leg }
 import ./filling
 import ./measurements { Point }
-import ./seeds
+import ./roles { Roles }
 import ./settings { Settings, Value }
 import ./setups { Phase, Setup, in_force }
 import ./stretches { Stretch }
@@ -48,18 +48,18 @@ spec fn Trial.has_right_setup(self, study: Study) -> Bool {
 
 pub spec fn Trial.used_seed(self, seed: Value, study: Study) -> Bool {
   any at, filled in @by_run, step: Int {
-    step <= @last_step and @chain.takes(at, step) and seed_in(filled, study.roles.seed) == seed
+    step <= @last_step and @chain.takes(at, step) and study.roles.seed_in(filled) == seed
   }
 }
 
 spec fn Trial.has_right_seeds(self, study: Study) -> Bool {
   first = @by_run.first() else return false
-  if seed_in(first, study.roles.seed) is none { return @seeds.size == 0 }
+  if study.roles.seed_in(first) is none { return @seeds.size == 0 }
   @seeds.size > 0
     and (every seed: Value { not @used_seed(seed, study) or @seeds.has(seed) })
     and every seed in @seeds {
       any at, filled in @by_run {
-        @chain.begins_before(at, @last_step) and seed_in(filled, study.roles.seed) == seed
+        @chain.begins_before(at, @last_step) and study.roles.seed_in(filled) == seed
       }
     }
 }
@@ -183,10 +183,10 @@ fn find_kept_defaults(legs: [Leg], by_run: [Settings], study: Study) -> List<Kep
         none
       }
 
-      is_respelled = name == study.roles.seed
-        and kept is some(seed)
-        and seeds.respell(seed) == seeds.respell(newer)
-      if kept != newer and not is_respelled {
+      is_same_seed = name == study.roles.seed
+        and study.roles.seed_in(by_run[at]) is some(seed)
+        and study.roles.seed_in(as_if_fresh) == seed
+      if kept != newer and not is_same_seed {
         found.push(KeptDefault { run: leg.run.id, name, kept, newer })
       }
     }
@@ -197,43 +197,41 @@ fn find_kept_defaults(legs: [Leg], by_run: [Settings], study: Study) -> List<Kep
 
 fn find_seeds(chain: Chain, by_run: [Settings], last_step: Int, study: Study) -> List<Value> {
   proved require by_run.size == chain.resumes.size + 1
-  claim (result.size == 0) == (seed_in(by_run[0], study.roles.seed) is none)
+  claim (result.size == 0) == (study.roles.seed_in(by_run[0]) is none)
   claim result.size == 0 or every at, filled in by_run, step: Int, seed: Value {
-    if step <= last_step and chain.takes(at, step) and seed_in(filled, study.roles.seed) == seed {
+    if step <= last_step and chain.takes(at, step) and study.roles.seed_in(filled) == seed {
       result.has(seed)
     }
   }
 
   claim every seed in result {
     any at, filled in by_run {
-      chain.begins_before(at, last_step) and seed_in(filled, study.roles.seed) == seed
+      chain.begins_before(at, last_step) and study.roles.seed_in(filled) == seed
     }
   }
 
-  seeds_used(study.roles.seed, by_run[0], find_phases(chain, by_run, last_step))
+  seeds_used(study.roles, by_run[0], find_phases(chain, by_run, last_step))
 }
 
-fn seeds_used(name: Str, initial: Settings, phases: [Phase]) -> List<Value> {
-  claim (result.size == 0) == (seed_in(initial, name) is none)
+fn seeds_used(roles: Roles, initial: Settings, phases: [Phase]) -> List<Value> {
+  claim (result.size == 0) == (roles.seed_in(initial) is none)
   claim result.size == 0 or every seed: Value {
     result.has(seed)
-      == (seed_in(initial, name) == seed
-        or any phase in phases { seed_in(phase.settings, name) == seed })
+      == (roles.seed_in(initial) == seed
+        or any phase in phases { roles.seed_in(phase.settings) == seed })
   }
 
-  first = seed_in(initial, name) else return []
+  first = roles.seed_in(initial) else return []
   var used: List<Value> = [first]
   for at, phase in phases {
     invariant every seed: Value {
       used.has(seed)
-        == (seed_in(initial, name) == seed
-          or any done in phases[..at] { seed_in(done.settings, name) == seed })
+        == (roles.seed_in(initial) == seed
+          or any done in phases[..at] { roles.seed_in(done.settings) == seed })
     }
 
-    if seed_in(phase.settings, name) is some(seed) { _ = used.push_unique(seed) }
+    if roles.seed_in(phase.settings) is some(seed) { _ = used.push_unique(seed) }
   }
 
   used
 }
-
-fn seed_in(filled: Settings, name: Str) -> Value? { seeds.identify(try filled.values.get(name)) }

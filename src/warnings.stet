@@ -40,12 +40,8 @@ fn about_study(heap: Heap, study: Study) -> List<Text> {
   listed = study.sweeps.flat_map(sweep => sweep.values.keys())  // These don't cover their groups.
   unknown = named.filter(group => not known.any(name => is_within(name, group)))
     + listed.filter(name => not known.has(name))
-    + study.renamed.new_names.keys().filter(name => not is_old_name_used(name, heap, study))
+    + heap.unused_old_names
   unknown.map(group => "the study names {group}, but no run has that setting")
-}
-
-fn is_old_name_used(name: Text, heap: Heap, study: Study) -> Bool {
-  heap.old_names.has(name) or study.defaults.any(change => change.old_names.has(name))
 }
 
 fn about_clashes(heap: Heap, study: Study) -> List<Text> {
