@@ -46,9 +46,9 @@ spec fn allows_default(
 }
 
 spec fn takes_defaults(filled: Settings, run: Run, parent: Settings, study: Study) -> Bool {
-  every change in study.defaults, name, value in change.settings.values {
+  every change in study.defaults.changes, name, value in change.settings.values {
     if needs_default(name, value, run, parent)
-        and study.is_newest(change, name, value, run.started) {
+        and study.defaults.is_newest(change, name, value, run.started) {
       value.json == `{}` or filled.values.get(name) == value
     }
   }
@@ -58,9 +58,10 @@ spec fn invents_nothing(filled: Settings, run: Run, parent: Settings, study: Stu
   every name, value in filled.values {
     run.settings.values.get(name) == value
       or (run.settings.has_room_for(name, value, parent) and parent.values.get(name) == value)
-      or (allows_default(name, value, run, parent, filled) and any change in study.defaults {
-        change.since <= run.started and change.settings.values.get(name) == value
-      })
+      or (allows_default(name, value, run, parent, filled)
+        and any change in study.defaults.changes {
+          change.since <= run.started and change.settings.values.get(name) == value
+        })
   }
 }
 
@@ -68,7 +69,7 @@ fn fill(run: Run, parent: Settings, study: Study) -> Settings {
   claim is_filled(result, run, parent, study)
 
   inherited = run.settings.filled_from(parent)
-  filled = inherited.filled_from(study.defaults_at(run.started))
+  filled = inherited.filled_from(study.defaults.at(run.started))
   prove takes_defaults(filled, run, parent, study)
   prove every name, value in filled.values {
     if inherited.values.get(name) != value { inherited.has_room_for(name, value, filled) }

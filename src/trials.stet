@@ -170,7 +170,7 @@ fn find_kept_defaults(legs: [Leg], by_run: [Settings], study: Study) -> List<Kep
   for at, leg in legs {
     recorded = leg.run.settings.filled_from(recorded)
     if leg.window.is_empty() { continue }
-    as_if_fresh = recorded.filled_from(study.defaults_at(leg.run.started)).without_filled_groups()
+    as_if_fresh = recorded.filled_from(study.defaults.at(leg.run.started)).without_filled_groups()
     for name, newer in as_if_fresh.values {
       if recorded.values.get(name) == newer or not study.roles.tells_trials_apart(name, newer) {
         continue

@@ -32,7 +32,7 @@ fn about_inputs(heap: Heap) -> List<Text> {
 fn about_study(heap: Heap, study: Study) -> List<Text> {
   var known = Set<Text>()
   for run in heap.runs { known.extend(run.settings.values.keys()) }
-  for change in study.defaults { known.extend(change.settings.values.keys()) }
+  for change in study.defaults.changes { known.extend(change.settings.values.keys()) }
   named = study.roles.ignored
     + study.split_by
     + study.linked.join([])
@@ -46,7 +46,7 @@ fn about_study(heap: Heap, study: Study) -> List<Text> {
 
 fn about_clashes(heap: Heap, study: Study) -> List<Text> {
   names = heap.runs.flat_map(run => run.settings.clashing_names())
-    + study.defaults.flat_map(change => change.settings.clashing_names())
+    + study.defaults.changes.flat_map(change => change.settings.clashing_names())
   names.map(about_clash)
 }
 
