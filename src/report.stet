@@ -7,6 +7,7 @@ import ./experiments { Experiment }
 import ./heap { Heap }
 import ./remodel { Outcome }
 import ./setups
+import ./shortfalls
 import ./stretches { Orphan, Stretch }
 import ./study { Study }
 import ./sweeps { Sweep }
@@ -88,10 +89,10 @@ fn Report.add_experiment(edit self, experiment: Experiment) {
 }
 
 fn describe_shortfall(sweep: Sweep, condition: Condition) -> Text? {
-  needed = sweep.shortfall(condition)
+  needed = shortfalls.repeats_needed(condition, sweep)
   if needed == 0 { return none }
   stops = condition.repeats
-    .filter(repeat => not sweep.is_finished(repeat))
+    .filter(repeat => not shortfalls.is_finished(repeat, sweep))
     .sorted_by(repeat => repeat.id[..])
     .map(repeat => "{repeat.id} stopped at step {repeat.last_step}")
   "needs {needed} more" + if stops.is_empty() { "" } else { " ({stops.join(", ")})" }

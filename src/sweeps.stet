@@ -1,11 +1,9 @@
 // A sweep is an experiment that the study asks for: a baseline, and the settings varied around it.
 import json
-import ./conditions { Condition }
 import ./roles { Roles }
 import ./runs
 import ./settings { Value, is_nested, is_within, read_names }
 import ./setups { Schedule, Setup }
-import ./trials { Trial }
 
 type Wanted = Int where it >= 1
 
@@ -88,17 +86,4 @@ pub fn Sweep.takes(self, setup: Setup, baseline: Setup) -> Bool {
     some(levels) => levels.has(setup.schedule(name))
     none => @vary.any(group => is_within(name, group))
   })
-}
-
-pub fn Sweep.is_finished(self, trial: Trial) -> Bool {
-  not (@until is some(step) and trial.last_step < step)
-}
-
-// How many more repeats the condition needs. If several are wanted, one with an unknown seed
-// doesn't count, since the next trial would displace it.
-pub fn Sweep.shortfall(self, condition: Condition) -> Int {
-  counted = condition.repeats.count(
-    repeat => @is_finished(repeat) and (@repeats == 1 or repeat.seeds.size > 0)
-  )
-  max(@repeats - counted, 0)
 }
