@@ -4,8 +4,8 @@ import json
 // Half of a surrogate pair is read as U+FFFD too.
 pub fn is_damaged(text: [u8]) -> Bool { text.contains("\u{FFFD}") }
 
-// Two damaged names in one object may be read alike, which the parser refuses without saying where.
-// If that may explain the error, this returns the JSON with each name once, to find the damage in.
+// Returns the JSON with each name once, if the error may come from two damaged names in one object
+// that were read alike.
 pub fn without_repeated_names(source: [u8], error: json.Error) -> Text? {
   if error.cause is not :duplicate_name { return none }
   strict = json.make_strict(source, :text)

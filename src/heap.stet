@@ -1,7 +1,6 @@
 // Gathers runs from the files and folders that the user named.
 import io
-import json
-import ./damage
+import ./inputs { BadInput }
 import ./intake { Intake }
 import ./runs { Run }
 
@@ -10,15 +9,6 @@ pub data Heap {
   exported_twice: List<Text> = [],
   skipped_files: List<Text> = [],
   unused_old_names: List<Text> = [],  // Those that the study renames, and no run or default has.
-}
-
-// It has every problem, so that hundreds of files needn't be mended one attempt at a time.
-pub data BadInput { problems: List<Text> }
-
-// The error's own text is meant for a log, and would hide a name such as val/loss.
-pub fn problem_in(file: Path, error: json.Error) -> Text {
-  place = if error.path.is_empty() { "" } else { "{error.path}: " }
-  "{file.text()}: {place}{error.reason}"
 }
 
 data Export { file: Text, run: Frozen<Run> }
@@ -33,11 +23,11 @@ type Loader {
   claim every id, export in @by_id { export.run.id == id }
 
 // The study's file is passed over, so it may be kept among the runs.
-pub fn load(inputs: [Path], study_file: Path?, intake: Intake) -> Heap {
+pub fn load(paths: [Path], study_file: Path?, intake: Intake) -> Heap {
   claim if succeeds { result.runs.all_distinct(run => run.id) }
 
   var loader = Loader { intake }
-  for input in inputs {
+  for input in paths {
     loader.add_input(input, study_file) catch e { loader.problems.push("{e.unquoted()}") }
   }
 
@@ -67,11 +57,15 @@ fn is_hidden(below: Str) -> Bool { below.split('/').any(name => name.starts_with
 
 fn Loader.add_file(edit self, path: Path, study_file: Path?) {
   if study_file is some(file) and io.is_same_file(path, file) { return }
-  source = io.read(path)
-  found = runs.parse(source) catch e {
-    @problems.push(problem_in(path, e))
-    readable = damage.without_repeated_names(source, e) else return
-    runs.parse(readable) catch _ { return }
+  found = match inputs.parse_file(path, runs.parse) {
+    :accepted(all) => all
+
+    // A run's damage is only found as it's added, so any salvaged runs are added too. None of them
+    // is imported, since `load` fails if there's a problem.
+    :refused(refusal) => {
+      @problems.push(refusal.problem)
+      (take refusal.salvaged) else []
+    }
   }
 
   for run in take found { @add_run(path.text(), run) }

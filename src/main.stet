@@ -2,8 +2,8 @@
 import cli
 import io
 import printf
-import ./damage
-import ./heap { BadInput }
+import ./heap
+import ./inputs { BadInput }
 import ./remodel
 import ./report
 import ./study { Study }
@@ -27,19 +27,6 @@ table Exit     | code: u8 {
   has_orphans  | 1
   bad_input    | 2
   write_failed | 3
-}
-
-fn load_study(file: Path?) -> Study {
-  path = file else return Study {}
-  source = io.read(path)
-  study.parse(source) catch e {
-    var problems: List<Text> = [heap.problem_in(path, e)]
-    if damage.without_repeated_names(source, e) is some(readable) {
-      _ = study.parse(readable) catch other { problems.push(heap.problem_in(path, other)) }
-    }
-
-    fail BadInput { problems }
-  }
 }
 
 // Saving would follow a link to a file that isn't there yet, which check_destination can't see.
@@ -79,7 +66,7 @@ fn run(options: Options) -> Exit {
   if study_file is some(input) { check_destination(out, input) }
   check_replaceable(out)
 
-  plan = load_study(study_file)
+  plan = if study_file is some(path) { study.load(path) } else { Study {} }
   found = heap.load(inputs, study_file, plan.intake)
   outcome = remodel.remodel(found.runs, plan)
   io.save_with(out, add => tracker.write(outcome.experiments, add)) catch e {

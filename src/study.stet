@@ -2,6 +2,7 @@
 // module of its own, with that member's rules.
 import json
 import ./defaults { Defaults }
+import ./inputs { BadInput }
 import ./intake { Intake }
 import ./renames { Renames }
 import ./roles { Roles }
@@ -15,6 +16,19 @@ pub data Study {
   defaults: Defaults = Defaults {},
   sweeps: List<Sweep> = [],
   intake: Intake = Intake(),  // It has taken in the defaults, and is ready for the runs.
+}
+
+pub fn load(path: Path) -> Study {
+  match inputs.parse_file(path, parse) {
+    :accepted(study) => study
+
+    // Parsing a study checks its defaults, so it's the second problem that names a damaged one.
+    :refused(refusal) => {
+      var problems: List<Text> = [refusal.problem]
+      if refusal.second_problem is some(problem) { problems.push(problem) }
+      fail BadInput { problems }
+    }
+  }
 }
 
 pub fn parse(source: [u8]) -> Study {
