@@ -2,6 +2,7 @@
 import cli
 import io
 import printf
+import ./destination
 import ./heap
 import ./inputs { BadInput }
 import ./remodel
@@ -29,45 +30,14 @@ table Exit     | code: u8 {
   write_failed | 3
 }
 
-// Saving would follow a link to a file that isn't there yet, which check_destination can't see.
-fn check_link(out: Path) {
-  if io.stat_no_follow(out)?.kind != :link { return }
-  target = io.stat(out) catch e {
-    fail BadInput { problems: ["--out {out.text()} is a link that can't be followed: {e.reason}"] }
-  }
-
-  if target is none {
-    fail BadInput { problems: ["--out {out.text()} is a link that leads to nothing"] }
-  }
-}
-
-// An import among the runs could replace one, and would be read as a run next time.
-fn check_destination(out: Path, input: Path) {
-  if io.is_same_file(out, input) or io.is_within(out, input) {
-    fail BadInput { problems: ["--out must be outside the input {input.text()}"] }
-  }
-}
-
-// With `-o runs/*.json`, the shell would make a run the import's file.
-fn check_replaceable(out: Path) {
-  found = io.stat(out) else return
-  if found.kind is not :file or found.size == 0 { return }
-  if io.open(out).read_exact(0, tracker.opening.size) != tracker.opening.bytes {
-    fail BadInput { problems: ["--out would replace {out.text()}, which isn't an earlier import"] }
-  }
-}
-
 fn run(options: Options) -> Exit {
-  inputs = options.inputs.map(input => input.path())
+  run_paths = options.inputs.map(input => input.path())
   study_file = options.study?.path()
   out = options.out.path()
-  check_link(out)
-  for input in inputs { check_destination(out, input) }
-  if study_file is some(input) { check_destination(out, input) }
-  check_replaceable(out)
+  destination.check(out, run_paths, study_file)
 
   plan = if study_file is some(path) { study.load(path) } else { Study {} }
-  found = heap.load(inputs, study_file, plan.intake)
+  found = heap.load(run_paths, study_file, plan.intake)
   outcome = remodel.remodel(found.runs, plan)
   io.save_with(out, add => tracker.write(outcome.experiments, add)) catch e {
     complain("couldn't write the import: {e.unquoted()}")
