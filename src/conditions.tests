@@ -6,7 +6,7 @@ import ./study { Study }
 
 // Describes each condition by its repeats, and then each duplicate as "duplicate=repeat".
 fn grouped(heap: [Frozen<Run>]) -> List<Text> {
-  by_setup = group(chains.find_all(heap).filter_map(chain => Trial.of(chain, Study {})))
+  by_setup = group(chains.find_all(heap).filter_map(chain => Trial.of(chain, Study {})?.0))
   descriptions = by_setup.map((_, condition) => {
     duplicates = condition.duplicates.map(duplicate => "{duplicate.trial.id}={duplicate.of}")
     (condition.repeats.map(repeat => repeat.id).sorted() + duplicates.sorted()).join(" ")

@@ -1,4 +1,5 @@
 // The whole job, from runs to experiments, with no input or output.
+import ./assumptions { Assumptions }
 import ./chains { Chain, is_resumed }
 import ./conditions { Condition }
 import ./experiments { Experiment }
@@ -13,6 +14,7 @@ pub data Outcome {
   conditions: List<Condition>,  // Each is here once, however many sweeps take it.
   leftovers: Leftovers,
   unmeasured: List<Chain>,  // Those that have no values, and so are no trials.
+  assumptions: Assumptions,
 }
 
 spec fn Outcome.has_trial(self, trial: Trial) -> Bool {
@@ -77,7 +79,7 @@ pub fn remodel(heap: [Frozen<Run>], study: Study) -> Outcome {
   claim if succeeds { experiments.have_just(result.experiments, result.conditions) }
 
   all_chains = chains.find_all(heap)
-  (measured, unmeasured) = make_trials(all_chains, study)
+  (measured, unmeasured, assumptions) = make_trials(all_chains, study)
 
   // This step makes the proof that no value is lost much quicker.
   prove every chain in all_chains, at in 0..=chain.resumes.size, name: Text, point: Point {
@@ -92,30 +94,32 @@ pub fn remodel(heap: [Frozen<Run>], study: Study) -> Outcome {
     conditions: all_conditions,
     leftovers: stretches.leftovers(heap, all_chains),
     unmeasured,
+    assumptions,
   }
 
   prove every trial in measured { outcome.has_trial(trial) }
   outcome
 }
 
-// Returns the trials, and the chains that measured nothing.
-fn make_trials(all: [Chain], study: Study) -> (List<Trial>, List<Chain>) {
+// Returns the trials, the chains that measured nothing, and what was assumed of the trials.
+fn make_trials(all: [Chain], study: Study) -> (List<Trial>, List<Chain>, Assumptions) {
   claim every trial in result.0 {
     trial.follows(study) and any chain in all { identical(chain, trial.chain) }
   }
 
   claim every chain in all { is_kept(chain, result.0, result.1) }
 
-  var measured = List<Trial>(), unmeasured = List<Chain>()
+  var measured = List<Trial>(), unmeasured = List<Chain>(), assumptions = Assumptions {}
   for chain in all {
-    if Trial.of(chain, study) is some(trial) {
+    if Trial.of(chain, study) is some((trial, by_run)) {
+      assumptions.add_trial(chain, by_run, study)
       measured.push(trial)
     } else {
       unmeasured.push(chain)
     }
   }
 
-  (measured, unmeasured)
+  (measured, unmeasured, assumptions)
 }
 
 spec fn is_kept(chain: Chain, measured: [Trial], unmeasured: [Chain]) -> Bool {

@@ -1,5 +1,5 @@
 // A trial is a chain of runs with its settings filled in.
-import ./chains { Chain, Leg }
+import ./chains { Chain }
 import ./filling
 import ./measurements { Point }
 import ./roles { Roles }
@@ -15,16 +15,9 @@ pub data Trial {
   setup: Setup,
   seeds: List<Value>,        // Every seed that it used, or empty if its first isn't known.
   stretches: List<Stretch>,  // Where its values come from, in the order of their steps.
-  kept_defaults: List<KeptDefault>,
-  clashing_names: List<Text>,  // Those that are both a setting and a group in one of its runs.
   chain: Chain,
   by_run: ProofOnly<List<Settings>>,  // What each run of the chain ran with.
 }
-
-// A resumed run that inherited an old default, although a fresh run would have had a new one. If
-// the default changed between null or false and a group, the new name isn't set, and `kept` is
-// none.
-pub data KeptDefault { run: Text, name: Text, kept: Value?, newer: Value }
 
 // Whether its id, setup and seeds are true to its runs' records.
 pub spec fn Trial.follows(self, study: Study) -> Bool {
@@ -79,10 +72,11 @@ pub spec fn Trial.lists_its_values(self) -> Bool {
 }
 
 // Returns none if the chain measured nothing, since a run that died at launch is no repeat.
-pub fn Trial.of(chain: Chain, study: Study) -> Trial? {
-  claim if result is some(trial) { identical(trial.chain, chain) and trial.follows(study) }
+// With the trial come the settings that each run ran with, which are too large for it to keep.
+pub fn Trial.of(chain: Chain, study: Study) -> (Trial, List<Settings>)? {
+  claim if result is some((trial, _)) { identical(trial.chain, chain) and trial.follows(study) }
 
-  claim if result is some(trial) { trial.lists_its_values() } else { chain.has_no_values() }
+  claim if result is some((trial, _)) { trial.lists_its_values() } else { chain.has_no_values() }
 
   legs = chain.legs()
   used = find_stretches(chain)
@@ -90,18 +84,18 @@ pub fn Trial.of(chain: Chain, study: Study) -> Trial? {
   prove chain.ends_at(last_step)
   by_run = filling.settings_by_run(chain, study)
   last = legs[legs.size - 1].run
-  Trial {
+  trial = Trial {
     id: last.id,
     last_started: last.started,
     last_step,
     setup: find_setup(chain, by_run, last_step, study),
     seeds: find_seeds(chain, by_run, last_step, study),
     stretches: used,
-    kept_defaults: find_kept_defaults(legs, by_run, study),
-    clashing_names: Set.of(by_run.flat_map(filled => filled.clashing_names())).keys(),
     chain,
     by_run: proof_only(by_run),
   }
+
+  (trial, by_run)
 }
 
 fn find_stretches(chain: Chain) -> List<Stretch> {
@@ -163,36 +157,6 @@ fn find_phases(chain: Chain, by_run: [Settings], last_step: Int) -> List<Phase> 
   }
 
   phases
-}
-
-fn find_kept_defaults(legs: [Leg], by_run: [Settings], study: Study) -> List<KeptDefault> {
-  var recorded = Settings {}, found = List<KeptDefault>()
-  for at, leg in legs {
-    recorded = leg.run.settings.filled_from(recorded)
-    if leg.window.is_empty() { continue }
-    as_if_fresh = recorded.filled_from(study.defaults.at(leg.run.started)).without_filled_groups()
-    for name, newer in as_if_fresh.values {
-      if recorded.values.get(name) == newer or not study.roles.tells_trials_apart(name, newer) {
-        continue
-      }
-
-      kept: Value? = if by_run[at].values.get(name) is some(value)
-          and study.roles.tells_trials_apart(name, value) {
-        value
-      } else {
-        none
-      }
-
-      is_same_seed = name == study.roles.seed
-        and study.roles.seed_in(by_run[at]) is some(seed)
-        and study.roles.seed_in(as_if_fresh) == seed
-      if kept != newer and not is_same_seed {
-        found.push(KeptDefault { run: leg.run.id, name, kept, newer })
-      }
-    }
-  }
-
-  found
 }
 
 fn find_seeds(chain: Chain, by_run: [Settings], last_step: Int, study: Study) -> List<Value> {

@@ -7,7 +7,7 @@ const study_json =
   with_defaults([("1970-01-01", `{"dt": 1}`), ("1970-01-11", `{"dt": 2}`)], `{"ignore": ["host"]}`)
 
 fn trial(heap: [Frozen<Run>]) -> Trial {
-  Trial.of(chains.find_all(heap)[0], study.parse(study_json)) else panic("it has a value")
+  Trial.of(chains.find_all(heap)[0], study.parse(study_json))?.0 else panic("it has a value")
 }
 
 fn setup(heap: [Frozen<Run>]) -> Text { setups.label(trial(heap).setup.settings) }
@@ -18,13 +18,9 @@ test "a fresh run takes the defaults of its day" {
   expect setup([run("a", `{"dt": 1}`, day: 10)]) == "dt=1"
 }
 
-test "a resume inherits from its parent, and a default that has changed since is noted" {
+test "a resume inherits from its parent" {
   heap = [run("a", `{"n": 4}`), run("b", steps: [2], from: ("a", 1), day: 10)]
   expect setup(heap) == "dt=1, n=4"
-  expect trial(heap).kept_defaults
-    == [KeptDefault { run: "b", name: "dt", kept: Value { json: "1" }, newer: Value { json: "2" } }]
-  expect trial([run("a", `{"dt": 1}`), run("b", steps: [2], from: ("a", 1), day: 10)]).kept_defaults
-    == []
 }
 
 test "a setting that a resume changes has both values" {
@@ -46,11 +42,6 @@ test "a resume that logged nothing makes a change only if a later run carried on
   expect setup(start + [run("c", steps: [7], from: ("b", 7))]) == "dt=1"
 }
 
-test "a resume that leads to no value still has its inherited defaults noted" {
-  heap = [run("a"), run("b", steps: [], from: ("a", 1), day: 10)]
-  expect trial(heap).kept_defaults.map(stale => (stale.run, stale.name)) == [("b", "dt")]
-}
-
 test "an empty group is the same as leaving it out, once it's filled" {
   expect setup([
     run("a", `{"grid": {"n": 4}}`),
@@ -61,7 +52,7 @@ test "an empty group is the same as leaving it out, once it's filled" {
 test "a resume that turns a group on takes the group's other defaults" {
   plan = study.parse(with_defaults([("1970-01-01", `{"grid": {"m": 8}}`)]))
   heap = [run("a", `{"grid": null}`), run("b", `{"grid": {"n": 4}}`, steps: [2], from: ("a", 1))]
-  found = Trial.of(chains.find_all(heap)[0], plan) else panic("it has a value")
+  found = Trial.of(chains.find_all(heap)[0], plan)?.0 else panic("it has a value")
   expect found.setup.schedule("grid.m").label() == "(unset) then 8 after step 1"
 }
 

@@ -1,4 +1,5 @@
 // Things that the user should check, as the program had to assume what they meant.
+import ./assumptions { Assumptions }
 import ./heap { Heap }
 import ./measurements { Window }
 import ./remodel { Outcome }
@@ -8,12 +9,13 @@ import ./study { Study }
 import ./trials { Trial }
 
 pub fn find(heap: Heap, study: Study, outcome: Outcome) -> List<Text> {
-  var warnings = about_inputs(heap) + about_study(heap, study) + about_clashes(heap, study)
-  for experiment in outcome.experiments {
-    for condition in experiment.conditions {
-      for repeat in condition.repeats { warnings += about_trial(repeat, study) }
-      for duplicate in condition.duplicates { warnings += about_trial(duplicate.trial, study) }
-    }
+  var warnings = about_inputs(heap)
+    + about_study(heap, study)
+    + about_clashes(heap, study)
+    + about_assumptions(outcome.assumptions)
+  for condition in outcome.conditions {
+    for repeat in condition.repeats { warnings += about_trial(repeat, study) }
+    for duplicate in condition.duplicates { warnings += about_trial(duplicate.trial, study) }
   }
 
   Set.of(warnings).keys().sorted()  // Branches of one run have its warnings in common.
@@ -55,11 +57,17 @@ fn about_clash(name: Text) -> Text {
   "{name} is both a setting and a group, so check its defaults"
 }
 
-fn about_trial(trial: Trial, study: Study) -> List<Text> {
-  var warnings = trial.kept_defaults.map(stale => {
+fn about_assumptions(assumed: Assumptions) -> List<Text> {
+  inherited = assumed.kept_defaults.map(stale => {
     kept = setups.value_label(stale.kept)
     "{stale.run} inherits {stale.name}={kept}, but the default had become {stale.newer.json}"
   })
+
+  inherited + assumed.clashing_names.keys().map(about_clash)
+}
+
+fn about_trial(trial: Trial, study: Study) -> List<Text> {
+  var warnings = List<Text>()
 
   // Such a run has no stretch, so nothing else would name it.
   for leg in trial.chain.legs() {
@@ -72,5 +80,5 @@ fn about_trial(trial: Trial, study: Study) -> List<Text> {
     warnings.push("{trial.id} started with no value for {study.roles.seed}")
   }
 
-  warnings + trial.clashing_names.map(about_clash)
+  warnings
 }
