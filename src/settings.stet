@@ -111,20 +111,28 @@ pub spec fn Settings.has_room_for(self, name: Text, value: Value, from: Settings
 // Fills the gaps from `fallback`. Null or false and a group of the same name replace each other, so
 // `"schedule": null` doesn't pick up a fallback's schedule.decay. Any other value does.
 pub fn Settings.filled_from(self, fallback: Settings) -> Settings {
+  // Each of its own names is still set, to the same value. Only a `{}` may have given way, and only
+  // to a value that can stand beside a group.
   claim every name, value in @values {
     result.values.get(name) is some(kept)
       and (kept == value or (value.json == `{}` and kept.is_separate()))
   }
 
+  // And a `{}` only gives way if its group ends up with a member.
   claim every name, value in @values { result.keeps(name, value) }
+
+  // Every value that the fallback has for a gap is taken.
   claim every name, value in fallback.values {
     if @has_gap_for(name, value) { result.values.get(name) == value }
   }
 
+  // What the fallback kept from an earlier filling is still kept, if there's a gap for it. That
+  // includes a `{}` that gave way to members, so the rule holds through several sets of defaults.
   claim every name: Text, value: Value {
     if fallback.keeps(name, value) and @has_gap_for(name, value) { result.keeps(name, value) }
   }
 
+  // Nothing is invented: each value is its own, or is the fallback's and had room.
   claim every name, value in result.values {
     @values.get(name) == value
       or (fallback.values.get(name) == value and @has_room_for(name, value, fallback))
