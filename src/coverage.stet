@@ -4,18 +4,50 @@ import ./conditions { Condition }
 import ./experiments { Experiment }
 import ./settings { is_within }
 import ./setups { Schedule, Setting, Setup }
+import ./study { Study }
 
 pub type Combination = List<Setting>
 
+// A combination that was never run, and the ids of the repeats that began with it.
+pub data Gap { combination: Combination, begun_by: List<Text> }
+
 // The counts aren't Ints, since 64 switches that were tried one at a time would overflow one.
-pub data Coverage { possible_count: Nat, missing_count: Nat, first_missing: List<Combination> }
+pub data NeverRun { possible_count: Nat, missing_count: Nat, first_gaps: List<Gap> }
+
+// Decides which of the heap's conditions count for an experiment, as having run a combination and
+// as having begun one.
+pub fn NeverRun.of(
+  experiment: Experiment,
+  all: [Condition],
+  study: Study,
+  max_listed: Size,
+) -> NeverRun {
+  // Any condition may have run one, and to overlook it would send the user to run it again. A sweep
+  // can take such a condition away from any experiment. But with no sweeps there's no need to look,
+  // as experiments that were only split differ in a setting that they don't vary.
+  elsewhere: [Condition] = if study.sweeps.is_empty() { [] } else { all }
+
+  // "Begun by" is only a hint, and looks less far. A repeat leaves a sweep by a change that the
+  // sweep doesn't allow, so a sweep looks through them all. Any other experiment names only its
+  // own.
+  beginners: [Condition] = if experiment.sweep is none { experiment.conditions } else { all }
+
+  covered = Coverage.of(experiment, study.linked, max_listed, elsewhere)
+  NeverRun {
+    possible_count: covered.possible_count,
+    missing_count: covered.missing_count,
+    first_gaps: find_gaps(experiment, covered.first_missing, beginners),
+  }
+}
+
+data Coverage { possible_count: Nat, missing_count: Nat, first_missing: List<Combination> }
 
 // A condition from `elsewhere` counts as well, if it has the experiment's other settings.
-pub fn Coverage.of(
+fn Coverage.of(
   experiment: Experiment,
   linked: [List<Text>],
   max_listed: Size,
-  elsewhere: [Condition] = [],
+  elsewhere: [Condition],
 ) -> Coverage {
   // Each listed combination differs from every condition that was run.
   claim every combination in result.first_missing { is_missing(experiment, combination) }
@@ -146,25 +178,25 @@ fn advance(edit position: [Int], axes: [Axis]) -> Bool {
   false
 }
 
-// Repeats, by the combination that each would have run if it had changed nothing.
-pub type Starts { ids: Map<Combination, List<Text>> }
-
-// A sweep looks through all of the heap's conditions, and any other experiment through its own.
-pub fn Starts.of(experiment: Experiment, all: [Condition]) -> Starts {
+// A repeat began the combination that it would have run if it had changed nothing. So nobody began
+// a combination that has a change.
+fn find_gaps(experiment: Experiment, missing: [Combination], beginners: [Condition]) -> List<Gap> {
+  if missing.is_empty() { return [] }
   names = experiment.factor_names().sorted()
-  is_sweep = experiment.sweep is not none
-  candidates: [Condition] = if is_sweep { all } else { experiment.conditions }
-  var ids = Map<Combination, List<Text>>()
-  for condition in candidates {
-    if is_sweep and not starts_alike(experiment, condition.setup) { continue }
+  var ids_by_start = Map<Combination, List<Text>>()
+  for condition in beginners {
+    if not starts_alike(experiment, condition.setup) { continue }
     start = condition.setup.pick(names).map(setting => {
       Setting { ..setting, schedule: Schedule { initial: setting.schedule.initial } }
     })
 
-    ids.get_or_insert(start, []).extend(condition.repeats.map(repeat => repeat.id))
+    ids_by_start.get_or_insert(start, []).extend(condition.repeats.map(repeat => repeat.id))
   }
 
-  Starts { ids }
+  missing.map(combination => {
+    ids = ids_by_start.get(combination.sorted_by(setting => setting.name[..])) else []
+    Gap { combination, begun_by: ids.sorted() }
+  })
 }
 
 // Whether it starts with the experiment's values for the settings that aren't varied.
@@ -173,9 +205,4 @@ fn starts_alike(experiment: Experiment, setup: Setup) -> Bool {
   setup.differs_only_in(own, name => {
     experiment.varies(name) or setup.schedule(name).initial == own.schedule(name).initial
   })
-}
-
-// The ids of the repeats that started with just these values. A combination with a change has none.
-pub fn Starts.begun_by(self, combination: [Setting]) -> List<Text> {
-  (@ids.get(combination.sorted_by(setting => setting.name[..])) else []).sorted()
 }

@@ -1,15 +1,13 @@
 import ./results { outcome_of }
 import ./samples { run }
-import ./study
 
-fn covered(all_settings: [Text], linked: [List<Text>] = [], max_listed: Size = 9) -> Coverage {
+fn covered(all_settings: [Text], linked: [List<Text>] = [], max_listed: Size = 9) -> NeverRun {
   heap = List.filled_by(all_settings.size, at => run("r{at}", all_settings[at]))
-  Coverage.of(outcome_of(heap).experiments[0], linked, max_listed)
+  outcome = outcome_of(heap)
+  NeverRun.of(outcome.experiments[0], outcome.conditions, Study { linked }, max_listed)
 }
 
-fn Coverage.labels(self) -> List<Text> {
-  @first_missing.map(combination => setups.label(combination))
-}
+fn NeverRun.labels(self) -> List<Text> { @first_gaps.map(gap => setups.label(gap.combination)) }
 
 test "the holes in a grid are listed in order" {
   coverage = covered([`{"a": 1, "b": 10}`, `{"a": 2, "b": 9}`, `{"a": 2, "b": 11}`])
@@ -44,14 +42,14 @@ test "the repeats that began a combination are found when linking reorders its s
     run("c", `{"a": 2, "b": 1, "c": 2}`),
   ]
   outcome = outcome_of(heap)
-  experiment = outcome.experiments[0]
-  coverage = Coverage.of(experiment, [["a", "c"]], 1)
+  plan = Study { linked: [["a", "c"]] }
+  coverage = NeverRun.of(outcome.experiments[0], outcome.conditions, plan, 1)
   expect coverage.labels() == ["a=1, c=1, b=1"]
-  expect Starts.of(experiment, outcome.conditions).begun_by(coverage.first_missing[0]) == ["b"]
+  expect coverage.first_gaps[0].begun_by == ["b"]
 }
 
 test "a huge grid is counted exactly, and only its start is listed" {
   coverage = covered(List.filled_by(70, at => "\{\"switch{at}\": true}"), max_listed: 2)
   expect "{coverage.missing_count}" == "1180591620717411303354"  // That's 2^70 - 70.
-  expect coverage.first_missing.size == 2
+  expect coverage.first_gaps.size == 2
 }

@@ -1,6 +1,6 @@
 // Compares the whole job, from JSON to JSON, with the slow model.
 import json { RawJson }
-import ./coverage { Coverage }
+import ./coverage { NeverRun }
 import ./generated {
   ImportedChange, ImportedCondition, ImportedExperiment, ImportedRun, ImportedTrial,
   imported_experiments, inputs_of,
@@ -76,9 +76,9 @@ fn check_leftovers(plain: Model, found: Leftovers) {
 fn check_coverage(plain: Model, plan: Study, found: Outcome) {
   for at, experiment in plain.experiments() {
     missing = plain.missing(experiment).map(model.label)
-    covered = Coverage.of(found.experiments[at], plan.linked, missing.size + 1, found.conditions)
-    listed = covered.first_missing.map(
-      combination => setups.label(combination.sorted_by(setting => setting.name[..]))
+    covered = NeverRun.of(found.experiments[at], found.conditions, plan, missing.size + 1)
+    listed = covered.first_gaps.map(
+      gap => setups.label(gap.combination.sorted_by(setting => setting.name[..]))
     )
     expect listed.sorted() == missing.sorted()
     expect covered.missing_count.to_u64() == u64(missing.size)

@@ -2,7 +2,7 @@
 import printf
 import ./chains { Chain }
 import ./conditions { Condition, Duplicate }
-import ./coverage { Combination, Coverage, Starts }
+import ./coverage { Gap, NeverRun }
 import ./experiments { Experiment }
 import ./heap { Heap }
 import ./remodel { Outcome }
@@ -18,14 +18,10 @@ type Report { text: Text = "" }
 pub fn write(heap: Heap, study: Study, outcome: Outcome, max_listed: Size) -> Text {
   var report = Report {}
   report.add_line(summary(heap, outcome))
-
-  // Experiments that were only split differ in a setting that they don't vary, so none of them
-  // can have run another's combination.
-  elsewhere: [Condition] = if study.sweeps.is_empty() { [] } else { outcome.conditions }
   for experiment in outcome.experiments {
     report.add_experiment(experiment)
-    covered = Coverage.of(experiment, study.linked, max_listed, elsewhere)
-    report.add_coverage(experiment, covered, outcome)
+    never_run = NeverRun.of(experiment, outcome.conditions, study, max_listed)
+    report.add_never_run(never_run, outcome.leftovers.orphans)
   }
 
   report.add_section("Abandoned stretches", outcome.leftovers.abandoned.map(tail => {
@@ -98,24 +94,23 @@ fn describe_shortfall(sweep: Sweep, condition: Condition) -> Text? {
   "needs {needed} more" + if stops.is_empty() { "" } else { " ({stops.join(", ")})" }
 }
 
-fn Report.add_coverage(edit self, experiment: Experiment, coverage: Coverage, outcome: Outcome) {
-  if coverage.missing_count.is_zero() { return @add_line("  Every combination was run.") }
-  @add_line("  Never run ({coverage.missing_count} of {coverage.possible_count} combinations):")
-  starts = Starts.of(experiment, outcome.conditions)
-  for combination in coverage.first_missing { @add_line("    {missing_line(starts, combination)}") }
+fn Report.add_never_run(edit self, never_run: NeverRun, orphans: [Orphan]) {
+  if never_run.missing_count.is_zero() { return @add_line("  Every combination was run.") }
+  @add_line("  Never run ({never_run.missing_count} of {never_run.possible_count} combinations):")
+  for gap in never_run.first_gaps { @add_line("    {gap_line(gap)}") }
 
-  if coverage.missing_count.to_u64() != u64(coverage.first_missing.size) {
+  if never_run.missing_count.to_u64() != u64(never_run.first_gaps.size) {
     @add_line("    (raise --list-missing to see the rest)")
   }
 
-  if not outcome.leftovers.orphans.is_empty() {
+  if not orphans.is_empty() {
     @add_line("    (an orphaned resume may have run some of these)")
   }
 }
 
-fn missing_line(starts: Starts, combination: Combination) -> Text {
-  ids = starts.begun_by(combination)
-  setups.label(combination) + if ids.is_empty() { "" } else { " (begun by {ids.join(", ")})" }
+fn gap_line(gap: Gap) -> Text {
+  ids = gap.begun_by
+  setups.label(gap.combination) + if ids.is_empty() { "" } else { " (begun by {ids.join(", ")})" }
 }
 
 fn duplicate_line(condition: Condition, duplicate: Duplicate) -> Text {
