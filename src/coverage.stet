@@ -22,6 +22,12 @@ pub fn NeverRun.of(
   study: Study,
   max_listed: Size,
 ) -> NeverRun {
+  // No gap was run by the experiment, or if there are sweeps, anywhere with its other settings.
+  claim every gap in result.first_gaps { is_missing(experiment, gap.combination) }
+  claim study.sweeps.size == 0 or every gap in result.first_gaps, other in all {
+    differs_from(other, gap.combination) or not has_other_settings(other, experiment)
+  }
+
   // Any condition may have run one, and to overlook it would send the user to run it again. A sweep
   // can take such a condition away from any experiment. But with no sweeps there's no need to look,
   // as experiments that were only split differ in a setting that they don't vary.
@@ -181,6 +187,10 @@ fn advance(edit position: [Int], axes: [Axis]) -> Bool {
 // A repeat began the combination that it would have run if it had changed nothing. So nobody began
 // a combination that has a change.
 fn find_gaps(experiment: Experiment, missing: [Combination], beginners: [Condition]) -> List<Gap> {
+  claim every gap in result {
+    any combination in missing { identical(combination, gap.combination) }
+  }
+
   if missing.is_empty() { return [] }
   names = experiment.factor_names().sorted()
   var ids_by_start = Map<Combination, List<Text>>()
