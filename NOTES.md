@@ -34,7 +34,7 @@ These are the rules that neither SPEC.md nor README.md gives.
 - Renaming comes before anything else, and treats null, false and `{}` like any other value. So groups go by the new names: once `opt.eps` is `epsilon`, `"opt": null` doesn't hide its default, `"ignore": ["opt"]` doesn't cover it, and no `"opt": {}` is left in its place. Two names with different values are refused even if one is null, the setting is ignored, or both are unknown seeds, such as null and "None". An old name elsewhere in the study matches no renamed setting, and is warned of like any name that no run has. A new name in `renamed` never gets a warning.
 
 ### Resumes
-- A resume takes a setting that it doesn't record from its parent, and not from the defaults of its own day. There's a warning if a default had changed in between, unless an earlier run of its trial recorded that setting. Another spelling of the same known seed is no change. One that replaces null or false with a group does take that group's other defaults from its own day.
+- A resume takes a setting that it doesn't record from its parent, and not from the defaults of its own day. There's a warning if a default had changed in between, unless an earlier run of its trial recorded that setting. Another spelling of the same known seed is no change. A resume that replaces null or false with a group does take that group's other defaults from its own day.
 - A resume that changes a meaningful setting, and leads to a value, makes a condition of its own, such as "dt=1 then 2 after step 100". So does one that gets a default for a setting that its parent didn't have. To treat an extended run as a repeat, ignore the setting that holds its length.
 - What a resumed run logs at or before its checkpoint isn't used, and is reported as replayed.
 - A resume supersedes its parent even if it changed a setting, logged nothing, or stopped sooner than the parent did. So branching off a finished run abandons that run's later steps, and its combination may then be listed as never run. There's no warning if it started before its parent, or if its checkpoint is far past the parent's last step.
